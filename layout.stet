@@ -1,0 +1,62 @@
+// Where a device's values lie, and how far a request may go from each. None of it ever changes.
+
+import ./setup { Pair, Period, Problem, Range, Value }
+import ./spans { Span }
+
+// The addresses of one value, or of several that have the same ones.
+pub data Place {
+  span: Span,
+  // The shortest of its values' periods.
+  period: Period,
+  // The farthest end that unsafe addresses and the protocol allow a request that starts here.
+  reach: Int,
+}
+
+// Whether the place can be read at all.
+pub fn Place.is_allowed(self) -> Bool { @span.end <= @reach }
+
+pub type Layout {
+  // These are in order of address, and don't overlap.
+  pub readonly places: List<Place>,
+  pub readonly unsafe: List<Span>,
+  pub readonly max_size: u16,
+  index_by_id: Map<u32, Size>,
+}
+
+pub fn Layout.new(values: [Value], unsafe_ranges: [Range], max_size: u16) -> Layout fails Problem {
+  if max_size == 0 { fail :bad_settings }
+
+  var unsafe = List<Span>()
+  for index, range in unsafe_ranges { unsafe.push(range.span() else fail :bad_range(index)) }
+
+  var places = List<Place>(), index_by_id = Map<u32, Size>(), previous_id: u32 = 0
+  for value in values.sorted_by(each => each.address) {
+    span = value.span() else fail :bad_value(value.id)
+    period = Period.of(value.period) else fail :bad_value(value.id)
+    if index_by_id.has(value.id) { fail :duplicate_id(value.id) }
+
+    if edit places.last() is some(last) and span.start < last.span.end {
+      if span != last.span { fail :overlap(Pair { one: previous_id, other: value.id }) }
+      last.period = min(last.period, period)
+    } else {
+      places.push(Place { span, period, reach: safe_reach(span.start, unsafe, max_size) })
+    }
+
+    index_by_id[value.id] = places.size - 1
+    previous_id = value.id
+  }
+
+  Layout { places, unsafe, max_size, index_by_id }
+}
+
+// Returns the index of the value's place.
+pub fn Layout.find(self, id: u32) -> Size? { @index_by_id.get(id) }
+
+fn safe_reach(start: spans.Edge, unsafe: [Span], max_size: u16) -> Int {
+  var reach = start + max_size
+  for span in unsafe {
+    if span.end > start { reach = min(reach, span.start) }
+  }
+
+  reach
+}
