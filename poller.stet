@@ -1,3 +1,4 @@
 // Polls a device's values in few block reads.
 
 import ./layout
+import ./planner

@@ -1,0 +1,57 @@
+// Groups the values that are due into the requests that take the least time.
+
+import ./setup { Cost }
+import ./spans { Span }
+
+pub data Costs { request: Cost, address: Cost }
+
+// A value that's due, and the farthest end of a request that starts with it.
+pub data Wanted { span: Span, reach: Int } where span.end <= reach
+
+// Returns the request that reads wanted[first_needed] in the quickest plan for all of them. They
+// have to be in order of address. Any part of an allowed request is allowed too, so their reaches
+// never decrease.
+pub fn request_for(wanted: [Wanted], first_needed: Size, costs: Costs) -> Span {
+  require first_needed < wanted.size
+
+  lasts = quickest_groups(wanted, costs)
+  var first = 0
+  while lasts[first] < first_needed { first = lasts[first] + 1 }
+  Span { start: wanted[first].span.start, end: wanted[lasts[first]].span.end }
+}
+
+// For each value, returns the last one that shares its request in the quickest plan for it and
+// those after it. Taking the longest request each time wouldn't do, since it can pay for a gap
+// where a request had to end anyway.
+fn quickest_groups(wanted: [Wanted], costs: Costs) -> List<Int> {
+  var lasts = List.filled(wanted.size, 0)
+  var time_from = List.filled(wanted.size + 1, i128(0))
+
+  for first in reverse 0..wanted.size {
+    start = wanted[first].span.start
+    var best_last = first
+    var best_time = time_to_read(start, wanted[first].span.end, costs) + time_from[first + 1]
+
+    for last in first + 1..wanted.size {
+      span = wanted[last].span
+      gap = span.start - wanted[last - 1].span.end
+      if span.end > wanted[first].reach or not is_worth_bridging(gap, costs) { break }
+
+      time = time_to_read(start, span.end, costs) + time_from[last + 1]
+      if time <= best_time { (best_last, best_time) = (last, time) }
+    }
+
+    lasts[first] = best_last
+    time_from[first] = best_time
+  }
+
+  lasts
+}
+
+fn time_to_read(start: spans.Edge, end: spans.Edge, costs: Costs) -> i128 {
+  costs.request + (end - start) * costs.address
+}
+
+fn is_worth_bridging(gap: Int, costs: Costs) -> Bool {
+  gap == 0 or gap * costs.address < costs.request
+}
