@@ -49,6 +49,9 @@ pub type Problem =
   | duplicate_id(u32)
   // Two values share some of their addresses, but not all.
   | overlap(Pair)
+  | unknown_id(u32)
+  // The time is negative, above max_time, or earlier than one that `poll` was given.
+  | bad_time
 
 Problem is Shown {
   fn text(self) -> Text {
@@ -58,6 +61,8 @@ Problem is Shown {
       :bad_value(id) => "value {id} has a size or a period that's out of range"
       :duplicate_id(id) => "two values have the id {id}"
       :overlap(pair) => "values {pair.one} and {pair.other} share only some of their addresses"
+      :unknown_id(id) => "no value has the id {id}"
+      :bad_time => "the time is out of range, or has gone back"
     }
   }
 }

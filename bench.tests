@@ -1,0 +1,70 @@
+// A test bench: a simulated device on a simulated line, with a gateway that polls it.
+
+import ./poller { Device, Outcome, Status }
+import ./setup { Range, Settings, Value }
+
+pub const second = 1_000_000
+
+// A request takes as long as twenty addresses.
+pub const settings = Settings { max_request_size: 125, request_time: 2000, address_time: 100 }
+
+// Tests use a value's address as its id.
+pub fn value(address: Int, size: u16 = 1, period: Int = second) -> Value {
+  Value { id: u32(address), address: u32(address), size, period }
+}
+
+pub data Request { address: Int, size: Int, at: Int, outcome: Outcome }
+
+pub fn Request.touches(self, address: Int) -> Bool { @address <= address < @address + @size }
+
+// Each word depends on the request that returned it, so a torn or misplaced reading shows.
+pub fn word_at(address: Int, request_number: Int) -> u16 {
+  u16.wrap(address * 257 + request_number)
+}
+
+pub data Equipment { holes: List<Int> = [] }
+
+pub fn Equipment.answer(self, address: Int, size: Int) -> Outcome {
+  if @holes.any(hole => address <= hole < address + size) { :refused } else { :ok }
+}
+
+pub data Bench { device: Device, equipment: Equipment, now: Int = 0, log: List<Request> = [] }
+
+pub fn Bench.new(
+  values: [Value],
+  equipment: Equipment = Equipment {},
+  unsafe: [Range] = [],
+) -> Bench {
+  Bench { device: Device.new(settings, values, unsafe), equipment }
+}
+
+// Polls for this long, and returns the address and the size of each request.
+pub fn Bench.run(edit self, duration: Int) -> List<(Int, Int)> {
+  end = @now + duration
+  earlier = @log.size
+  while @now < end {
+    var made: Request? = none
+    next = @device.poll(@now, (address, edit words) => {
+      // It fills the buffer even if it fails, as a careless driver might.
+      for offset in 0..words.size { words[offset] = word_at(address + offset, @log.size) }
+      outcome = @equipment.answer(address, words.size)
+      made = Request { address, size: words.size, at: @now, outcome }
+      outcome
+    })
+
+    if made is some(request) {
+      expect next == @now
+      @log.push(request)
+      @now += settings.request_time + request.size * settings.address_time
+    } else {
+      expect next > @now
+      @now = min(next, end)
+    }
+  }
+
+  @log[earlier..].map(request => (request.address, request.size))
+}
+
+pub fn Bench.status(self, id: Int) -> Status { @device.reading(u32(id), @now).status }
+
+pub fn Bench.age(self, id: Int) -> Int? { @device.reading(u32(id), @now).age }

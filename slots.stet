@@ -1,0 +1,19 @@
+// What has been read from each place, and when it's next due.
+
+import ./layout { Place }
+import ./setup { Micros, Period }
+
+// The words of one value, as one request returned them, and when that request began.
+pub data Sample { words: List<u16>, read_at: Micros }
+
+pub data Slot { due_at: Int = 0, sample: Sample? = none }
+
+// Keeps the words that a request has just returned for this place.
+pub fn Slot.store(edit self, place: Place, words: [u16], now: Micros) {
+  @sample = Sample { words, read_at: now }
+  @due_at = next_multiple(now, place.period)
+}
+
+// Values are due at multiples of their periods, and not a period after each read. Otherwise two
+// that were once read apart would never be due together again.
+pub fn next_multiple(now: Micros, period: Period) -> Int { now - now % period + period }
