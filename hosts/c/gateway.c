@@ -1,0 +1,98 @@
+// A small gateway. It polls a simulated power meter for a simulated minute, and prints what it has.
+// A real one would replace `read_meter` with its wire protocol, and `now` with a monotonic clock.
+#include <inttypes.h>
+#include <stdio.h>
+#include "poller.h"
+
+#define COUNT(array) (sizeof(array) / sizeof *(array))
+#define SECOND INT64_C(1000000)
+
+static const poller_Settings settings = {
+  .max_request_size = 125,
+  .request_time = 25000,
+  .address_time = 1000,
+};
+
+static const poller_Value values[] = {
+  {.id = 1, .address = 0, .size = 2, .period = SECOND},
+  {.id = 2, .address = 2, .size = 2, .period = SECOND},
+  {.id = 3, .address = 10, .size = 1, .period = SECOND},
+  {.id = 4, .address = 20, .size = 1, .period = SECOND},
+  {.id = 5, .address = 21, .size = 1, .period = SECOND},
+  {.id = 6, .address = 22, .size = 2, .period = SECOND},
+  {.id = 7, .address = 32, .size = 1, .period = SECOND},
+  {.id = 8, .address = 100, .size = 4, .period = 10 * SECOND},
+  {.id = 9, .address = 115, .size = 4, .period = 10 * SECOND},
+  {.id = 10, .address = 130, .size = 4, .period = 10 * SECOND},
+  {.id = 11, .address = 145, .size = 4, .period = 10 * SECOND},
+  {.id = 12, .address = 200, .size = 1, .period = 10 * SECOND},
+};
+
+// Reading this address would clear the meter's alarms.
+static const poller_Range unsafe[] = {{.first = 30, .last = 30}};
+
+static int64_t now;
+
+typedef struct {
+  int requests;
+} Meter;
+
+static poller_Outcome read_meter(void *context, uint32_t address, poller_MutableU16Slice words) {
+  Meter *meter = context;
+  meter->requests++;
+  now += settings.request_time + (int64_t)words.size * settings.address_time;
+
+  for (size_t i = 0; i < words.size; i++) words.data[i] = (uint16_t)(1000 + address + i);
+  return poller_Outcome_ok;
+}
+
+static int report(const poller_Problem *problem) {
+  poller_Text text = poller_describe(problem);
+  fprintf(stderr, "gateway: %.*s\n", (int)text.size, text.data);
+  poller_drop_Text(&text);
+  return 1;
+}
+
+static int poll_until(poller_Device *device, Meter *meter, int64_t end) {
+  while (now < end) {
+    poller_IntOrProblem next = poller_Device_poll(device, now, read_meter, meter);
+    if (next.kind == poller_IntOrProblem_failed) return report(&next.failed);
+    if (next.ok > now) now = next.ok < end ? next.ok : end;  // A real gateway would sleep.
+  }
+  return 0;
+}
+
+static int print_readings(const poller_Device *device) {
+  static const char *const statuses[] = {
+    [poller_Status_waiting] = "waiting",
+    [poller_Status_ok] = "ok",
+    [poller_Status_unsafe] = "unsafe",
+    [poller_Status_oversized] = "oversized",
+  };
+
+  for (size_t i = 0; i < COUNT(values); i++) {
+    poller_ReadingOrProblem found = poller_Device_reading(device, values[i].id, now);
+    if (found.kind == poller_ReadingOrProblem_failed) return report(&found.failed);
+
+    poller_Reading reading = found.ok;
+    printf("value %" PRIu32 ": %s", values[i].id, statuses[reading.status]);
+    if (reading.age.is_some) printf(", %" PRId64 " ms old:", reading.age.value / 1000);
+    for (size_t word = 0; word < reading.words.size; word++) printf(" %u", reading.words.data[word]);
+    printf("\n");
+  }
+  return 0;
+}
+
+int main(void) {
+  poller_DeviceOrProblem made = poller_Device_new(
+    &settings, (poller_ValueSlice){values, COUNT(values)}, (poller_RangeSlice){unsafe, COUNT(unsafe)});
+  if (made.kind == poller_DeviceOrProblem_failed) return report(&made.failed);
+
+  Meter meter = {0};
+  int status = poll_until(&made.ok, &meter, 60 * SECOND);
+  printf("%d requests in a minute\n", meter.requests);
+  if (status == 0) status = print_readings(&made.ok);
+
+  poller_drop_Device(&made.ok);
+  return status;
+}
