@@ -6,7 +6,13 @@ import ./setup { Range, Settings, Value }
 pub const second = 1_000_000
 
 // A request takes as long as twenty addresses.
-pub const settings = Settings { max_request_size: 125, request_time: 2000, address_time: 100 }
+pub const settings = Settings {
+  max_request_size: 125,
+  request_time: 2000,
+  address_time: 100,
+  min_retry_wait: 5 * second,
+  max_retry_wait: 60 * second,
+}
 
 // Tests use a value's address as its id.
 pub fn value(address: Int, size: u16 = 1, period: Int = second) -> Value {
@@ -22,10 +28,16 @@ pub fn word_at(address: Int, request_number: Int) -> u16 {
   u16.wrap(address * 257 + request_number)
 }
 
-pub data Equipment { holes: List<Int> = [] }
+pub data Equipment {
+  holes: List<Int> = [],
+  // It refuses a request that has both one of these addresses and the one before it.
+  bank_starts: List<Int> = [],
+}
 
 pub fn Equipment.answer(self, address: Int, size: Int) -> Outcome {
-  if @holes.any(hole => address <= hole < address + size) { :refused } else { :ok }
+  if @holes.any(hole => address <= hole < address + size) { return :refused }
+  if @bank_starts.any(start => address < start < address + size) { return :refused }
+  :ok
 }
 
 pub data Bench { device: Device, equipment: Equipment, now: Int = 0, log: List<Request> = [] }
@@ -68,3 +80,13 @@ pub fn Bench.run(edit self, duration: Int) -> List<(Int, Int)> {
 pub fn Bench.status(self, id: Int) -> Status { @device.reading(u32(id), @now).status }
 
 pub fn Bench.age(self, id: Int) -> Int? { @device.reading(u32(id), @now).age }
+
+// Counts the requests that have failed since a time.
+pub fn Bench.failures(self, since: Int = 0) -> Int {
+  @log.count(request => request.at >= since and request.outcome is not :ok)
+}
+
+// Returns this many values of one address each, the first of them at address 0.
+pub fn row(count: Size, step: Int = 1) -> List<Value> {
+  List.filled_by(count, i => value(i * step))
+}

@@ -1,7 +1,7 @@
 // Where a device's values lie, and how far a request may go from each. None of it ever changes.
 
 import ./setup { Pair, Period, Problem, Range, Value }
-import ./spans { Span }
+import ./spans { Edge, Span }
 
 // The addresses of one value, or of several that have the same ones.
 pub data Place {
@@ -52,7 +52,29 @@ pub fn Layout.new(values: [Value], unsafe_ranges: [Range], max_size: u16) -> Lay
 // Returns the index of the value's place.
 pub fn Layout.find(self, id: u32) -> Size? { @index_by_id.get(id) }
 
-fn safe_reach(start: spans.Edge, unsafe: [Span], max_size: u16) -> Int {
+// Returns the edges inside a request where it could be cut without splitting a value, in order.
+// A gap is only cut once it has been singled out, since it may hold values that nobody declared.
+pub fn Layout.cuts_in(self, request: Span) -> List<Edge> {
+  var cuts = List<Edge>(), has_values = false
+  for place in @places {
+    if not place.span.overlaps(request) { continue }
+
+    has_values = true
+    if place.span.start > request.start and cuts.last() != place.span.start {
+      cuts.push(place.span.start)
+    }
+
+    if place.span.end < request.end { cuts.push(place.span.end) }
+  }
+
+  if not has_values {
+    for edge in request.start + 1..request.end { cuts.push(edge) }
+  }
+
+  cuts
+}
+
+fn safe_reach(start: Edge, unsafe: [Span], max_size: u16) -> Int {
   var reach = start + max_size
   for span in unsafe {
     if span.end > start { reach = min(reach, span.start) }

@@ -44,3 +44,10 @@ test "values that share only some addresses are rejected" {
   second = each(value(2, 10), value(2, 11), value(2, 11, 2), value(2, 10, 3))
   expect Layout.new([value(1, 10, 2), second], [], 9) fails :overlap(Pair { one: 1, other: 2 })
 }
+
+test "a request is cut between values, and a gap only when it's alone" {
+  layout = Layout.new([value(1, 0, 2), value(2, 2), value(3, 6, 3)], [], 125)
+  expect layout.cuts_in(Span { start: 0, end: 9 }) == [2, 3, 6]
+  expect layout.cuts_in(Span { start: 3, end: 6 }) == [4, 5]
+  expect layout.cuts_in(Span { start: 6, end: 9 }) == []
+}

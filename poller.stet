@@ -1,11 +1,13 @@
 // Polls a device's values in few block reads. The gateway keeps the wire protocol and the clock,
 // and makes each request that the library asks for.
 
+import ./barriers { Barriers }
 import ./layout { Layout }
 import ./planner { Costs, Wanted }
-import ./setup { Cost, Micros, Problem, Range, Settings, Value }
+import ./setup { Cost, Micros, Period, Problem, Range, Settings, Value }
 import ./slots { Slot }
 import ./spans { Span }
+import ./troubles { Troubles, Waits }
 
 // What `poll` returns if the device has no value that may be read.
 export const never_due = Int.max_value()
@@ -23,6 +25,8 @@ pub type Status =
   | waiting
   // Its latest read succeeded.
   | ok
+  // The device refused it when it was asked for by itself. It's tried again now and then.
+  | refused
   // It's never requested, because it has an address that was declared unsafe.
   | unsafe
   // It's never requested, because it's longer than max_request_size.
@@ -41,8 +45,11 @@ pub data Reading {
 pub type Device {
   layout: Layout,
   costs: Costs,
+  waits: Waits,
   // There's one for each of the layout's places.
   slots: List<Slot>,
+  refusals: Troubles = Troubles {},
+  has_just_probed: Bool = false,
   polled_at: Micros = 0,
 }
 
@@ -50,9 +57,13 @@ pub type Device {
 export fn Device.new(settings: Settings, values: [Value], unsafe: [Range]) -> Device fails Problem {
   request = Cost.of(settings.request_time) else fail :bad_settings
   address = Cost.of(settings.address_time) else fail :bad_settings
+  shortest = Period.of(settings.min_retry_wait) else fail :bad_settings
+  longest = Period.of(settings.max_retry_wait) else fail :bad_settings
+  if shortest > longest { fail :bad_settings }
+
   layout = Layout.new(values, unsafe, settings.max_request_size)
   slots = List.filled(layout.places.size, Slot {})
-  Device { layout, costs: Costs { request, address }, slots }
+  Device { layout, costs: Costs { request, address }, waits: Waits { shortest, longest }, slots }
 }
 
 // Makes at most one request, and returns when to call again. That's `now` if it made one. `now` is
@@ -65,13 +76,15 @@ export fn Device.poll(edit self, now: Int, read_block: fn(u32, edit [u16]) -> Ou
   time = @checked_time(now)
   @polled_at = time
 
-  match @next_step(time) {
-    :wait_until(later) => later
-    :request(span) => {
-      @record(span, send(span, read_block), time)
-      now
-    }
+  step = @next_step(time)
+  span = match step {
+    :wait_until(later) => return later
+    :read_values(request) | :probe(request) => request
   }
+
+  @has_just_probed = step is :probe(_)
+  @record(span, send(span, read_block), time)
+  now
 }
 
 // Returns a value's latest reading, without making a request.
@@ -95,24 +108,46 @@ fn Device.status(self, index: Size) -> Status {
   place = @layout.places[index]
   if @layout.unsafe.any(span => span.overlaps(place.span)) { return :unsafe }
   if not place.is_allowed() { return :oversized }
+  if @refusals.has(place.span) { return :refused }
   if @slots[index].sample is none { :waiting } else { :ok }
 }
 
-type Step = request(Span) | wait_until(Int)
+type Step = read_values(Span) | probe(Span) | wait_until(Int)
 
-// The value that has been due the longest goes first, so that none starves on a busy line.
+// Whatever has been due the longest goes first, so that nothing starves on a busy line. But probes
+// never take two turns running from values that are due.
 fn Device.next_step(self, now: Micros) -> Step {
-  var wanted = List<Wanted>(), oldest = 0, oldest_due_at = never_due
-  for index, place in @layout.places {
-    if not place.is_allowed() { continue }
+  due = @due_values(now)
+  var next_at = due.oldest_at
 
-    due_at = @slots[index].due_at
-    if due_at < oldest_due_at { (oldest, oldest_due_at) = (wanted.size, due_at) }
-    if due_at <= now { wanted.push(Wanted { span: place.span, reach: place.reach }) }
+  if @refusals.next_probe() is some(probe) {
+    has_turn = due.wanted.is_empty() or (probe.due_at < due.oldest_at and not @has_just_probed)
+    if probe.due_at <= now and has_turn { return :probe(probe.span) }
+    next_at = min(next_at, probe.due_at)
   }
 
-  if oldest_due_at > now { return :wait_until(oldest_due_at) }
-  :request(planner.request_for(wanted, oldest, @costs))
+  if due.wanted.is_empty() { return :wait_until(next_at) }
+  :read_values(planner.request_for(due.wanted, due.oldest, @costs))
+}
+
+// The values that are due, the index of the one that was due first, and when that was. If none is
+// due yet, it's when one will be.
+data Due { wanted: List<Wanted> = [], oldest: Size = 0, oldest_at: Int = never_due }
+
+// A value that has failed by itself is left out, since its probes ask for it.
+fn Device.due_values(self, now: Micros) -> Due {
+  barriers = Barriers.new(@refusals.barriers())
+  var due = Due {}
+  for index, place in @layout.places {
+    reach = min(place.reach, barriers.reach(place.span.start))
+    if reach < place.span.end { continue }
+
+    due_at = @slots[index].due_at
+    if due_at < due.oldest_at { (due.oldest, due.oldest_at) = (due.wanted.size, due_at) }
+    if due_at <= now { due.wanted.push(Wanted { span: place.span, reach }) }
+  }
+
+  due
 }
 
 data Reply { outcome: Outcome, words: List<u16> }
@@ -125,19 +160,23 @@ fn send(span: Span, read_block: fn(u32, edit [u16]) -> Outcome) -> Reply {
   Reply { outcome, words }
 }
 
-// A value that lay in a gap is refreshed too, though it wasn't due.
+// The values of a request that fails stay due, and are asked for again in smaller requests.
 fn Device.record(edit self, span: Span, reply: Reply, now: Micros) {
-  for index, place in @layout.places {
-    if not span.contains(place.span) { continue }
+  match reply.outcome {
+    :ok => {
+      @store(span, reply.words, now)
+      @refusals.note_success(span)
+    }
+    :refused => @refusals.note_failure(span, @layout, @waits, now)
+  }
+}
 
-    edit slot = @slots[index]
-    match reply.outcome {
-      :ok => slot.store(
-        place,
-        reply.words[place.span.start - span.start..place.span.end - span.start],
-        now,
-      )
-      :refused => slot.due_at = slots.next_multiple(now, place.period)
+// A value that lay in a gap is refreshed too, though it wasn't due.
+fn Device.store(edit self, span: Span, words: [u16], now: Micros) {
+  for index, place in @layout.places {
+    if span.contains(place.span) {
+      offset = place.span.start - span.start
+      @slots[index].store(place, words[offset..offset + place.span.size()], now)
     }
   }
 }

@@ -69,6 +69,9 @@ test "a bad setting, time or id is rejected" {
   expect Device.new(Settings { ..settings, request_time: -1 }, [], []) fails :bad_settings
   expect Device.new(Settings { ..settings, address_time: 1 << 40 }, [], []) fails :bad_settings
 
+  expect Device.new(Settings { ..settings, min_retry_wait: 0 }, [], []) fails :bad_settings
+  expect Device.new(Settings { ..settings, max_retry_wait: 1 }, [], []) fails :bad_settings
+
   var device = Device.new(settings, [value(0)], [])
   _ = device.poll(10, (_, edit _words) => :ok)
   time = each(-1, 9, setup.max_time + 1)

@@ -21,6 +21,10 @@ pub data Settings {
   request_time: Int,
   // What each address adds to a request.
   address_time: Int,
+  // A request that keeps failing is tried again after as long as it has been failing, but no sooner
+  // and no later than these.
+  min_retry_wait: Int,
+  max_retry_wait: Int,
 }
 
 // A value that the gateway wants.

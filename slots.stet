@@ -16,4 +16,4 @@ pub fn Slot.store(edit self, place: Place, words: [u16], now: Micros) {
 
 // Values are due at multiples of their periods, and not a period after each read. Otherwise two
 // that were once read apart would never be due together again.
-pub fn next_multiple(now: Micros, period: Period) -> Int { now - now % period + period }
+fn next_multiple(now: Micros, period: Period) -> Int { now - now % period + period }

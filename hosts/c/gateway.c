@@ -11,6 +11,8 @@ static const poller_Settings settings = {
   .max_request_size = 125,
   .request_time = 25000,
   .address_time = 1000,
+  .min_retry_wait = 5 * SECOND,
+  .max_retry_wait = 600 * SECOND,
 };
 
 static const poller_Value values[] = {
@@ -66,6 +68,7 @@ static int print_readings(const poller_Device *device) {
   static const char *const statuses[] = {
     [poller_Status_waiting] = "waiting",
     [poller_Status_ok] = "ok",
+    [poller_Status_refused] = "refused",
     [poller_Status_unsafe] = "unsafe",
     [poller_Status_oversized] = "oversized",
   };

@@ -1,0 +1,14 @@
+type Small = Int where 0 <= it <= 15
+
+fn span_of(start: Small, extra: Small) -> Span { Span { start, end: start + extra + 1 } }
+
+test "a request is in reach unless it includes a barrier" (
+  drawn: List<(Small, Small)>,
+  start: Small,
+  extra: Small,
+) {
+  barriers = drawn.map(pair => span_of(pair.0, pair.1))
+  request = span_of(start, extra)
+  is_blocked = barriers.any(barrier => request.contains(barrier))
+  expect (request.end > Barriers.new(barriers).reach(start)) == is_blocked
+}

@@ -1,0 +1,125 @@
+// Requests that failed, and the search for the part of each that's to blame.
+//
+// The reason that a device gives is often wrong, so this assumes just one thing: a request that
+// includes a failed one would fail too. That's true of holes, of length limits, and of boundaries
+// between banks. Each failed request is narrowed by trying shorter ones, until no part can be left
+// off either end, and what remains is tried again now and then in case the device has changed.
+
+import ./layout { Layout }
+import ./setup { Micros, Period }
+import ./spans { Edge, Span }
+
+pub data Waits { shortest: Period, longest: Period } where shortest <= longest
+
+pub data Trouble {
+  span: Span,
+  // The edges inside the span where a probe may start or end, in order.
+  cuts: List<Edge>,
+  // Everything from the span's start to here has been accepted in one request.
+  good_until: Edge,
+  // Everything from here to the span's end has been accepted in one request.
+  good_from: Edge,
+  // The middle of this span, and of each larger failure that led to it. Values are read on either
+  // side of these until the search is over, so that a few halvings get the good ones through.
+  fences: List<Span>,
+  // When the search began, which is its place in the queue.
+  queued_at: Micros,
+  first_failed_at: Micros,
+  // This is set once the very same request has failed twice.
+  retry_at: Int? = none,
+}
+
+// A request that's made to learn something, and the earliest time for it.
+pub data Probe { span: Span, due_at: Int }
+
+// No trouble contains another.
+pub data Troubles { items: List<Trouble> = [] }
+
+pub fn Troubles.note_failure(edit self, span: Span, layout: Layout, waits: Waits, now: Micros) {
+  if edit @items.first_where(trouble => trouble.span == span) is some(same) {
+    same.retry_at = now + (now - same.first_failed_at).clamp(waits.shortest, waits.longest)
+    return
+  }
+
+  var found = Trouble.new(span, layout.cuts_in(span), now)
+  for larger in @items {
+    if larger.span.contains(span) { found.inherit(larger) }
+  }
+
+  @items.retain(trouble => not trouble.span.contains(span))
+  @items.push(found)
+}
+
+pub fn Troubles.note_success(edit self, span: Span) {
+  @items.retain(trouble => not span.contains(trouble.span))
+  for edit trouble in @items { trouble.note_accepted(span) }
+}
+
+pub fn Troubles.has(self, span: Span) -> Bool { @items.any(trouble => trouble.span == span) }
+
+// Returns the spans that a request for values mustn't include whole.
+pub fn Troubles.barriers(self) -> List<Span> {
+  var barriers = List<Span>()
+  for trouble in @items {
+    barriers.push(trouble.span)
+    if not trouble.is_settled() { barriers.extend(trouble.fences) }
+  }
+
+  barriers
+}
+
+pub fn Troubles.next_probe(self) -> Probe? {
+  trouble = try @items.min_by(each => (each.due_at(), each.span.size()))
+  Probe { span: trouble.shorter_probe() else trouble.span, due_at: trouble.due_at() }
+}
+
+fn Trouble.new(span: Span, take cuts: List<Edge>, now: Micros) -> Trouble {
+  var fences = List<Span>()
+  if cuts.get(cuts.size / 2) is some(cut) { fences.push(Span { start: cut - 1, end: cut + 1 }) }
+
+  Trouble {
+    span,
+    cuts,
+    good_until: span.start,
+    good_from: span.end,
+    fences,
+    queued_at: now,
+    first_failed_at: now,
+  }
+}
+
+// Carries on the search of a failure that included this one.
+fn Trouble.inherit(edit self, larger: Trouble) {
+  // An acceptance of all of this span is out of date, since the span has just failed.
+  if larger.good_until < @span.end { @good_until = max(@good_until, larger.good_until) }
+  if larger.good_from > @span.start { @good_from = min(@good_from, larger.good_from) }
+
+  if not larger.is_settled() {
+    @queued_at = min(@queued_at, larger.queued_at)
+    for fence in larger.fences { @fences.push_unique(fence) }
+  }
+}
+
+fn Trouble.note_accepted(edit self, accepted: Span) {
+  if accepted.start <= @span.start { @good_until = max(@good_until, accepted.end) }
+  if accepted.end >= @span.end { @good_from = min(@good_from, accepted.start) }
+}
+
+// Searches by halves for the shortest start of the span that fails, and then for the shortest end
+// of that. Returns none when nothing can be left off.
+fn Trouble.shorter_probe(self) -> Span? {
+  ends = @cuts[@cuts.partition_point(cut => cut <= @good_until)..]
+  if ends.get(ends.size / 2) is some(end) { return Span { start: @span.start, end } }
+
+  // By now the failure needs the last piece. That's usually a hole, so it's tried by itself first.
+  starts = @cuts[..@cuts.partition_point(cut => cut < @good_from)]
+  start = try starts.get(if starts.size == @cuts.size { starts.size - 1 } else { starts.size / 2 })
+  Span { start, end: @span.end }
+}
+
+// Whether it's as short as it can be made, and has failed twice.
+pub fn Trouble.is_settled(self) -> Bool { @retry_at is not none and @shorter_probe() is none }
+
+fn Trouble.due_at(self) -> Int {
+  if @retry_at is some(time) and @is_settled() { time } else { @queued_at }
+}
