@@ -32,10 +32,20 @@ pub data Equipment {
   holes: List<Int> = [],
   // It refuses a request that has both one of these addresses and the one before it.
   bank_starts: List<Int> = [],
+  max_size: Int = 125,
+  says_too_long: Bool = false,
+  blames_length_for_holes: Bool = false,
 }
 
 pub fn Equipment.answer(self, address: Int, size: Int) -> Outcome {
-  if @holes.any(hole => address <= hole < address + size) { return :refused }
+  if size > @max_size {
+    return if @says_too_long { :too_long } else { :refused }
+  }
+
+  if @holes.any(hole => address <= hole < address + size) {
+    return if @blames_length_for_holes { :too_long } else { :refused }
+  }
+
   if @bank_starts.any(start => address < start < address + size) { return :refused }
   :ok
 }

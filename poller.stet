@@ -7,7 +7,8 @@ import ./planner { Costs, Wanted }
 import ./setup { Cost, Micros, Period, Problem, Range, Settings, Value }
 import ./slots { Slot }
 import ./spans { Span }
-import ./troubles { Troubles, Waits }
+import ./survey { Survey }
+import ./troubles { Waits }
 
 // What `poll` returns if the device has no value that may be read.
 export const never_due = Int.max_value()
@@ -16,8 +17,10 @@ export const never_due = Int.max_value()
 pub type Outcome =
   // Every word was filled in.
   | ok
-  // The device answered that it won't serve this request.
+  // The device answered that it won't serve this request, for any reason or none.
   | refused
+  // The device answered that the request is too long. That's checked before it's believed.
+  | too_long
 
 // How a value stands now. It may have words from an earlier read in any status.
 pub type Status =
@@ -48,7 +51,7 @@ pub type Device {
   waits: Waits,
   // There's one for each of the layout's places.
   slots: List<Slot>,
-  refusals: Troubles = Troubles {},
+  survey: Survey,
   has_just_probed: Bool = false,
   polled_at: Micros = 0,
 }
@@ -63,7 +66,13 @@ export fn Device.new(settings: Settings, values: [Value], unsafe: [Range]) -> De
 
   layout = Layout.new(values, unsafe, settings.max_request_size)
   slots = List.filled(layout.places.size, Slot {})
-  Device { layout, costs: Costs { request, address }, waits: Waits { shortest, longest }, slots }
+  Device {
+    layout,
+    costs: Costs { request, address },
+    waits: Waits { shortest, longest },
+    slots,
+    survey: Survey.new(),
+  }
 }
 
 // Makes at most one request, and returns when to call again. That's `now` if it made one. `now` is
@@ -108,7 +117,7 @@ fn Device.status(self, index: Size) -> Status {
   place = @layout.places[index]
   if @layout.unsafe.any(span => span.overlaps(place.span)) { return :unsafe }
   if not place.is_allowed() { return :oversized }
-  if @refusals.has(place.span) { return :refused }
+  if @survey.refusals.has(place.span) { return :refused }
   if @slots[index].sample is none { :waiting } else { :ok }
 }
 
@@ -120,7 +129,7 @@ fn Device.next_step(self, now: Micros) -> Step {
   due = @due_values(now)
   var next_at = due.oldest_at
 
-  if @refusals.next_probe() is some(probe) {
+  if @survey.refusals.next_probe() is some(probe) {
     has_turn = due.wanted.is_empty() or (probe.due_at < due.oldest_at and not @has_just_probed)
     if probe.due_at <= now and has_turn { return :probe(probe.span) }
     next_at = min(next_at, probe.due_at)
@@ -136,11 +145,17 @@ data Due { wanted: List<Wanted> = [], oldest: Size = 0, oldest_at: Int = never_d
 
 // A value that has failed by itself is left out, since its probes ask for it.
 fn Device.due_values(self, now: Micros) -> Due {
-  barriers = Barriers.new(@refusals.barriers())
+  barriers = Barriers.new(@survey.refusals.barriers())
+  too_long = @survey.refusals.shortest_too_long(@survey.longest_accepted())
   var due = Due {}
   for index, place in @layout.places {
-    reach = min(place.reach, barriers.reach(place.span.start))
+    var reach = min(place.reach, barriers.reach(place.span.start))
     if reach < place.span.end { continue }
+
+    // A limit that was only inferred never stops a value from being asked for by itself.
+    if too_long is some(size) {
+      reach = min(reach, max(place.span.start + size - 1, place.span.end))
+    }
 
     due_at = @slots[index].due_at
     if due_at < due.oldest_at { (due.oldest, due.oldest_at) = (due.wanted.size, due_at) }
@@ -165,9 +180,10 @@ fn Device.record(edit self, span: Span, reply: Reply, now: Micros) {
   match reply.outcome {
     :ok => {
       @store(span, reply.words, now)
-      @refusals.note_success(span)
+      @survey.note_accepted(span)
     }
-    :refused => @refusals.note_failure(span, @layout, @waits, now)
+    :refused | :too_long =>
+      @survey.note_refused(span, reply.outcome is :too_long, @layout, @waits, now)
   }
 }
 

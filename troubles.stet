@@ -25,6 +25,7 @@ pub data Trouble {
   // When the search began, which is its place in the queue.
   queued_at: Micros,
   first_failed_at: Micros,
+  was_called_too_long: Bool = false,
   // This is set once the very same request has failed twice.
   retry_at: Int? = none,
 }
@@ -35,13 +36,22 @@ pub data Probe { span: Span, due_at: Int }
 // No trouble contains another.
 pub data Troubles { items: List<Trouble> = [] }
 
-pub fn Troubles.note_failure(edit self, span: Span, layout: Layout, waits: Waits, now: Micros) {
+pub fn Troubles.note_failure(
+  edit self,
+  span: Span,
+  was_called_too_long: Bool,
+  layout: Layout,
+  waits: Waits,
+  now: Micros,
+) {
   if edit @items.first_where(trouble => trouble.span == span) is some(same) {
     same.retry_at = now + (now - same.first_failed_at).clamp(waits.shortest, waits.longest)
+    same.was_called_too_long = was_called_too_long
     return
   }
 
   var found = Trouble.new(span, layout.cuts_in(span), now)
+  found.was_called_too_long = was_called_too_long
   for larger in @items {
     if larger.span.contains(span) { found.inherit(larger) }
   }
@@ -53,6 +63,27 @@ pub fn Troubles.note_failure(edit self, span: Span, layout: Layout, waits: Waits
 pub fn Troubles.note_success(edit self, span: Span) {
   @items.retain(trouble => not span.contains(trouble.span))
   for edit trouble in @items { trouble.note_accepted(span) }
+}
+
+// Returns the size from which any request is expected to fail, if there's evidence of one.
+pub fn Troubles.shortest_too_long(self, longest_accepted: Int) -> Int? {
+  @items
+    .filter_map(trouble => {
+      if trouble.shows_length_limit(longest_accepted) { trouble.span.size() } else { none }
+    })
+    .min()
+}
+
+// Keeps one example of the length limit, and each value that failed by itself.
+pub fn Troubles.drop_explained_by_length(edit self, longest_accepted: Int) {
+  size = @shortest_too_long(longest_accepted) else return
+  example = @items.first_where(trouble => {
+    trouble.span.size() == size and trouble.shows_length_limit(longest_accepted)
+  })?.span
+
+  @items.retain(trouble => {
+    trouble.span.size() < size or trouble.cuts.is_empty() or trouble.span == example
+  })
 }
 
 pub fn Troubles.has(self, span: Span) -> Bool { @items.any(trouble => trouble.span == span) }
@@ -119,6 +150,15 @@ fn Trouble.shorter_probe(self) -> Span? {
 
 // Whether it's as short as it can be made, and has failed twice.
 pub fn Trouble.is_settled(self) -> Bool { @retry_at is not none and @shorter_probe() is none }
+
+// A hole narrows to one piece, and a boundary to two. So a failure that needs three or more is
+// about length. With fewer, it takes the device's word. Either way, nothing as long may have been
+// accepted.
+pub fn Trouble.shows_length_limit(self, longest_accepted: Int) -> Bool {
+  (@cuts.size >= 2 or @was_called_too_long)
+    and @span.size() > max(longest_accepted, 1)
+    and @is_settled()
+}
 
 fn Trouble.due_at(self) -> Int {
   if @retry_at is some(time) and @is_settled() { time } else { @queued_at }
