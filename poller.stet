@@ -7,7 +7,7 @@ import ./planner { Costs, Wanted }
 import ./setup { Cost, Micros, Period, Problem, Range, Settings, Value }
 import ./slots { Slot }
 import ./spans { Span }
-import ./survey { Survey }
+import ./survey { DeviceMap, Survey }
 import ./troubles { Waits }
 
 // What `poll` returns if the device has no value that may be read.
@@ -104,6 +104,9 @@ export fn Device.reading(self, id: u32, now: Int) -> Reading fails Problem {
   some(sample) = @slots[index].sample else return Reading { status, words: [], age: none }
   Reading { status, words: sample.words, age: time - sample.read_at }
 }
+
+// Returns what the device has been seen to accept and to refuse.
+export fn Device.map(self) -> DeviceMap { @survey.map() }
 
 // Describes a problem in English.
 export fn describe(problem: Problem) -> Text { "{problem}" }

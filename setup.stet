@@ -83,3 +83,5 @@ pub fn Range.span(self) -> Span? {
   if @first > @last { return none }
   Span { start: @first, end: Int(@last) + 1 }
 }
+
+pub fn range_of(span: Span) -> Range { Range { first: u32(span.start), last: u32(span.end - 1) } }

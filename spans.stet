@@ -11,3 +11,37 @@ pub fn Span.size(self) -> Int { @end - @start }
 pub fn Span.contains(self, other: Span) -> Bool { @start <= other.start and other.end <= @end }
 
 pub fn Span.overlaps(self, other: Span) -> Bool { @start < other.end and other.start < @end }
+
+// A set of addresses. Its spans are in order, with a gap between each and the next.
+pub type SpanSet { pub readonly spans: List<Span> = [] }
+
+pub fn SpanSet.new() -> SpanSet { SpanSet {} }
+
+pub fn SpanSet.add(edit self, added: Span) {
+  var merged = added, apart = List<Span>()
+  for span in @spans {
+    if span.end < added.start or added.end < span.start {
+      apart.push(span)
+    } else {
+      merged = Span { start: min(merged.start, span.start), end: max(merged.end, span.end) }
+    }
+  }
+
+  apart.insert(apart.partition_point(span => span.start < merged.start), merged)
+  @spans = apart
+}
+
+pub fn SpanSet.remove(edit self, removed: Span) {
+  var kept = List<Span>()
+  for span in @spans {
+    if span.start < removed.start {
+      kept.push(Span { start: span.start, end: min(span.end, removed.start) })
+    }
+
+    if span.end > removed.end {
+      kept.push(Span { start: max(span.start, removed.end), end: span.end })
+    }
+  }
+
+  @spans = kept
+}

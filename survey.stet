@@ -1,17 +1,48 @@
 // What a device has been seen to accept and to refuse.
 
 import ./layout { Layout }
-import ./setup { Micros }
-import ./spans { Span }
-import ./troubles { Troubles, Waits }
+import ./setup { Micros, Range, range_of }
+import ./spans { Span, SpanSet }
+import ./troubles { Trouble, Troubles, Waits }
+
+// What the refusal of a range of addresses has turned out to mean.
+pub type Finding =
+  // The search isn't over, or the refusal hasn't been repeated yet.
+  | investigating
+  // It's one address, which is refused by itself.
+  | forbidden
+  // It's one value of several addresses, which is refused by itself. Finding which of them is to
+  // blame would split it.
+  | unreadable_value
+  // Its parts are accepted, but not in one request.
+  | not_together
+  // It shows the device's length limit.
+  | too_long
+
+// A request that the device refused, and hasn't accepted since.
+pub data Refusal { range: Range, finding: Finding }
+
+// What a device has been seen to accept. Nothing is known of an address that's in neither list.
+pub data DeviceMap {
+  // The addresses that have been read, and not refused alone or as a value since, in order.
+  accepted: List<Range>,
+  // These are in order too.
+  refused: List<Refusal>,
+  // The size of the longest request that was accepted, or 0. It starts again if a part of that
+  // request is refused.
+  longest_accepted: Int,
+  // The size from which requests are no longer tried, if a length limit has been found.
+  shortest_too_long: Int?,
+}
 
 pub type Survey {
+  accepted: SpanSet,
   pub readonly refusals: Troubles = Troubles {},
   // The longest request that was accepted, unless a part of it has been refused since.
   longest: Span? = none,
 }
 
-pub fn Survey.new() -> Survey { Survey {} }
+pub fn Survey.new() -> Survey { Survey { accepted: SpanSet.new() } }
 
 pub fn Survey.longest_accepted(self) -> Int {
   if @longest is some(span) { span.size() } else { 0 }
@@ -19,6 +50,7 @@ pub fn Survey.longest_accepted(self) -> Int {
 
 pub fn Survey.note_accepted(edit self, span: Span) {
   if span.size() >= @longest_accepted() { @longest = span }
+  @accepted.add(span)
   @refusals.note_success(span)
 }
 
@@ -31,6 +63,30 @@ pub fn Survey.note_refused(
   now: Micros,
 ) {
   if @longest is some(longest) and longest.contains(span) { @longest = none }
+  if layout.cuts_in(span).is_empty() { @accepted.remove(span) }
   @refusals.note_failure(span, was_called_too_long, layout, waits, now)
   @refusals.drop_explained_by_length(@longest_accepted())
+}
+
+pub fn Survey.map(self) -> DeviceMap {
+  longest_accepted = @longest_accepted()
+  var refused = @refusals.items.map(trouble => {
+    Refusal { range: range_of(trouble.span), finding: finding(trouble, longest_accepted) }
+  })
+
+  refused.sort_by(refusal => refusal.range.first)
+
+  DeviceMap {
+    accepted: @accepted.spans.map(range_of),
+    refused,
+    longest_accepted,
+    shortest_too_long: @refusals.shortest_too_long(longest_accepted),
+  }
+}
+
+fn finding(trouble: Trouble, longest_accepted: Int) -> Finding {
+  if not trouble.is_settled() { return :investigating }
+  if trouble.shows_length_limit(longest_accepted) { return :too_long }
+  if not trouble.cuts.is_empty() { return :not_together }
+  if trouble.span.size() == 1 { :forbidden } else { :unreadable_value }
 }

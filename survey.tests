@@ -54,3 +54,41 @@ test "a limit that changes is followed" {
   _ = bench.run(4 * second)
   expect bench.run(second).size == 60 / after
 }
+
+fn range(first: u32, last: u32) -> Range { Range { first, last } }
+
+test "the map shows each kind of refusal" {
+  values = [value(0), value(10), value(100, 2), value(102), value(200), value(201)]
+  equipment = Equipment { holes: [4, 101], bank_starts: [201], max_size: 12 }
+  var bench = Bench(values + row(20).map(one => value(one.address + 300)), equipment)
+  _ = bench.run(2 * second)
+
+  map = bench.device.map()
+  expect map.accepted
+    == [range(0, 3), range(10, 10), range(102, 102), range(200, 201), range(300, 319)]
+  expect map.refused == [
+    Refusal { range: range(4, 4), finding: :forbidden },
+    Refusal { range: range(100, 101), finding: :unreadable_value },
+    Refusal { range: range(200, 201), finding: :not_together },
+    Refusal { range: range(300, 312), finding: :too_long },
+  ]
+  expect map.longest_accepted == 12 and map.shortest_too_long == 13
+}
+
+test "one refusal isn't yet a finding" {
+  var bench = Bench([value(5)], Equipment { holes: [5] })
+  _ = bench.run(1)
+  expect bench.device.map().refused == [Refusal { range: range(5, 5), finding: :investigating }]
+}
+
+test "the map follows an address that goes and comes back" {
+  var bench = Bench(row(5))
+  _ = bench.run(second)
+  bench.equipment.holes = [2]
+  _ = bench.run(second)
+  expect bench.device.map().accepted == [range(0, 1), range(3, 4)]
+
+  bench.equipment.holes = []
+  _ = bench.run(5 * second)
+  expect bench.device.map().accepted == [range(0, 4)] and bench.device.map().refused == []
+}

@@ -44,6 +44,12 @@ static poller_Outcome read_meter(void *context, uint32_t address, poller_Mutable
   meter->requests++;
   now += settings.request_time + (int64_t)words.size * settings.address_time;
 
+  // What the meter's manual leaves out. It gives the same error for all of them.
+  uint64_t end = address + words.size;
+  if (words.size > 40 || (address <= 15 && 15 < end) || (address <= 21 && 21 < end)) {
+    return poller_Outcome_refused;
+  }
+
   for (size_t i = 0; i < words.size; i++) words.data[i] = (uint16_t)(1000 + address + i);
   return poller_Outcome_ok;
 }
@@ -86,6 +92,29 @@ static int print_readings(const poller_Device *device) {
   return 0;
 }
 
+static void print_map(const poller_Device *device) {
+  static const char *const findings[] = {
+    [poller_Finding_investigating] = "still being investigated",
+    [poller_Finding_forbidden] = "forbidden",
+    [poller_Finding_unreadable_value] = "an unreadable value",
+    [poller_Finding_not_together] = "not in one request",
+    [poller_Finding_too_long] = "too long",
+  };
+
+  poller_DeviceMap map = poller_Device_map(device);
+  for (size_t i = 0; i < map.accepted.size; i++) {
+    printf("accepts %" PRIu32 "-%" PRIu32 "\n", map.accepted.data[i].first, map.accepted.data[i].last);
+  }
+  for (size_t i = 0; i < map.refused.size; i++) {
+    poller_Refusal refusal = map.refused.data[i];
+    printf("refuses %" PRIu32 "-%" PRIu32 ": %s\n", refusal.range.first, refusal.range.last,
+           findings[refusal.finding]);
+  }
+  printf("longest request accepted: %" PRId64 "\n", map.longest_accepted);
+  if (map.shortest_too_long.is_some) printf("too long from: %" PRId64 "\n", map.shortest_too_long.value);
+  poller_drop_DeviceMap(&map);
+}
+
 int main(void) {
   poller_DeviceOrProblem made = poller_Device_new(
     &settings, (poller_ValueSlice){values, COUNT(values)}, (poller_RangeSlice){unsafe, COUNT(unsafe)});
@@ -95,6 +124,7 @@ int main(void) {
   int status = poll_until(&made.ok, &meter, 60 * SECOND);
   printf("%d requests in a minute\n", meter.requests);
   if (status == 0) status = print_readings(&made.ok);
+  print_map(&made.ok);
 
   poller_drop_Device(&made.ok);
   return status;
