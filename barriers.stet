@@ -22,3 +22,5 @@ pub fn Barriers.reach(self, start: Edge) -> Int {
   index = @limits.partition_point(limit => limit.start < start)
   if index < @limits.size { @limits[index].reach } else { 1 << 32 }
 }
+
+pub fn Barriers.blocks(self, request: Span) -> Bool { request.end > @reach(request.start) }

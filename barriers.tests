@@ -10,5 +10,5 @@ test "a request is in reach unless it includes a barrier" (
   barriers = drawn.map(pair => span_of(pair.0, pair.1))
   request = span_of(start, extra)
   is_blocked = barriers.any(barrier => request.contains(barrier))
-  expect (request.end > Barriers.new(barriers).reach(start)) == is_blocked
+  expect Barriers.new(barriers).blocks(request) == is_blocked
 }

@@ -4,6 +4,7 @@ import ./poller { Device, Outcome, Status }
 import ./setup { Range, Settings, Value }
 
 pub const second = 1_000_000
+pub const timeout = 50_000
 
 // A request takes as long as twenty addresses.
 pub const settings = Settings {
@@ -33,11 +34,18 @@ pub data Equipment {
   // It refuses a request that has both one of these addresses and the one before it.
   bank_starts: List<Int> = [],
   max_size: Int = 125,
+  // It ignores a request that has one of these addresses.
+  silent_holes: List<Int> = [],
+  // It ignores a request that's longer than this.
+  silent_above: Int = 125,
+  is_off: Bool = false,
   says_too_long: Bool = false,
   blames_length_for_holes: Bool = false,
 }
 
 pub fn Equipment.answer(self, address: Int, size: Int) -> Outcome {
+  if @is_off or size > @silent_above { return :timed_out }
+  if @silent_holes.any(hole => address <= hole < address + size) { return :timed_out }
   if size > @max_size {
     return if @says_too_long { :too_long } else { :refused }
   }
@@ -77,7 +85,11 @@ pub fn Bench.run(edit self, duration: Int) -> List<(Int, Int)> {
     if made is some(request) {
       expect next == @now
       @log.push(request)
-      @now += settings.request_time + request.size * settings.address_time
+      @now += if request.outcome is :timed_out {
+        timeout
+      } else {
+        settings.request_time + request.size * settings.address_time
+      }
     } else {
       expect next > @now
       @now = min(next, end)

@@ -2,13 +2,14 @@
 // and makes each request that the library asks for.
 
 import ./barriers { Barriers }
+import ./contact { Contact }
 import ./layout { Layout }
 import ./planner { Costs, Wanted }
 import ./setup { Cost, Micros, Period, Problem, Range, Settings, Value }
 import ./slots { Slot }
 import ./spans { Span }
 import ./survey { DeviceMap, Survey }
-import ./troubles { Waits }
+import ./troubles { Probe, Troubles, Waits }
 
 // What `poll` returns if the device has no value that may be read.
 export const never_due = Int.max_value()
@@ -21,6 +22,11 @@ pub type Outcome =
   | refused
   // The device answered that the request is too long. That's checked before it's believed.
   | too_long
+  // No answer came in time.
+  | timed_out
+  // Anything else that isn't a verdict on the request, such as a bad checksum, a lost connection or
+  // a busy device. It's treated as a timeout.
+  | failed
 
 // How a value stands now. It may have words from an earlier read in any status.
 pub type Status =
@@ -30,6 +36,8 @@ pub type Status =
   | ok
   // The device refused it when it was asked for by itself. It's tried again now and then.
   | refused
+  // A request for it alone went unanswered, or the whole device is offline.
+  | no_answer
   // It's never requested, because it has an address that was declared unsafe.
   | unsafe
   // It's never requested, because it's longer than max_request_size.
@@ -52,6 +60,11 @@ pub type Device {
   // There's one for each of the layout's places.
   slots: List<Slot>,
   survey: Survey,
+  // Requests that went unanswered while the device was answering others. They're avoided as
+  // refusals are, but they're kept out of the survey, since they say nothing certain about any
+  // address.
+  silences: Troubles = Troubles { repeats_first: true },
+  contact: Contact = Contact.new(),
   has_just_probed: Bool = false,
   polled_at: Micros = 0,
 }
@@ -89,9 +102,11 @@ export fn Device.poll(edit self, now: Int, read_block: fn(u32, edit [u16]) -> Ou
   span = match step {
     :wait_until(later) => return later
     :read_values(request) | :probe(request) => request
+    :check =>
+      @contact.choose_check(@layout.places, @slots) else panic("a value was requested before")
   }
 
-  @has_just_probed = step is :probe(_)
+  if step is not :check { @has_just_probed = step is :probe(_) }
   @record(span, send(span, read_block), time)
   now
 }
@@ -120,45 +135,62 @@ fn Device.status(self, index: Size) -> Status {
   place = @layout.places[index]
   if @layout.unsafe.any(span => span.overlaps(place.span)) { return :unsafe }
   if not place.is_allowed() { return :oversized }
+  if @contact.is_offline() or @silences.has(place.span) { return :no_answer }
   if @survey.refusals.has(place.span) { return :refused }
   if @slots[index].sample is none { :waiting } else { :ok }
 }
 
-type Step = read_values(Span) | probe(Span) | wait_until(Int)
+type Step = read_values(Span) | probe(Span) | check | wait_until(Int)
 
 // Whatever has been due the longest goes first, so that nothing starves on a busy line. But probes
 // never take two turns running from values that are due.
 fn Device.next_step(self, now: Micros) -> Step {
   due = @due_values(now)
-  var next_at = due.oldest_at
+  probe = @next_probe()
 
-  if @survey.refusals.next_probe() is some(probe) {
-    has_turn = due.wanted.is_empty() or (probe.due_at < due.oldest_at and not @has_just_probed)
-    if probe.due_at <= now and has_turn { return :probe(probe.span) }
-    next_at = min(next_at, probe.due_at)
+  work_at = min(due.oldest_at, probe?.due_at else never_due)
+  next_at = max(work_at, @contact.paused_until(@waits.shortest))
+  if next_at > now { return :wait_until(next_at) }
+  if not @contact.is_answering() { return :check }
+
+  if probe is some(first) and first.due_at <= now {
+    is_older = first.due_at < due.oldest_at
+    if due.wanted.is_empty() or (is_older and not @has_just_probed) { return :probe(first.span) }
   }
 
-  if due.wanted.is_empty() { return :wait_until(next_at) }
   :read_values(planner.request_for(due.wanted, due.oldest, @costs))
+}
+
+// A refusal isn't searched while a part of it goes unanswered, since its probes would only time
+// out.
+fn Device.next_probe(self) -> Probe? {
+  of_refusal = @survey.refusals.next_probe(Barriers.new(@silences.barriers()))
+  of_silence = @silences.next_probe(Barriers.new([])) else return of_refusal
+  if of_refusal is some(probe) and probe.due_at <= of_silence.due_at { probe } else { of_silence }
 }
 
 // The values that are due, the index of the one that was due first, and when that was. If none is
 // due yet, it's when one will be.
 data Due { wanted: List<Wanted> = [], oldest: Size = 0, oldest_at: Int = never_due }
 
+const no_limit = 1 << 32
+
 // A value that has failed by itself is left out, since its probes ask for it.
 fn Device.due_values(self, now: Micros) -> Due {
-  barriers = Barriers.new(@survey.refusals.barriers())
-  too_long = @survey.refusals.shortest_too_long(@survey.longest_accepted())
+  barriers = Barriers.new(@survey.refusals.barriers() + @silences.barriers())
+  longest_accepted = @survey.longest_accepted()
+  too_long = min(
+    @survey.refusals.shortest_too_long(longest_accepted) else no_limit,
+    @silences.shortest_too_long(longest_accepted) else no_limit,
+  )
+
   var due = Due {}
   for index, place in @layout.places {
     var reach = min(place.reach, barriers.reach(place.span.start))
     if reach < place.span.end { continue }
 
     // A limit that was only inferred never stops a value from being asked for by itself.
-    if too_long is some(size) {
-      reach = min(reach, max(place.span.start + size - 1, place.span.end))
-    }
+    reach = min(reach, max(place.span.start + too_long - 1, place.span.end))
 
     due_at = @slots[index].due_at
     if due_at < due.oldest_at { (due.oldest, due.oldest_at) = (due.wanted.size, due_at) }
@@ -184,9 +216,22 @@ fn Device.record(edit self, span: Span, reply: Reply, now: Micros) {
     :ok => {
       @store(span, reply.words, now)
       @survey.note_accepted(span)
+      @silences.note_success(span)
+      @contact.note_answer()
     }
-    :refused | :too_long =>
+    :refused | :too_long => {
       @survey.note_refused(span, reply.outcome is :too_long, @layout, @waits, now)
+      @silences.drop_containing(span)
+      @contact.note_answer()
+    }
+    :timed_out | :failed => {
+      if @contact.is_answering() {
+        @silences.note_failure(span, false, @layout, @waits, now)
+        @silences.drop_explained_by_length(@survey.longest_accepted())
+      }
+
+      @contact.note_timeout(now)
+    }
   }
 }
 

@@ -22,7 +22,8 @@ pub data Settings {
   // What each address adds to a request.
   address_time: Int,
   // A request that keeps failing is tried again after as long as it has been failing, but no sooner
-  // and no later than these.
+  // and no later than these. A device that's offline is checked once every min_retry_wait, counting
+  // from the start of the last check, so make that several times the gateway's timeout.
   min_retry_wait: Int,
   max_retry_wait: Int,
 }

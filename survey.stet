@@ -37,7 +37,7 @@ pub data DeviceMap {
 
 pub type Survey {
   accepted: SpanSet,
-  pub readonly refusals: Troubles = Troubles {},
+  pub readonly refusals: Troubles = Troubles { repeats_first: false },
   // The longest request that was accepted, unless a part of it has been refused since.
   longest: Span? = none,
 }

@@ -5,6 +5,7 @@
 // between banks. Each failed request is narrowed by trying shorter ones, until no part can be left
 // off either end, and what remains is tried again now and then in case the device has changed.
 
+import ./barriers { Barriers }
 import ./layout { Layout }
 import ./setup { Micros, Period }
 import ./spans { Edge, Span }
@@ -33,8 +34,12 @@ pub data Trouble {
 // A request that's made to learn something, and the earliest time for it.
 pub data Probe { span: Span, due_at: Int }
 
-// No trouble contains another.
-pub data Troubles { items: List<Trouble> = [] }
+pub data Troubles {
+  // None of these contains another.
+  items: List<Trouble> = [],
+  // Whether a failure is repeated before it's searched, since it's most likely a stray one.
+  repeats_first: Bool,
+}
 
 pub fn Troubles.note_failure(
   edit self,
@@ -56,8 +61,12 @@ pub fn Troubles.note_failure(
     if larger.span.contains(span) { found.inherit(larger) }
   }
 
-  @items.retain(trouble => not trouble.span.contains(span))
+  @drop_containing(span)
   @items.push(found)
+}
+
+pub fn Troubles.drop_containing(edit self, span: Span) {
+  @items.retain(trouble => not trouble.span.contains(span))
 }
 
 pub fn Troubles.note_success(edit self, span: Span) {
@@ -99,9 +108,18 @@ pub fn Troubles.barriers(self) -> List<Span> {
   barriers
 }
 
-pub fn Troubles.next_probe(self) -> Probe? {
-  trouble = try @items.min_by(each => (each.due_at(), each.span.size()))
-  Probe { span: trouble.shorter_probe() else trouble.span, due_at: trouble.due_at() }
+// A trouble that includes one of the barriers waits until that has gone.
+pub fn Troubles.next_probe(self, barriers: Barriers) -> Probe? {
+  index = try @items.find_min_by(each => {
+    (barriers.blocks(each.span), each.due_at(), each.span.size())
+  })
+
+  trouble = @items[index]
+  if barriers.blocks(trouble.span) { return none }
+
+  is_repeat = @repeats_first and trouble.retry_at is none
+  span = if is_repeat { trouble.span } else { trouble.shorter_probe() else trouble.span }
+  Probe { span, due_at: trouble.due_at() }
 }
 
 fn Trouble.new(span: Span, take cuts: List<Edge>, now: Micros) -> Trouble {

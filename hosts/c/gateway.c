@@ -6,6 +6,7 @@
 
 #define COUNT(array) (sizeof(array) / sizeof *(array))
 #define SECOND INT64_C(1000000)
+#define TIMEOUT (SECOND / 4)
 
 static const poller_Settings settings = {
   .max_request_size = 125,
@@ -44,8 +45,13 @@ static poller_Outcome read_meter(void *context, uint32_t address, poller_Mutable
   meter->requests++;
   now += settings.request_time + (int64_t)words.size * settings.address_time;
 
-  // What the meter's manual leaves out. It gives the same error for all of them.
+  // What the meter's manual leaves out. It ignores a request for one address, and gives the same
+  // error for two others as for a long request.
   uint64_t end = address + words.size;
+  if (address <= 200 && 200 < end) {
+    now += TIMEOUT;
+    return poller_Outcome_timed_out;
+  }
   if (words.size > 40 || (address <= 15 && 15 < end) || (address <= 21 && 21 < end)) {
     return poller_Outcome_refused;
   }
@@ -75,6 +81,7 @@ static int print_readings(const poller_Device *device) {
     [poller_Status_waiting] = "waiting",
     [poller_Status_ok] = "ok",
     [poller_Status_refused] = "refused",
+    [poller_Status_no_answer] = "no answer",
     [poller_Status_unsafe] = "unsafe",
     [poller_Status_oversized] = "oversized",
   };

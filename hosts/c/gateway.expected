@@ -1,4 +1,4 @@
-291 requests in a minute
+294 requests in a minute
 value 1: ok, 1000 ms old: 1000 1001
 value 2: ok, 1000 ms old: 1002 1003
 value 3: ok, 1000 ms old: 1010
@@ -10,13 +10,12 @@ value 8: ok, 9885 ms old: 1100 1101 1102 1103
 value 9: ok, 9885 ms old: 1115 1116 1117 1118
 value 10: ok, 9885 ms old: 1130 1131 1132 1133
 value 11: ok, 9826 ms old: 1145 1146 1147 1148
-value 12: ok, 9797 ms old: 1200
+value 12: no answer
 accepts 0-14
 accepts 20-20
 accepts 22-23
 accepts 32-32
 accepts 100-148
-accepts 200-200
 refuses 15-15: forbidden
 refuses 21-21: forbidden
 refuses 104-144: too long
