@@ -58,7 +58,14 @@ pub fn Equipment.answer(self, address: Int, size: Int) -> Outcome {
   :ok
 }
 
-pub data Bench { device: Device, equipment: Equipment, now: Int = 0, log: List<Request> = [] }
+pub data Bench {
+  device: Device,
+  equipment: Equipment,
+  // The next requests end like this, last first, whatever the equipment would have said.
+  forced: List<Outcome> = [],
+  now: Int = 0,
+  log: List<Request> = [],
+}
 
 pub fn Bench.new(
   values: [Value],
@@ -77,7 +84,7 @@ pub fn Bench.run(edit self, duration: Int) -> List<(Int, Int)> {
     next = @device.poll(@now, (address, edit words) => {
       // It fills the buffer even if it fails, as a careless driver might.
       for offset in 0..words.size { words[offset] = word_at(address + offset, @log.size) }
-      outcome = @equipment.answer(address, words.size)
+      outcome = @forced.pop() else @equipment.answer(address, words.size)
       made = Request { address, size: words.size, at: @now, outcome }
       outcome
     })

@@ -91,3 +91,11 @@ test "a silent value that comes back is read with its neighbors again" {
   _ = bench.run(5 * second)
   expect bench.run(second) == [(0, 3)]
 }
+
+test "a refusal that can no longer be checked stops splitting requests" {
+  var bench = Bench(row(8))
+  bench.forced = [:refused]
+  bench.equipment.silent_holes = [7]
+  _ = bench.run(2 * second)
+  expect bench.run(second) == [(0, 7)] and bench.device.map().refused == []
+}

@@ -225,14 +225,19 @@ fn Device.record(edit self, span: Span, reply: Reply, now: Micros) {
       @contact.note_answer()
     }
     :timed_out | :failed => {
-      if @contact.is_answering() {
-        @silences.note_failure(span, false, @layout, @waits, now)
-        @silences.drop_explained_by_length(@survey.longest_accepted())
-      }
-
+      if @contact.is_answering() { @note_silence(span, now) }
       @contact.note_timeout(now)
     }
   }
+}
+
+fn Device.note_silence(edit self, span: Span, now: Micros) {
+  is_repeat = @silences.has(span)
+  @silences.note_failure(span, false, @layout, @waits, now)
+  @silences.drop_explained_by_length(@survey.longest_accepted())
+
+  is_explained = not @silences.has(span)
+  if is_repeat or is_explained { @survey.forget_refusals_around(span) }
 }
 
 // A value that lay in a gap is refreshed too, though it wasn't due.

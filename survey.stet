@@ -68,6 +68,10 @@ pub fn Survey.note_refused(
   @refusals.drop_explained_by_length(@longest_accepted())
 }
 
+// A refusal that includes a request that's never answered can't be searched or checked, so it would
+// shape the requests for ever, whether or not it still held.
+pub fn Survey.forget_refusals_around(edit self, silent: Span) { @refusals.drop_containing(silent) }
+
 pub fn Survey.map(self) -> DeviceMap {
   longest_accepted = @longest_accepted()
   var refused = @refusals.items.map(trouble => {

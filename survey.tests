@@ -92,3 +92,13 @@ test "the map follows an address that goes and comes back" {
   _ = bench.run(5 * second)
   expect bench.device.map().accepted == [range(0, 4)] and bench.device.map().refused == []
 }
+
+test "a hole that opens inside the example of a limit doesn't keep that limit alive" {
+  var bench = Bench(row(12, step: 5), Equipment { max_size: 12 })
+  _ = bench.run(2 * second)
+  example = bench.device.map().refused[0].range
+  bench.equipment = Equipment { holes: [example.last - each(1, 2)] }
+  _ = bench.run(7 * second)
+  expect bench.device.map().shortest_too_long is none
+  expect bench.run(second).size == 2
+}

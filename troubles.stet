@@ -29,6 +29,8 @@ pub data Trouble {
   was_called_too_long: Bool = false,
   // This is set once the very same request has failed twice.
   retry_at: Int? = none,
+  // Parts that were accepted once, and are to be tried again since a retry has failed.
+  parts_to_recheck: List<Span> = [],
 }
 
 // A request that's made to learn something, and the earliest time for it.
@@ -50,15 +52,14 @@ pub fn Troubles.note_failure(
   now: Micros,
 ) {
   if edit @items.first_where(trouble => trouble.span == span) is some(same) {
-    same.retry_at = now + (now - same.first_failed_at).clamp(waits.shortest, waits.longest)
-    same.was_called_too_long = was_called_too_long
+    same.note_repeat(was_called_too_long, waits, now)
     return
   }
 
   var found = Trouble.new(span, layout.cuts_in(span), now)
   found.was_called_too_long = was_called_too_long
   for larger in @items {
-    if larger.span.contains(span) { found.inherit(larger) }
+    if larger.span.contains(span) and not larger.is_settled() { found.inherit(larger) }
   }
 
   @drop_containing(span)
@@ -117,9 +118,7 @@ pub fn Troubles.next_probe(self, barriers: Barriers) -> Probe? {
   trouble = @items[index]
   if barriers.blocks(trouble.span) { return none }
 
-  is_repeat = @repeats_first and trouble.retry_at is none
-  span = if is_repeat { trouble.span } else { trouble.shorter_probe() else trouble.span }
-  Probe { span, due_at: trouble.due_at() }
+  Probe { span: trouble.probe(@repeats_first), due_at: trouble.due_at() }
 }
 
 fn Trouble.new(span: Span, take cuts: List<Edge>, now: Micros) -> Trouble {
@@ -143,15 +142,35 @@ fn Trouble.inherit(edit self, larger: Trouble) {
   if larger.good_until < @span.end { @good_until = max(@good_until, larger.good_until) }
   if larger.good_from > @span.start { @good_from = min(@good_from, larger.good_from) }
 
-  if not larger.is_settled() {
-    @queued_at = min(@queued_at, larger.queued_at)
-    for fence in larger.fences { @fences.push_unique(fence) }
+  @queued_at = min(@queued_at, larger.queued_at)
+  for fence in larger.fences { @fences.push_unique(fence) }
+}
+
+fn Trouble.note_repeat(edit self, was_called_too_long: Bool, waits: Waits, now: Micros) {
+  // If a hole had opened inside the example of a length limit, retries would seem to confirm the
+  // limit for ever. So the span has to pass again without its first piece, and without its last.
+  if @is_settled() and @cuts.size >= 2 {
+    @queued_at = now
+    @parts_to_recheck = [
+      Span { start: @span.start, end: @cuts[@cuts.size - 1] },
+      Span { start: @cuts[0], end: @span.end },
+    ]
   }
+
+  @retry_at = now + (now - @first_failed_at).clamp(waits.shortest, waits.longest)
+  @was_called_too_long = was_called_too_long
 }
 
 fn Trouble.note_accepted(edit self, accepted: Span) {
   if accepted.start <= @span.start { @good_until = max(@good_until, accepted.end) }
   if accepted.end >= @span.end { @good_from = min(@good_from, accepted.start) }
+  @parts_to_recheck.retain(part => not accepted.contains(part))
+}
+
+fn Trouble.probe(self, repeats_first: Bool) -> Span {
+  if repeats_first and @retry_at is none { return @span }
+  if @parts_to_recheck.first() is some(part) { return part }
+  @shorter_probe() else @span
 }
 
 // Searches by halves for the shortest start of the span that fails, and then for the shortest end
@@ -179,5 +198,6 @@ pub fn Trouble.shows_length_limit(self, longest_accepted: Int) -> Bool {
 }
 
 fn Trouble.due_at(self) -> Int {
-  if @retry_at is some(time) and @is_settled() { time } else { @queued_at }
+  is_resting = @is_settled() and @parts_to_recheck.is_empty()
+  if is_resting and @retry_at is some(time) { time } else { @queued_at }
 }

@@ -1,0 +1,240 @@
+// Checks the rules in NOTES.md on generated equipment. Each is judged from the log of requests and
+// from what the equipment would answer, and calls nothing inside the library.
+
+import random
+import ./bench { Bench, Equipment, Request, second, settings, value, word_at }
+import ./poller { Outcome }
+import ./setup { Range, Value }
+
+data Site { values: List<Value>, unsafe: List<Range>, equipment: Equipment }
+
+fn addresses(edit rng: random.Rng, most: Int, end: Int) -> List<Int> {
+  List.filled_by(rng.below(most + 1), _ => rng.below(end))
+}
+
+fn equipment_for(edit rng: random.Rng, end: Int) -> Equipment {
+  Equipment {
+    holes: addresses(edit rng, 5, end),
+    bank_starts: addresses(edit rng, 2, end),
+    max_size: if rng.below(2) == 0 { 125 } else { 1 + rng.below(40) },
+    says_too_long: rng.below(2) == 0,
+    silent_holes: addresses(edit rng, 2, end),
+    silent_above: if rng.below(4) > 0 { 125 } else { 1 + rng.below(40) },
+  }
+}
+
+// The values are in order of address.
+fn site_for(edit rng: random.Rng, has_one_period: Bool) -> Site {
+  var values = List<Value>(), end = 0
+  for _ in 0..=rng.below(16) {
+    address = end + [0, 0, 0, 1, 3, 12, 30][rng.below(7)]
+    size = 1 + rng.below(4)
+    period = if has_one_period { second } else { second * (1 + rng.below(3)) }
+    values.push(value(address, u16(size), period))
+    end = address + size
+  }
+
+  unsafe = addresses(edit rng, 2, end).map(at => Range { first: u32(at), last: u32(at + at % 3) })
+  Site { values, unsafe, equipment: equipment_for(edit rng, end) }
+}
+
+fn is_safe(site: Site, address: Int, size: Int) -> Bool {
+  site.unsafe.all(range => range.last < address or address + size <= range.first)
+}
+
+fn can_deliver(site: Site, address: Int, size: Int) -> Bool {
+  is_safe(site, address, size) and site.equipment.answer(address, size) is :ok
+}
+
+fn expect_allowed_requests(site: Site, log: [Request]) {
+  for request in log {
+    expect 1 <= request.size <= settings.max_request_size
+    expect is_safe(site, request.address, request.size)
+    for one in site.values {
+      for offset in 1..one.size {
+        expect request.touches(one.address + offset) == request.touches(one.address)
+      }
+    }
+  }
+}
+
+fn expect_true_readings(site: Site, bench: Bench) {
+  for one in site.values {
+    reading = bench.device.reading(one.id, bench.now)
+    latest = bench.log.find_last_where(request => {
+      request.outcome is :ok and request.touches(one.address)
+    })
+
+    if latest is some(number) {
+      expect reading.words == List.filled_by(one.size, i => word_at(one.address + i, number))
+      expect reading.age == bench.now - bench.log[number].at
+    } else {
+      expect reading.words.is_empty() and reading.age is none
+    }
+  }
+}
+
+fn expect_true_map(bench: Bench) {
+  map = bench.device.map()
+  for range in map.accepted {
+    for address in Int(range.first)..=range.last {
+      expect bench.log.any(request => request.outcome is :ok and request.touches(address))
+    }
+  }
+
+  for refusal in map.refused {
+    range = refusal.range
+    number = bench.log.find_last_where(request => {
+      request.outcome is :refused | :too_long
+        and (request.address, request.address + request.size - 1)
+          == (Int(range.first), Int(range.last))
+    }) else panic("{range} was never refused")
+
+    expect not bench.log[number..].any(request => {
+      request.outcome is :ok and request.touches(range.first) and request.touches(range.last)
+    })
+  }
+}
+
+// The least time in which someone who knew the equipment could read all that it can deliver.
+fn least_round_time(site: Site) -> Int {
+  values = site.values.filter(one => can_deliver(site, one.address, one.size))
+  var least: List<Int> = [0]
+  for last, final in values {
+    var times = List<Int>()
+    for first in 0..=last {
+      size = Int(final.address) + final.size - values[first].address
+      if can_deliver(site, values[first].address, size) {
+        times.push(least[first] + settings.request_time + size * settings.address_time)
+      }
+    }
+
+    least.push(times.min() else panic("the value can be read alone"))
+  }
+
+  least[values.size]
+}
+
+test "whatever the device answers, requests are safe, and readings and the map are true" (
+  seed: Int,
+  outcomes: List<Outcome>,
+) {
+  var rng = random.new(seed)
+  site = site_for(edit rng, has_one_period: false)
+  var bench = Bench(site.values, site.equipment, site.unsafe)
+  for _ in 0..8 {
+    bench.forced = outcomes.first_items(rng.below(20))
+    _ = bench.run(rng.below(4 * second))
+    expect_true_readings(site, bench)
+    expect_true_map(bench)
+    bench.equipment = equipment_for(edit rng, 100)
+  }
+
+  expect_allowed_requests(site, bench.log)
+}
+
+// Polls other equipment that also answers at random, and then the site's own for long enough to
+// have retried everything and learned it.
+fn settled_bench(edit rng: random.Rng, site: Site) -> Bench {
+  var bench = Bench(site.values, equipment_for(edit rng, 100), site.unsafe)
+  bench.forced = List.filled_by(rng.below(30), _ => Outcome.all[rng.below(Outcome.all.size)])
+  _ = bench.run(rng.below(2) * 6 * second)
+
+  (bench.forced, bench.equipment) = ([], site.equipment)
+  _ = bench.run(120 * second - bench.now)
+  bench
+}
+
+test "every value that the device can deliver is read in each of its periods" (seed: Int) {
+  var rng = random.new(seed)
+  site = site_for(edit rng, has_one_period: false)
+  var bench = settled_bench(edit rng, site)
+  earlier = bench.log.size
+  _ = bench.run(180 * second - bench.now)
+
+  for one in site.values {
+    if not can_deliver(site, one.address, one.size) {
+      expect bench.status(one.id) is :refused | :no_answer | :unsafe
+      continue
+    }
+
+    reads = bench.log[earlier..].filter(each => each.outcome is :ok and each.touches(one.address))
+    for start in 120 * second..180 * second by one.period {
+      expect reads.any(request => start <= request.at < start + one.period)
+    }
+
+    expect bench.status(one.id) == :ok
+  }
+}
+
+test "once it has learned, a round is as quick as if the manual had been right" (seed: Int) {
+  expect_to_learn_site(seed)
+}
+
+test "an old refusal that's now too long to be answered isn't retried without end" {
+  expect_to_learn_site(8_192_256)
+}
+
+fn expect_to_learn_site(seed: Int) {
+  var rng = random.new(seed)
+  site = site_for(edit rng, has_one_period: true)
+  var bench = settled_bench(edit rng, site)
+
+  // Some rounds also have retries, so this takes the usual one.
+  var times = List<Int>()
+  for _ in 0..21 {
+    requests = bench.run(second)
+    times.push(requests.sum(request => settings.request_time + request.1 * settings.address_time))
+  }
+
+  expect times.sorted()[10] == least_round_time(site)
+
+  expect_true_map(bench)
+
+  // A device that now ignores every value keeps the map that its last answers gave it.
+  answers = site.values.any(one => {
+    is_safe(site, one.address, one.size)
+      and site.equipment.answer(one.address, one.size) != :timed_out
+  })
+
+  if not answers { return }
+
+  map = bench.device.map()
+  for refusal in map.refused {
+    if refusal.finding is :forbidden { expect site.equipment.holes.has(refusal.range.first) }
+  }
+
+  if map.shortest_too_long is some(size) {
+    expect size > min(site.equipment.max_size, site.equipment.silent_above)
+  }
+}
+
+test "a line that loses one reply in ten starves no value, and forbids nothing" (seed: Int) {
+  var rng = random.new(seed)
+  site = site_for(edit rng, has_one_period: true)
+  var bench = Bench(site.values)
+  bench.forced = List.filled_by(3000, _ => if rng.below(10) == 0 { :timed_out } else { :ok })
+  _ = bench.run(60 * second)
+
+  expect bench.device.map().refused == []
+  for one in site.values {
+    var read_at = 0, ask_by = 2 * second, timeouts = 0
+    for request in bench.log {
+      expect request.at <= ask_by
+      if request.touches(one.address) {
+        if request.outcome is :ok { read_at = request.at }
+
+        // A value that's lost by itself waits no longer than it has been failing.
+        is_lost_alone = request.outcome is :timed_out and request.size == one.size
+        wait = if is_lost_alone { max(settings.min_retry_wait, request.at - read_at) } else { 0 }
+        ask_by = request.at + wait + 2 * second
+      }
+
+      // Three timeouts running pause the whole device.
+      timeouts = if request.outcome is :ok { 0 } else { timeouts + 1 }
+      if timeouts >= 3 { ask_by += settings.min_retry_wait }
+    }
+
+    expect bench.now <= ask_by
+  }
+}
