@@ -16,14 +16,60 @@ pub data Place {
 pub fn Place.is_allowed(self) -> Bool { @span.end <= @reach }
 
 pub type Layout {
-  // These are in order of address, and don't overlap.
   pub readonly places: List<Place>,
   pub readonly unsafe: List<Span>,
   pub readonly max_size: u16,
   index_by_id: Map<u32, Size>,
 }
+  claim are_in_order(@places)
+  claim every place in @places {
+    is_safe_to(place.span.start, place.reach, @unsafe, @max_size)
+  }
+  claim every _, index in @index_by_id { index < @places.size }
+
+spec fn are_in_order(places: [Place]) -> Bool {
+  every later in 0..places.size {
+    every earlier in 0..later { places[earlier].span.end <= places[later].span.start }
+  }
+}
+
+spec fn is_safe_to(start: Int, end: Int, unsafe: [Span], max_size: Int) -> Bool {
+  end - start <= max_size and every span in unsafe { span.end <= start or end <= span.start }
+}
+
+// Whether a request can start or end here without splitting a value.
+pub spec fn Layout.is_between_values(self, edge: Int) -> Bool {
+  every place in @places { edge <= place.span.start or place.span.end <= edge }
+}
+
+// Whether a request is safe, fits the protocol, and splits no value.
+pub spec fn Layout.permits(self, request: Span) -> Bool {
+  is_safe_to(request.start, request.end, @unsafe, @max_size)
+    and @is_between_values(request.start)
+    and @is_between_values(request.end)
+}
+
+// Whether it holds these tables.
+pub spec fn Layout.describes(self, values: [Value], unsafe_ranges: [Range]) -> Bool {
+  (every value in values { is_placed(value, @places, @index_by_id) })
+    and @unsafe.size == unsafe_ranges.size
+    and every index, range in unsafe_ranges {
+      @unsafe[index].start == range.first and @unsafe[index].end == range.last + 1
+    }
+}
+
+spec fn is_placed(value: Value, places: [Place], index_by_id: Map<u32, Size>) -> Bool {
+  index_by_id.get(value.id) is some(index)
+    and index < places.size
+    and places[index].span.start == value.address
+    and places[index].span.end == value.address + value.size
+}
 
 pub fn Layout.new(values: [Value], unsafe_ranges: [Range], max_size: u16) -> Layout fails Problem {
+  claim if succeeds {
+    result.describes(values, unsafe_ranges) and result.max_size == max_size
+  }
+
   if max_size == 0 { fail :bad_settings }
 
   var unsafe = List<Span>()
@@ -55,6 +101,10 @@ pub fn Layout.find(self, id: u32) -> Size? { @index_by_id.get(id) }
 // Returns the edges inside a request where it could be cut without splitting a value, in order.
 // A gap is only cut once it has been singled out, since it may hold values that nobody declared.
 pub fn Layout.cuts_in(self, request: Span) -> List<Edge> {
+  claim every cut in result {
+    request.start < cut < request.end and @is_between_values(cut)
+  }
+
   var cuts = List<Edge>(), has_values = false
   for place in @places {
     if not place.span.overlaps(request) { continue }
@@ -75,6 +125,8 @@ pub fn Layout.cuts_in(self, request: Span) -> List<Edge> {
 }
 
 fn safe_reach(start: Edge, unsafe: [Span], max_size: u16) -> Int {
+  claim is_safe_to(start, result, unsafe, max_size)
+
   var reach = start + max_size
   for span in unsafe {
     if span.end > start { reach = min(reach, span.start) }

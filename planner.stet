@@ -13,6 +13,8 @@ pub data Wanted { span: Span, reach: Int } where span.end <= reach
 // never decrease.
 pub fn request_for(wanted: [Wanted], first_needed: Size, costs: Costs) -> Span {
   require first_needed < wanted.size
+  claim any one in wanted { one.span.start == result.start and result.end <= one.reach }
+  claim any one in wanted { one.span.end == result.end }
 
   lasts = quickest_groups(wanted, costs)
   var first = 0
@@ -24,6 +26,11 @@ pub fn request_for(wanted: [Wanted], first_needed: Size, costs: Costs) -> Span {
 // those after it. Taking the longest request each time wouldn't do, since it can pay for a gap
 // where a request had to end anyway.
 fn quickest_groups(wanted: [Wanted], costs: Costs) -> List<Int> {
+  claim result.size == wanted.size
+  claim every first, last in result {
+    first <= last < wanted.size and wanted[last].span.end <= wanted[first].reach
+  }
+
   var lasts = List.filled(wanted.size, 0)
   var time_from = List.filled(wanted.size + 1, i128(0))
 

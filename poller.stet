@@ -68,9 +68,16 @@ pub type Device {
   has_just_probed: Bool = false,
   polled_at: Micros = 0,
 }
+  claim @slots.size == @layout.places.size
+  claim @survey.refusals.fit(@layout) and @silences.fit(@layout)
+  claim every method { identical(@layout, old @layout) }
 
 // Sets up a device. The tables are copied, and may be in any order.
 export fn Device.new(settings: Settings, values: [Value], unsafe: [Range]) -> Device fails Problem {
+  claim if succeeds {
+    result.layout.describes(values, unsafe) and result.layout.max_size == settings.max_request_size
+  }
+
   request = Cost.of(settings.request_time) else fail :bad_settings
   address = Cost.of(settings.address_time) else fail :bad_settings
   shortest = Period.of(settings.min_retry_wait) else fail :bad_settings
@@ -95,6 +102,10 @@ export fn Device.new(settings: Settings, values: [Value], unsafe: [Range]) -> De
 // It mustn't use this device.
 export fn Device.poll(edit self, now: Int, read_block: fn(u32, edit [u16]) -> Outcome) -> Int
     fails Problem {
+  // No request has an unsafe address, takes part of a value, or is too long for the protocol.
+  claim before send(span, _) { (old @layout).permits(span) }
+  claim send.calls.size <= 1
+
   time = @checked_time(now)
   @polled_at = time
 
@@ -145,6 +156,8 @@ type Step = read_values(Span) | probe(Span) | check | wait_until(Int)
 // Whatever has been due the longest goes first, so that nothing starves on a busy line. But probes
 // never take two turns running from values that are due.
 fn Device.next_step(self, now: Micros) -> Step {
+  claim if result is :read_values(span) | :probe(span) { @layout.permits(span) }
+
   due = @due_values(now)
   probe = @next_probe()
 
@@ -164,6 +177,8 @@ fn Device.next_step(self, now: Micros) -> Step {
 // A refusal isn't searched while a part of it goes unanswered, since its probes would only time
 // out.
 fn Device.next_probe(self) -> Probe? {
+  claim if result is some(probe) { @layout.permits(probe.span) }
+
   of_refusal = @survey.refusals.next_probe(Barriers.new(@silences.barriers()))
   of_silence = @silences.next_probe(Barriers.new([])) else return of_refusal
   if of_refusal is some(probe) and probe.due_at <= of_silence.due_at { probe } else { of_silence }
@@ -177,6 +192,10 @@ const no_limit = 1 << 32
 
 // A value that has failed by itself is left out, since its probes ask for it.
 fn Device.due_values(self, now: Micros) -> Due {
+  claim every one in result.wanted {
+    any place in @layout.places { place.span == one.span and one.reach <= place.reach }
+  }
+
   barriers = Barriers.new(@survey.refusals.barriers() + @silences.barriers())
   longest_accepted = @survey.longest_accepted()
   too_long = min(
@@ -212,6 +231,8 @@ fn send(span: Span, read_block: fn(u32, edit [u16]) -> Outcome) -> Reply {
 
 // The values of a request that fails stay due, and are asked for again in smaller requests.
 fn Device.record(edit self, span: Span, reply: Reply, now: Micros) {
+  proved require @layout.permits(span)
+
   match reply.outcome {
     :ok => {
       @store(span, reply.words, now)
@@ -232,6 +253,8 @@ fn Device.record(edit self, span: Span, reply: Reply, now: Micros) {
 }
 
 fn Device.note_silence(edit self, span: Span, now: Micros) {
+  proved require @layout.permits(span)
+
   is_repeat = @silences.has(span)
   @silences.note_failure(span, false, @layout, @waits, now)
   @silences.drop_explained_by_length(@survey.longest_accepted())

@@ -43,6 +43,19 @@ pub data Troubles {
   repeats_first: Bool,
 }
 
+// Whether every probe that these could lead to is permitted.
+pub spec fn Troubles.fit(self, layout: Layout) -> Bool {
+  every trouble in @items { trouble.fits(layout) }
+}
+
+spec fn Trouble.fits(self, layout: Layout) -> Bool {
+  layout.permits(@span)
+    and (every cut in @cuts {
+      @span.start < cut < @span.end and layout.is_between_values(cut)
+    })
+    and every part in @parts_to_recheck { layout.permits(part) }
+}
+
 pub fn Troubles.note_failure(
   edit self,
   span: Span,
@@ -51,6 +64,8 @@ pub fn Troubles.note_failure(
   waits: Waits,
   now: Micros,
 ) {
+  claim if (old self).fit(layout) and layout.permits(span) { @fit(layout) }
+
   if edit @items.first_where(trouble => trouble.span == span) is some(same) {
     same.note_repeat(was_called_too_long, waits, now)
     return
