@@ -6,7 +6,7 @@ import ./contact { Contact }
 import ./layout { Layout }
 import ./planner { Costs, Wanted }
 import ./setup { Cost, Micros, Period, Problem, Range, Settings, Value }
-import ./slots { Slot }
+import ./slots { Sample, Slot }
 import ./spans { Span }
 import ./survey { DeviceMap, Survey }
 import ./troubles { Probe, Troubles, Waits }
@@ -78,6 +78,15 @@ export fn Device.new(settings: Settings, values: [Value], unsafe: [Range]) -> De
     result.layout.describes(values, unsafe) and result.layout.max_size == settings.max_request_size
   }
 
+  claim if succeeds {
+    every slot in result.slots { slot.sample is none }
+  }
+
+  claim if succeeds {
+    result.survey.refusals.items.is_empty()
+      and every address: Int { not result.survey.accepts(address) }
+  }
+
   request = Cost.of(settings.request_time) else fail :bad_settings
   address = Cost.of(settings.address_time) else fail :bad_settings
   shortest = Period.of(settings.min_retry_wait) else fail :bad_settings
@@ -106,6 +115,43 @@ export fn Device.poll(edit self, now: Int, read_block: fn(u32, edit [u16]) -> Ou
   claim before send(span, _) { (old @layout).permits(span) }
   claim send.calls.size <= 1
 
+  // A reading changes only to words that this call's request returned, and is dated by it.
+  claim every index, place in @layout.places {
+    @slots[index].sample == (old @slots)[index].sample or any send(span, _) returned reply {
+      reply.outcome is :ok
+        and is_sample_from(@slots[index].sample, place.span, span, reply.words, now)
+    }
+  }
+
+  // A successful request refreshes every value in it.
+  claim every send(span, _) returned reply {
+    every index, place in @layout.places {
+      if reply.outcome is :ok and span.contains(place.span) {
+        is_sample_from(@slots[index].sample, place.span, span, reply.words, now)
+      }
+    }
+  }
+
+  // Without an answer from the device, nothing is added to its map or confirmed there.
+  claim if every send(_, _) returned reply { reply.outcome is :timed_out | :failed } {
+    @survey.has_nothing_beyond(old @survey)
+  }
+
+  // The map gains a refusal, or an accepted address, only by the device's own answer.
+  claim every trouble in @survey.refusals.items {
+    (old @survey).refusals.has(trouble.span) or any send(span, _) returned reply {
+      span == trouble.span and reply.outcome is :refused | :too_long
+    }
+  }
+
+  claim every address: Int {
+    not @survey.accepts(address)
+      or (old @survey).accepts(address)
+      or any send(span, _) returned reply {
+        span.start <= address < span.end and reply.outcome is :ok
+      }
+  }
+
   time = @checked_time(now)
   @polled_at = time
 
@@ -122,8 +168,33 @@ export fn Device.poll(edit self, now: Int, read_block: fn(u32, edit [u16]) -> Ou
   now
 }
 
+// Whether a sample is a value's whole share of a request's words, and has that request's time.
+spec fn is_sample_from(
+  sample: Sample?,
+  value: Span,
+  request: Span,
+  words: [u16],
+  now: Int,
+) -> Bool {
+  request.start <= value.start
+    and value.end <= request.end
+    and words.size == request.end - request.start
+    and sample is some(kept)
+    and kept.read_at == now
+    and kept.words == words[value.start - request.start..value.end - request.start]
+}
+
 // Returns a value's latest reading, without making a request.
 export fn Device.reading(self, id: u32, now: Int) -> Reading fails Problem {
+  claim succeeds == (@polled_at <= now <= setup.max_time and @layout.find(id) is not none)
+  claim if succeeds and @layout.find(id) is some(index) {
+    match @slots[index].sample {
+      some(sample) =>
+        result.words == sample.words and result.age is some(age) and age == now - sample.read_at
+      none => result.words.is_empty() and result.age is none
+    }
+  }
+
   time = @checked_time(now)
   index = @layout.find(id) else fail :unknown_id(id)
   status = @status(index)
@@ -231,7 +302,27 @@ fn send(span: Span, read_block: fn(u32, edit [u16]) -> Outcome) -> Reply {
 
 // The values of a request that fails stay due, and are asked for again in smaller requests.
 fn Device.record(edit self, span: Span, reply: Reply, now: Micros) {
-  proved require @layout.permits(span)
+  proved require @layout.permits(span) and reply.words.size == span.size()
+  claim every index, place in @layout.places {
+    if reply.outcome is :ok and span.contains(place.span) {
+      is_sample_from(@slots[index].sample, place.span, span, reply.words, now)
+    } else {
+      @slots[index].sample == (old @slots)[index].sample
+    }
+  }
+
+  claim every trouble in @survey.refusals.items {
+    (old @survey).refusals.has(trouble.span)
+      or (span == trouble.span and reply.outcome is :refused | :too_long)
+  }
+
+  claim every address: Int {
+    not @survey.accepts(address)
+      or (old @survey).accepts(address)
+      or (span.start <= address < span.end and reply.outcome is :ok)
+  }
+
+  claim if reply.outcome is :timed_out | :failed { @survey.has_nothing_beyond(old @survey) }
 
   match reply.outcome {
     :ok => {
@@ -265,6 +356,15 @@ fn Device.note_silence(edit self, span: Span, now: Micros) {
 
 // A value that lay in a gap is refreshed too, though it wasn't due.
 fn Device.store(edit self, span: Span, words: [u16], now: Micros) {
+  require words.size == span.size()
+  claim every index, place in @layout.places {
+    if span.contains(place.span) {
+      is_sample_from(@slots[index].sample, place.span, span, words, now)
+    } else {
+      @slots[index].sample == (old @slots)[index].sample
+    }
+  }
+
   for index, place in @layout.places {
     if span.contains(place.span) {
       offset = place.span.start - span.start

@@ -85,4 +85,8 @@ pub fn Range.span(self) -> Span? {
   Span { start: @first, end: Int(@last) + 1 }
 }
 
-pub fn range_of(span: Span) -> Range { Range { first: u32(span.start), last: u32(span.end - 1) } }
+pub fn range_of(span: Span) -> Range {
+  claim result.first == span.start and result.last == span.end - 1
+
+  Range { first: u32(span.start), last: u32(span.end - 1) }
+}

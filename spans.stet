@@ -15,11 +15,27 @@ pub fn Span.overlaps(self, other: Span) -> Bool { @start < other.end and other.s
 // A set of addresses. Its spans are in order, with a gap between each and the next.
 pub type SpanSet { pub readonly spans: List<Span> = [] }
 
+pub spec fn SpanSet.has(self, address: Int) -> Bool { covers(@spans, address) }
+
+spec fn covers(spans: [Span], address: Int) -> Bool {
+  any span in spans { span.start <= address < span.end }
+}
+
 pub fn SpanSet.new() -> SpanSet { SpanSet {} }
 
 pub fn SpanSet.add(edit self, added: Span) {
+  claim every address: Int {
+    @has(address) == ((old self).has(address) or added.start <= address < added.end)
+  }
+
   var merged = added, apart = List<Span>()
-  for span in @spans {
+  for index, span in @spans {
+    invariant merged.contains(added)
+    invariant every address: Int {
+      (covers(apart, address) or merged.start <= address < merged.end)
+        == (covers(@spans[..index], address) or added.start <= address < added.end)
+    }
+
     if span.end < added.start or added.end < span.start {
       apart.push(span)
     } else {
@@ -32,6 +48,10 @@ pub fn SpanSet.add(edit self, added: Span) {
 }
 
 pub fn SpanSet.remove(edit self, removed: Span) {
+  claim every address: Int {
+    @has(address) == ((old self).has(address) and not removed.start <= address < removed.end)
+  }
+
   var kept = List<Span>()
   for span in @spans {
     if span.start < removed.start {

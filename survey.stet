@@ -42,6 +42,15 @@ pub type Survey {
   longest: Span? = none,
 }
 
+pub spec fn Survey.accepts(self, address: Int) -> Bool { @accepted.has(address) }
+
+// Whether it differs from an earlier survey only by having forgotten some refusals.
+pub spec fn Survey.has_nothing_beyond(self, earlier: Survey) -> Bool {
+  @accepted.spans == earlier.accepted.spans
+    and @longest == earlier.longest
+    and every trouble in @refusals.items { earlier.refusals.items.has(trouble) }
+}
+
 pub fn Survey.new() -> Survey { Survey { accepted: SpanSet.new() } }
 
 pub fn Survey.longest_accepted(self) -> Int {
@@ -73,6 +82,17 @@ pub fn Survey.note_refused(
 pub fn Survey.forget_refusals_around(edit self, silent: Span) { @refusals.drop_containing(silent) }
 
 pub fn Survey.map(self) -> DeviceMap {
+  claim every refusal in result.refused {
+    any trouble in @refusals.items {
+      refusal.range == range_of(trouble.span)
+        and refusal.finding == finding(trouble, @longest_accepted())
+    }
+  }
+
+  claim every range in result.accepted {
+    every address in Int(range.first)..=range.last { @accepts(address) }
+  }
+
   longest_accepted = @longest_accepted()
   var refused = @refusals.items.map(trouble => {
     Refusal { range: range_of(trouble.span), finding: finding(trouble, longest_accepted) }
