@@ -34,6 +34,8 @@ pub fn Contact.paused_until(self, wait: Period) -> Int {
 // Every other check is of the value that was read last, as the likeliest to be answered. The rest
 // take the values in turn, in case that one has gone bad.
 pub fn Contact.choose_check(edit self, places: [Place], slots: [Slot]) -> Span? {
+  require slots.size == places.size
+
   latest = latest_read(places, slots)
   if @timeouts % 2 == 1 and latest is not none { return latest }
 
@@ -52,6 +54,8 @@ pub fn Contact.note_timeout(edit self, now: Micros) {
 }
 
 fn latest_read(places: [Place], slots: [Slot]) -> Span? {
+  require slots.size == places.size
+
   var latest: Span? = none, latest_at = -1
   for index, place in places {
     if place.is_allowed() and slots[index].sample is some(sample) and sample.read_at > latest_at {

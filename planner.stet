@@ -1,24 +1,31 @@
 // Groups the values that are due into the requests that take the least time.
 
 import ./setup { Cost }
-import ./spans { Span }
+import ./spans { Edge, Span }
 
 pub data Costs { request: Cost, address: Cost }
 
 // A value that's due, and the farthest end of a request that starts with it.
 pub data Wanted { span: Span, reach: Int } where span.end <= reach
 
-// Returns the request that reads wanted[first_needed] in the quickest plan for all of them. They
-// have to be in order of address. Any part of an allowed request is allowed too, so their reaches
-// never decrease.
-pub fn request_for(wanted: [Wanted], first_needed: Size, costs: Costs) -> Span {
-  require first_needed < wanted.size
+pub spec fn are_in_order(wanted: [Wanted]) -> Bool {
+  every later in 0..wanted.size {
+    every earlier in 0..later { wanted[earlier].span.end <= wanted[later].span.start }
+  }
+}
+
+// Returns the request that reads wanted[needed] in the quickest plan for all of them. Any part of
+// an allowed request is allowed too, so this assumes that their reaches never decrease.
+pub fn request_for(wanted: [Wanted], needed: Size, costs: Costs) -> Span {
+  require needed < wanted.size
+  proved require are_in_order(wanted)
+  claim result.contains(wanted[needed].span)
   claim any one in wanted { one.span.start == result.start and result.end <= one.reach }
   claim any one in wanted { one.span.end == result.end }
 
   lasts = quickest_groups(wanted, costs)
   var first = 0
-  while lasts[first] < first_needed { first = lasts[first] + 1 }
+  while lasts[first] < needed { first = lasts[first] + 1 }
   Span { start: wanted[first].span.start, end: wanted[lasts[first]].span.end }
 }
 
@@ -35,14 +42,18 @@ fn quickest_groups(wanted: [Wanted], costs: Costs) -> List<Int> {
   var time_from = List.filled(wanted.size + 1, i128(0))
 
   for first in reverse 0..wanted.size {
+    invariant every index, time in time_from { time.abs() <= (wanted.size - index) * (1 << 62) }
+
     start = wanted[first].span.start
     var best_last = first
     var best_time = time_to_read(start, wanted[first].span.end, costs) + time_from[first + 1]
 
     for last in first + 1..wanted.size {
+      invariant best_time.abs() <= (wanted.size - first) * (1 << 62)
+
       span = wanted[last].span
-      gap = span.start - wanted[last - 1].span.end
-      if span.end > wanted[first].reach or not is_worth_bridging(gap, costs) { break }
+      if span.end > wanted[first].reach { break }
+      if not is_worth_bridging(wanted[last - 1].span, span, costs) { break }
 
       time = time_to_read(start, span.end, costs) + time_from[last + 1]
       if time <= best_time { (best_last, best_time) = (last, time) }
@@ -55,10 +66,11 @@ fn quickest_groups(wanted: [Wanted], costs: Costs) -> List<Int> {
   lasts
 }
 
-fn time_to_read(start: spans.Edge, end: spans.Edge, costs: Costs) -> i128 {
+fn time_to_read(start: Edge, end: Edge, costs: Costs) -> i128 {
   costs.request + (end - start) * costs.address
 }
 
-fn is_worth_bridging(gap: Int, costs: Costs) -> Bool {
+fn is_worth_bridging(before: Span, after: Span, costs: Costs) -> Bool {
+  gap = after.start - before.end
   gap == 0 or gap * costs.address < costs.request
 }

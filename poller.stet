@@ -1,6 +1,9 @@
 // Polls a device's values in few block reads. The gateway keeps the wire protocol and the clock,
 // and makes each request that the library asks for.
 
+// A panic would end the gateway, so each index and sum has to be proved safe.
+must only panic explicitly
+
 import ./barriers { Barriers }
 import ./contact { Contact }
 import ./layout { Layout }
@@ -32,7 +35,7 @@ pub type Outcome =
 pub type Status =
   // It hasn't been read yet.
   | waiting
-  // Its latest read succeeded.
+  // It has been read, and hasn't failed by itself since. Its age says how long ago that was.
   | ok
   // The device refused it when it was asked for by itself. It's tried again now and then.
   | refused
@@ -214,6 +217,8 @@ fn Device.checked_time(self, now: Int) -> Micros fails Problem {
 }
 
 fn Device.status(self, index: Size) -> Status {
+  require index < @layout.places.size
+
   place = @layout.places[index]
   if @layout.unsafe.any(span => span.overlaps(place.span)) { return :unsafe }
   if not place.is_allowed() { return :oversized }
@@ -263,6 +268,9 @@ const no_limit = 1 << 32
 
 // A value that has failed by itself is left out, since its probes ask for it.
 fn Device.due_values(self, now: Micros) -> Due {
+  claim planner.are_in_order(result.wanted)
+  claim (result.oldest_at <= now) == not result.wanted.is_empty()
+  claim result.wanted.is_empty() or result.oldest < result.wanted.size
   claim every one in result.wanted {
     any place in @layout.places { place.span == one.span and one.reach <= place.reach }
   }

@@ -31,7 +31,9 @@ pub data Trouble {
   retry_at: Int? = none,
   // Parts that were accepted once, and are to be tried again since a retry has failed.
   parts_to_recheck: List<Span> = [],
-}
+} where are_inside(cuts, span)
+
+fn are_inside(cuts: [Edge], span: Span) -> Bool { cuts.all(cut => span.start < cut < span.end) }
 
 // A request that's made to learn something, and the earliest time for it.
 pub data Probe { span: Span, due_at: Int }
@@ -50,9 +52,7 @@ pub spec fn Troubles.fit(self, layout: Layout) -> Bool {
 
 spec fn Trouble.fits(self, layout: Layout) -> Bool {
   layout.permits(@span)
-    and (every cut in @cuts {
-      @span.start < cut < @span.end and layout.is_between_values(cut)
-    })
+    and (every cut in @cuts { layout.is_between_values(cut) })
     and every part in @parts_to_recheck { layout.permits(part) }
 }
 
@@ -137,6 +137,8 @@ pub fn Troubles.next_probe(self, barriers: Barriers) -> Probe? {
 }
 
 fn Trouble.new(span: Span, take cuts: List<Edge>, now: Micros) -> Trouble {
+  require are_inside(cuts, span)
+
   var fences = List<Span>()
   if cuts.get(cuts.size / 2) is some(cut) { fences.push(Span { start: cut - 1, end: cut + 1 }) }
 
