@@ -25,6 +25,9 @@ pub type Layout {
   claim every place in @places {
     is_safe_to(place.span.start, place.reach, @unsafe, @max_size)
   }
+  claim every place in @places {
+    is_farthest(place.span.start, place.reach, @unsafe, @max_size)
+  }
   claim every _, index in @index_by_id { index < @places.size }
 
 spec fn are_in_order(places: [Place]) -> Bool {
@@ -35,6 +38,10 @@ spec fn are_in_order(places: [Place]) -> Bool {
 
 spec fn is_safe_to(start: Int, end: Int, unsafe: [Span], max_size: Int) -> Bool {
   end - start <= max_size and every span in unsafe { span.end <= start or end <= span.start }
+}
+
+spec fn is_farthest(start: Int, end: Int, unsafe: [Span], max_size: Int) -> Bool {
+  end == start + max_size or any span in unsafe { span.end > start and span.start == end }
 }
 
 // Whether a request can start or end here without splitting a value.
@@ -126,6 +133,7 @@ pub fn Layout.cuts_in(self, request: Span) -> List<Edge> {
 
 fn safe_reach(start: Edge, unsafe: [Span], max_size: u16) -> Int {
   claim is_safe_to(start, result, unsafe, max_size)
+  claim is_farthest(start, result, unsafe, max_size)
 
   var reach = start + max_size
   for span in unsafe {

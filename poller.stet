@@ -6,7 +6,7 @@ must only panic explicitly
 
 import ./barriers { Barriers }
 import ./contact { Contact }
-import ./layout { Layout }
+import ./layout { Layout, Place }
 import ./planner { Costs, Wanted }
 import ./setup { Cost, Micros, Period, Problem, Range, Settings, Value }
 import ./slots { Sample, Slot }
@@ -118,6 +118,12 @@ export fn Device.poll(edit self, now: Int, read_block: fn(u32, edit [u16]) -> Ou
   claim before send(span, _) { (old @layout).permits(span) }
   claim send.calls.size <= 1
 
+  // It never sits idle while a sound value is due, whatever has happened to the others.
+  claim fails == not old @polled_at <= now <= setup.max_time
+  claim if succeeds and (old self).has_sound_value_due(now) and not (old @contact).is_offline() {
+    send called
+  }
+
   // A reading changes only to words that this call's request returned, and is dated by it.
   claim every index, place in @layout.places {
     @slots[index].sample == (old @slots)[index].sample or any send(span, _) returned reply {
@@ -169,6 +175,17 @@ export fn Device.poll(edit self, now: Int, read_block: fn(u32, edit [u16]) -> Ou
   if step is not :check { @has_just_probed = step is :probe(_) }
   @record(span, send(span, read_block), time)
   now
+}
+
+// Whether some value is due that may be read, and hasn't failed by itself.
+spec fn Device.has_sound_value_due(self, now: Int) -> Bool {
+  any index, place in @layout.places { @is_sound(place) and @slots[index].due_at <= now }
+}
+
+spec fn Device.is_sound(self, place: Place) -> Bool {
+  place.span.end <= place.reach
+    and (every trouble in @survey.refusals.items { trouble.span != place.span })
+    and every trouble in @silences.items { trouble.span != place.span }
 }
 
 // Whether a sample is a value's whole share of a request's words, and has that request's time.
@@ -233,6 +250,7 @@ type Step = read_values(Span) | probe(Span) | check | wait_until(Int)
 // never take two turns running from values that are due.
 fn Device.next_step(self, now: Micros) -> Step {
   claim if result is :read_values(span) | :probe(span) { @layout.permits(span) }
+  claim if @has_sound_value_due(now) and not @contact.is_offline() { result is not :wait_until(_) }
 
   due = @due_values(now)
   probe = @next_probe()
@@ -268,6 +286,7 @@ const no_limit = 1 << 32
 
 // A value that has failed by itself is left out, since its probes ask for it.
 fn Device.due_values(self, now: Micros) -> Due {
+  claim if @has_sound_value_due(now) { not result.wanted.is_empty() }
   claim planner.are_in_order(result.wanted)
   claim (result.oldest_at <= now) == not result.wanted.is_empty()
   claim result.wanted.is_empty() or result.oldest < result.wanted.size
@@ -275,7 +294,7 @@ fn Device.due_values(self, now: Micros) -> Due {
     any place in @layout.places { place.span == one.span and one.reach <= place.reach }
   }
 
-  barriers = Barriers.new(@survey.refusals.barriers() + @silences.barriers())
+  barriers = @barriers()
   longest_accepted = @survey.longest_accepted()
   too_long = min(
     @survey.refusals.shortest_too_long(longest_accepted) else no_limit,
@@ -296,6 +315,14 @@ fn Device.due_values(self, now: Micros) -> Due {
   }
 
   due
+}
+
+fn Device.barriers(self) -> Barriers {
+  claim every place in @layout.places {
+    if @is_sound(place) { result.reach(place.span.start) >= place.span.end }
+  }
+
+  Barriers.new(@survey.refusals.barriers() + @silences.barriers())
 }
 
 data Reply { outcome: Outcome, words: List<u16> }

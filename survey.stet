@@ -82,6 +82,7 @@ pub fn Survey.note_refused(
 pub fn Survey.forget_refusals_around(edit self, silent: Span) { @refusals.drop_containing(silent) }
 
 pub fn Survey.map(self) -> DeviceMap {
+  claim result.refused.size == @refusals.items.size and result.accepted.size == @accepted.spans.size
   claim every refusal in result.refused {
     any trouble in @refusals.items {
       refusal.range == range_of(trouble.span)

@@ -53,6 +53,9 @@ pub spec fn Troubles.fit(self, layout: Layout) -> Bool {
 spec fn Trouble.fits(self, layout: Layout) -> Bool {
   layout.permits(@span)
     and (every cut in @cuts { layout.is_between_values(cut) })
+    and (every fence in @fences {
+      fence.end == fence.start + 2 and layout.is_between_values(fence.start + 1)
+    })
     and every part in @parts_to_recheck { layout.permits(part) }
 }
 
@@ -115,6 +118,10 @@ pub fn Troubles.has(self, span: Span) -> Bool { @items.any(trouble => trouble.sp
 
 // Returns the spans that a request for values mustn't include whole.
 pub fn Troubles.barriers(self) -> List<Span> {
+  claim every barrier in result {
+    any trouble in @items { trouble.span == barrier or trouble.fences.has(barrier) }
+  }
+
   var barriers = List<Span>()
   for trouble in @items {
     barriers.push(trouble.span)
