@@ -12,3 +12,6 @@ compile() {
 compile gateway
 dist/gateway > dist/gateway.txt
 diff hosts/c/gateway.expected dist/gateway.txt
+
+compile checks
+dist/checks
