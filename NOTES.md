@@ -12,3 +12,17 @@
 5. A reading never looks younger than it is.
 6. The map shows only what the device really accepted or refused.
 7. A gap is read only when that saves time, and a refusal isn't paid for again in every round.
+
+## Other rules
+- A value is due at once, and then at each multiple of its period on the gateway's clock. Missed periods aren't made up.
+- Whatever has been due the longest goes first, but probes never take two turns running from values that are due.
+- A value that's partly unsafe, or longer than the protocol allows, doesn't stop the device from being set up. It's never requested, and its status says why.
+- A request that includes a failed one is assumed to fail too, and isn't made.
+- Probes stay inside a request that failed. They stop at the first hole in a gap, and find a length limit only as exactly as the values need, so the map isn't a full scan.
+- A refusal becomes a finding once it's as short as it can be made, and has been repeated.
+- A refused value of several addresses is mapped as a whole, since finding its bad address would split it.
+- A length limit is inferred only above the longest request that was accepted. It never stops a value from being asked for by itself.
+- Every failure is tried again after as long as it has been failing, between min_retry_wait and max_retry_wait, and is forgotten once it succeeds. Until then a value that failed by itself isn't read at its period.
+- A refusal leaves the map if a part of it keeps timing out while the device answers other requests, since it can no longer be checked.
+- After three timeouts running, a device is offline. Its readable values have the status no_answer, and it gets one request for a single value every min_retry_wait until it answers.
+- What has been learned isn't saved, and a device's tables can't be changed. Set up a new device to change them.
