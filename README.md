@@ -72,7 +72,7 @@ These hold whatever the read function answers.
 - No request has an address that was declared unsafe, takes part of a value, or is longer than `max_request_size`.
 - A reading changes only to the value's own words from one successful request, and its age counts from the time of that poll. A successful request refreshes every value in it.
 - A timeout or other failure adds nothing to the map, and confirms nothing there. Each refusal on the map is a request that the device refused, and each accepted address was in one that it served.
-- Unless the device is offline, a poll makes a request whenever a value is due that's safe, fits the protocol and hasn't failed by itself. Which request goes first is only tested.
+- Unless the device is offline, a poll makes a request whenever a value is due that's safe, fits the protocol and hasn't failed by itself. When a value falls due, and which request goes first, are only tested.
 - No index or sum is out of range, apart from a 64-bit count of timeouts. One assumption is checked at run time: a device that has timed out has a value that may be read.
 
 The proofs describe requests as they reach the three-line function that calls yours. That last step, and the C bindings, are only tested.

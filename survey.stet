@@ -71,6 +71,10 @@ pub fn Survey.note_refused(
   waits: Waits,
   now: Micros,
 ) {
+  claim every trouble in @refusals.items {
+    trouble.span == span or (old @refusals).has(trouble.span)
+  }
+
   if @longest is some(longest) and longest.contains(span) { @longest = none }
   if layout.cuts_in(span).is_empty() { @accepted.remove(span) }
   @refusals.note_failure(span, was_called_too_long, layout, waits, now)

@@ -68,13 +68,15 @@ pub fn Troubles.note_failure(
   now: Micros,
 ) {
   claim if (old self).fit(layout) and layout.permits(span) { @fit(layout) }
+  claim @has(span)
+  claim every trouble in @items { trouble.span == span or (old self).has(trouble.span) }
 
   if edit @items.first_where(trouble => trouble.span == span) is some(same) {
     same.note_repeat(was_called_too_long, waits, now)
     return
   }
 
-  var found = Trouble.new(span, layout.cuts_in(span), now)
+  var found = Trouble.new(span, layout, now)
   found.was_called_too_long = was_called_too_long
   for larger in @items {
     if larger.span.contains(span) and not larger.is_settled() { found.inherit(larger) }
@@ -143,9 +145,11 @@ pub fn Troubles.next_probe(self, barriers: Barriers) -> Probe? {
   Probe { span: trouble.probe(@repeats_first), due_at: trouble.due_at() }
 }
 
-fn Trouble.new(span: Span, take cuts: List<Edge>, now: Micros) -> Trouble {
-  require are_inside(cuts, span)
+fn Trouble.new(span: Span, layout: Layout, now: Micros) -> Trouble {
+  claim result.span == span
+  claim if layout.permits(span) { result.fits(layout) }
 
+  cuts = layout.cuts_in(span)
   var fences = List<Span>()
   if cuts.get(cuts.size / 2) is some(cut) { fences.push(Span { start: cut - 1, end: cut + 1 }) }
 
