@@ -70,7 +70,7 @@ test "a bad setting, time or id is rejected" {
   expect Device.new(Settings { ..settings, address_time: 1 << 40 }, [], []) fails :bad_settings
 
   expect Device.new(Settings { ..settings, min_retry_wait: 0 }, [], []) fails :bad_settings
-  expect Device.new(Settings { ..settings, max_retry_wait: 1 }, [], []) fails :bad_settings
+  expect Device.new(Settings { ..settings, max_retry_wait: each(0, 1) }, [], []) fails :bad_settings
 
   var device = Device.new(settings, [value(0)], [])
   _ = device.poll(10, (_, edit _words) => :ok)
@@ -78,4 +78,14 @@ test "a bad setting, time or id is rejected" {
   expect device.poll(time, (_, edit _words) => :ok) fails :bad_time
   expect device.reading(0, time) fails :bad_time
   expect device.reading(1, 10) fails :unknown_id(1)
+}
+
+test describe {
+  :bad_settings                             => "a setting is out of range"
+  :bad_range(2)                             => "the unsafe range at index 2 ends before it starts"
+  :bad_value(7)                             => "value 7 has a size or a period that's out of range"
+  :duplicate_id(7)                          => "two values have the id 7"
+  :overlap(setup.Pair { one: 1, other: 2 }) => "values 1 and 2 share only some of their addresses"
+  :unknown_id(7)                            => "no value has the id 7"
+  :bad_time                                 => "the time is out of range, or has gone back"
 }
