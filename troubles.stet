@@ -79,6 +79,9 @@ pub fn Troubles.note_failure(
   var found = Trouble.new(span, layout, now)
   found.was_called_too_long = was_called_too_long
   for larger in @items {
+    invariant found.span == span
+    invariant if @fit(layout) and layout.permits(span) { found.fits(layout) }
+
     if larger.span.contains(span) and not larger.is_settled() { found.inherit(larger) }
   }
 
@@ -153,6 +156,7 @@ fn Trouble.new(span: Span, layout: Layout, now: Micros) -> Trouble {
   var fences = List<Span>()
   if cuts.get(cuts.size / 2) is some(cut) { fences.push(Span { start: cut - 1, end: cut + 1 }) }
 
+  // allow(slow-guard): the cuts are checked once for each new failure, which costs far more.
   Trouble {
     span,
     cuts,
@@ -166,6 +170,8 @@ fn Trouble.new(span: Span, layout: Layout, now: Micros) -> Trouble {
 
 // Carries on the search of a failure that included this one.
 fn Trouble.inherit(edit self, larger: Trouble) {
+  claim every fence in @fences { (old @fences).has(fence) or larger.fences.has(fence) }
+
   // An acceptance of all of this span is out of date, since the span has just failed.
   if larger.good_until < @span.end { @good_until = max(@good_until, larger.good_until) }
   if larger.good_from > @span.start { @good_from = min(@good_from, larger.good_from) }
