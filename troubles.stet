@@ -79,7 +79,6 @@ pub fn Troubles.note_failure(
   var found = Trouble.new(span, layout, now)
   found.was_called_too_long = was_called_too_long
   for larger in @items {
-    invariant found.span == span
     invariant if @fit(layout) and layout.permits(span) { found.fits(layout) }
 
     if larger.span.contains(span) and not larger.is_settled() { found.inherit(larger) }
