@@ -1,8 +1,7 @@
 # Notes
 
 ## Open questions about the spec
-- **May two values overlap?** Here they may have exactly the same addresses, as the bits of one status word do. Any other overlap is rejected when the device is set up, with both ids: reading one alone would split the other, and reading both together would let a bad one block a good one.
-- **What does an address hold?** Here it's a 16-bit word, as in Modbus, and addresses go up to 2^32 - 1. A device with several address spaces needs a handle for each.
+None.
 
 ## Rules that must always hold
 1. An address that I declared unsafe is never in a request, whether to read a value, to bridge a gap or to investigate.
@@ -14,6 +13,8 @@
 7. A gap is read only when that saves time, and a refusal isn't paid for again in every round.
 
 ## Other rules
+- Values may have exactly the same addresses, as the bits of one status word do. Any other overlap is rejected when the device is set up, with both ids.
+- An address holds one 16-bit word, and addresses go up to 2^32 - 1. A device with several address spaces needs a handle for each.
 - A value is due at once, and then at each multiple of its period on the gateway's clock. Missed periods aren't made up.
 - Whatever has been due the longest goes first, but probes never take two turns running from values that are due.
 - A value that's partly unsafe, or longer than the protocol allows, doesn't stop the device from being set up. It's never requested, and its status says why.
