@@ -4,7 +4,6 @@ import ./poller { Device, Outcome, Status }
 import ./setup { Range, Settings, Value }
 
 pub const second = 1_000_000
-pub const timeout = 50_000
 
 // A request takes as long as twenty addresses.
 pub const settings = Settings {
@@ -13,6 +12,30 @@ pub const settings = Settings {
   address_time: 100,
   min_retry_wait: 5 * second,
   max_retry_wait: 60 * second,
+}
+
+// What the gateway is told, and how long a failure takes. A refusal with no time of its own takes
+// as long as a success.
+pub data Line { settings: Settings, timeout: Int, refusal_time: Int? = none }
+
+pub const fast_line = Line { settings, timeout: 50_000 }
+
+// On this one, a search takes many periods.
+pub const slow_line = Line {
+  settings: Settings {
+    ..settings,
+    request_time: 25_000,
+    address_time: 2000,
+    max_retry_wait: 600 * second,
+  },
+  timeout: 200_000,
+  refusal_time: 25_000,
+}
+
+fn Line.time_for(self, request: Request) -> Int {
+  if request.outcome is :timed_out { return @timeout }
+  if request.outcome is :refused | :too_long and @refusal_time is some(time) { return time }
+  @settings.request_time + request.size * @settings.address_time
 }
 
 // Tests use a value's address as its id.
@@ -61,6 +84,7 @@ pub fn Equipment.answer(self, address: Int, size: Int) -> Outcome {
 pub data Bench {
   device: Device,
   equipment: Equipment,
+  line: Line,
   // The next requests end like this, last first, whatever the equipment would have said.
   forced: List<Outcome> = [],
   now: Int = 0,
@@ -71,8 +95,9 @@ pub fn Bench.new(
   values: [Value],
   equipment: Equipment = Equipment {},
   unsafe: [Range] = [],
+  line: Line = fast_line,
 ) -> Bench {
-  Bench { device: Device.new(settings, values, unsafe), equipment }
+  Bench { device: Device.new(line.settings, values, unsafe), equipment, line }
 }
 
 // Polls for this long, and returns the address and the size of each request.
@@ -92,11 +117,7 @@ pub fn Bench.run(edit self, duration: Int) -> List<(Int, Int)> {
     if made is some(request) {
       expect next == @now
       @log.push(request)
-      @now += if request.outcome is :timed_out {
-        timeout
-      } else {
-        settings.request_time + request.size * settings.address_time
-      }
+      @now += @line.time_for(request)
     } else {
       expect next > @now
       @now = min(next, end)
@@ -113,6 +134,13 @@ pub fn Bench.age(self, id: Int) -> Int? { @device.reading(u32(id), @now).age }
 // Counts the requests that have failed since a time.
 pub fn Bench.failures(self, since: Int = 0) -> Int {
   @log.count(request => request.at >= since and request.outcome is not :ok)
+}
+
+// Returns when a value was read, from a time on.
+pub fn Bench.read_times(self, address: Int, since: Int = 0) -> List<Int> {
+  @log
+    .filter(request => request.at >= since and request.outcome is :ok and request.touches(address))
+    .map(request => request.at)
 }
 
 // Returns this many values of one address each, the first of them at address 0.

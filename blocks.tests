@@ -1,0 +1,59 @@
+// Whole blocks of values that go bad, as when a module fails or isn't fitted, on a slow line.
+
+import ./bench { Bench, Equipment, second, slow_line, value }
+
+const half_hour = 1800 * second
+
+fn block(first: Int, last: Int) -> List<Int> { List.filled_by(last - first + 1, i => first + i) }
+
+// Polls a value at each address for half an hour. The device is sound until `at`.
+fn poll_through_fault(addresses: [Int], fault: Equipment, at: Int) -> Bench {
+  var bench = Bench(addresses.map(address => value(address)), line: slow_line)
+  _ = bench.run(at)
+  bench.equipment = fault
+  _ = bench.run(half_hour - bench.now)
+  bench
+}
+
+fn expect_read_between(bench: Bench, addresses: [Int], from: Int, to: Int) {
+  for address in addresses {
+    expect bench.read_times(address, since: from).first() is some(time) and time <= to
+  }
+}
+
+test "a few ignored values at the start of the table don't take the device offline" {
+  fault = Equipment { silent_holes: block(0, 2) }
+  bench = poll_through_fault(block(0, 79), fault, at: 60 * second)
+  expect_read_between(bench, block(3, 79), 60 * second, 65 * second)
+}
+
+test "a block that's ignored from the start doesn't hide a far one" {
+  fault = Equipment { silent_holes: block(0, 59) }
+  bench = poll_through_fault(block(0, 59) + block(1000, 1019), fault, at: 0)
+  expect bench.log[..3].any(request => request.outcome is :ok)
+}
+
+test "a good quarter in the middle of the table is found within ten checks" {
+  fault = Equipment { silent_holes: block(0, 29) + block(50, 79) }
+  bench = poll_through_fault(block(0, 79), fault, at: 0)
+  expect bench.log[1..11].any(request => request.outcome is :ok)
+  expect_read_between(bench, block(30, 49), 0, 90 * second)
+}
+
+test "a device that's off for ten minutes is paced, and is read as soon as it's back" {
+  var bench = Bench(block(0, 79).map(address => value(address)), line: slow_line)
+  _ = bench.run(60 * second)
+  bench.equipment.is_off = true
+  _ = bench.run(600 * second)
+  expect bench.device.map().refused == []
+
+  unanswered = bench.log.filter(request => request.outcome is :timed_out)
+  for i in 3..unanswered.size {
+    expect unanswered[i].size == 1 and unanswered[i].at >= unanswered[i - 1].at + 5 * second
+  }
+
+  bench.equipment.is_off = false
+  _ = bench.run(half_hour - bench.now)
+  expect_read_between(bench, block(0, 79), 660 * second, 666 * second)
+  expect bench.device.map().refused == []
+}
