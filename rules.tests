@@ -2,7 +2,7 @@
 // from what the equipment would answer, and calls nothing inside the library.
 
 import random
-import ./bench { Bench, Equipment, Request, second, settings, value, word_at }
+import ./bench { Bench, Equipment, Request, second, settings, slow_line, value, word_at }
 import ./poller { Outcome }
 import ./setup { Range, Value }
 
@@ -236,5 +236,68 @@ test "a line that loses one reply in ten starves no value, and forbids nothing" 
     }
 
     expect bench.now <= ask_by
+  }
+}
+
+// Returns a longer table, in order of address, in which a status word may hold many of the values.
+fn table_for(edit rng: random.Rng) -> List<Value> {
+  var values = List<Value>(), end = 0
+  for _ in 0..=rng.below(if rng.below(2) == 0 { 8 } else { 80 }) {
+    address = end + [0, 0, 0, 0, 2, 500][rng.below(6)]
+    size = 1 + rng.below(2)
+    for _ in 0..if rng.below(12) == 0 { 16 } else { 1 } {
+      period = second * (1 + rng.below(3))
+      values.push(Value { ..value(address, u16(size), period), id: u32(values.size) })
+    }
+
+    end = address + size
+  }
+
+  values
+}
+
+// Until one is answered, the checks can't depend on which values are good. So a device that's off
+// shows how long each part of its table would have had to wait.
+test "whatever came before, checks are spread over the table, and reach every value" (seed: Int) {
+  var rng = random.new(seed)
+  values = table_for(edit rng)
+  unsafe = [Range { first: u32(rng.below(60)), last: 60 }].first_items(rng.below(2))
+  site = Site { values, unsafe, equipment: Equipment {} }
+  readable = values.filter(one => is_safe(site, one.address, one.size))
+  if readable.is_empty() { return }
+
+  var bench = Bench(values, unsafe: unsafe, line: slow_line)
+  for _ in 0..rng.below(3) {
+    bench.equipment = Equipment { is_off: true }
+    _ = bench.run(rng.below(100 * second))
+    bench.equipment = equipment_for(edit rng, 100)
+    _ = bench.run(rng.below(20 * second))
+  }
+
+  bench.equipment = Equipment {}
+  while bench.log.last()?.outcome == :timed_out { _ = bench.run(second) }
+
+  earlier = bench.log.size
+  bench.equipment = Equipment { is_off: true }
+  _ = bench.run((2 * readable.size + 12) * settings.min_retry_wait)
+  checks = bench.log[earlier + 1..]
+  expect_allowed_requests(site, checks)
+
+  (low, high) =
+    (min(checks[0].address, checks[1].address), max(checks[0].address, checks[1].address))
+  expect low < high or readable.all(one => one.address == low)
+  expect 3 * readable.count(one => low <= one.address <= high) >= readable.size
+
+  quarter = Int(readable.size).ceil_div(4)
+  for first in 0..=readable.size - quarter {
+    expect readable[first..first + quarter].any(one => {
+      checks[..10].any(request => request.touches(one.address))
+    })
+  }
+
+  for one in readable { expect checks.any(request => request.touches(one.address)) }
+  for i, request in checks {
+    expect readable.any(one => one.address == request.address and one.size == request.size)
+    expect i < 2 or request.at == checks[i - 1].at + settings.min_retry_wait
   }
 }
