@@ -65,6 +65,12 @@ int main(void) {
 - A poll's work grows with the device's values and holes. Six devices of 1,000 values, one with a hole in every gap, took about 0.1 ms of processor time for each request.
 - Running out of memory aborts the process, unless you make the call inside `poller_TRY`.
 
+## When much of a device goes silent
+
+A dead device can't be told from one that ignores most of its values without asking for each. So a timeout is followed by checks, each of one value. The first two are far apart in the table, and if both go unanswered the device counts as offline: its values have the status `no_answer`, and it gets one check every `min_retry_wait`.
+
+If a quarter of the values that may be requested, consecutive in address order, can be delivered, one of them is asked for within the first ten checks. That's about eight times `min_retry_wait`. A smaller good part is found in the end, but that can take two checks for each value in the table.
+
 ## What's proved
 
 These hold whatever the read function answers.
@@ -73,7 +79,7 @@ These hold whatever the read function answers.
 - A reading changes only to the value's own words from one successful request, and its age counts from the time of that poll. A successful request refreshes every value in it.
 - A timeout or other failure adds nothing to the map, and confirms nothing there. Each refusal on the map is a request that the device refused, and each accepted address was in one that it served.
 - Unless the device is offline, a poll makes a request whenever a value is due that's safe, fits the protocol and hasn't failed by itself. When a value falls due, and which request goes first, are only tested.
-- No index or sum is out of range, apart from a 64-bit count of timeouts. One assumption is checked at run time: a device that has timed out has a value that may be read.
+- No index or sum is out of range, apart from 64-bit counts of failed requests. One assumption is checked at run time: a device that has timed out has a value that may be read.
 
 The proofs describe requests as they reach the three-line function that calls yours. That last step, and the C bindings, are only tested.
 
@@ -83,4 +89,5 @@ These are tested on generated equipment that changes, loses replies and answers 
 
 - Every value that the device can deliver is read in each of its periods, however its neighbors fail, if the line has time for it.
 - Gaps are bridged only when that saves time. Once a device has been learned, a round is as quick as the best plan of someone who knew its holes and limits.
+- The checks after a timeout are spread as described above, and a device that's off is paced.
 - What the map concludes from a refusal (forbidden, too long and so on), each value's status, and the timing of retries.

@@ -4,20 +4,21 @@
 // request or of the device. To tell which, a timeout is followed by checks, each of a single value,
 // until one is answered. Only a timeout that follows an answer is held against its request.
 
-import ./layout { Place }
+import ./layout { Layout }
 import ./setup { Micros, Period }
 import ./slots { Slot }
 import ./spans { Span }
 
-// That's the request itself, and one check of each kind.
+// That's the request itself, and two checks that are far apart.
 const timeouts_until_offline = 3
 
 pub type Contact {
   // How many requests have gone unanswered since the last answer.
   timeouts: Int = 0,
   timed_out_at: Micros = 0,
-  // Where the checks that take each value in turn have got to.
-  next_address: Int = 0,
+  // A check that was refused, if nothing has been read since. A refusal is an answer too, and the
+  // value that was read last may have gone silent.
+  refused_check: Span? = none,
 }
 
 pub fn Contact.new() -> Contact { Contact {} }
@@ -31,37 +32,88 @@ pub fn Contact.paused_until(self, wait: Period) -> Int {
   if @is_offline() { @timed_out_at + wait } else { 0 }
 }
 
-// Every other check is of the value that was read last, as the likeliest to be answered. The rest
-// take the values in turn, in case that one has gone bad.
-pub fn Contact.choose_check(edit self, places: [Place], slots: [Slot]) -> Span? {
-  require slots.size == places.size
+// Every other check is of the value that's likeliest to be answered, if there is one. Values go bad
+// in blocks, so the second is far from the first, and the rest are spread over the table.
+pub fn Contact.choose_check(self, layout: Layout, slots: [Slot]) -> Span? {
+  require slots.size == layout.places.size
+  claim if result is some(span) {
+    any place in layout.places { place.span == span and place.is_allowed() }
+  }
 
-  latest = latest_read(places, slots)
-  if @timeouts % 2 == 1 and latest is not none { return latest }
+  values = candidates(layout, slots)
+  if values.is_empty() { return none }
 
-  others = places.filter(place => place.is_allowed() and place.span != latest)
-  next = others.first_where(place => place.span.start >= @next_address) else others.first()
-  some(place) = next else return latest
-  @next_address = place.span.end
-  place.span
+  likeliest = values.find_where(value => value.span == @refused_check) else latest_read(values)
+  first = likeliest else 0
+  position = if @timeouts <= 1 or (@timeouts % 2 == 1 and likeliest is not none) {
+    first
+  } else if @timeouts == 2 {
+    try far_from(first, values)
+  } else {
+    later_checks = @timeouts - timeouts_until_offline
+    spread(if likeliest is none { later_checks } else { later_checks / 2 }, values.size)
+  }
+
+  values[position].span
 }
 
-pub fn Contact.note_answer(edit self) { @timeouts = 0 }
+pub fn Contact.note_success(edit self) { (@timeouts, @refused_check) = (0, none) }
+
+pub fn Contact.note_refusal(edit self, span: Span) {
+  if not @is_answering() { @refused_check = span }
+  @timeouts = 0
+}
 
 pub fn Contact.note_timeout(edit self, now: Micros) {
   @timeouts += 1
   @timed_out_at = now
 }
 
-fn latest_read(places: [Place], slots: [Slot]) -> Span? {
-  require slots.size == places.size
+data Candidate { span: Span, read_at: Micros?, failures: Int }
 
-  var latest: Span? = none, latest_at = -1
-  for index, place in places {
-    if place.is_allowed() and slots[index].sample is some(sample) and sample.read_at > latest_at {
-      (latest, latest_at) = (place.span, sample.read_at)
+// Returns the values that may be requested, in order of address. Those that share a place each
+// count, since one status word may be much of the table.
+fn candidates(layout: Layout, slots: [Slot]) -> List<Candidate> {
+  require slots.size == layout.places.size
+
+  var values = List<Candidate>()
+  for index in layout.place_of_each_value() {
+    place = layout.places[index]
+    slot = slots[index]
+    if place.is_allowed() {
+      values.push(Candidate {
+        span: place.span,
+        read_at: slot.sample?.read_at,
+        failures: slot.failures,
+      })
     }
   }
 
-  latest
+  values
+}
+
+fn latest_read(values: [Candidate]) -> Size? {
+  latest = try values.filter_map(value => value.read_at).max()
+  values.find_where(value => value.read_at == latest)
+}
+
+// Of the values that are at least a third of the table away, returns the farthest that has failed
+// least. Always taking the very end would waste the check where that value is known to be bad.
+fn far_from(first: Size, values: [Candidate]) -> Size? {
+  require first < values.size
+
+  positions = List.filled_by(values.size, position => Size(position))
+  positions.min_by(position => {
+    value = values[position]
+    distance = (position - first).abs()
+    (value.span == values[first].span, 3 * distance < values.size, value.failures, -distance)
+  })
+}
+
+// Any four turns from a multiple of four are a quarter of the table apart, and the next four are
+// each one value further on.
+fn spread(turn: Int, count: Size) -> Size {
+  require turn >= 0 and count > 0
+
+  ((turn % 4 + 1) * count / 4 + turn / 4) % count
 }

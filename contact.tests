@@ -99,3 +99,18 @@ test "a refusal that can no longer be checked stops splitting requests" {
   _ = bench.run(2 * second)
   expect bench.run(second) == [(0, 7)] and bench.device.map().refused == []
 }
+
+test "the second check isn't wasted on a value that's known to be silent" {
+  var bench = Bench(row(10), Equipment { silent_holes: [9] })
+  _ = bench.run(2 * second)
+  bench.forced = [:timed_out, :timed_out]
+  expect bench.run(second)[..3] == [(0, 9), (0, 1), (8, 1)]
+}
+
+test "a device that only refuses its checks is searched without going offline again" {
+  var bench = Bench(row(8))
+  _ = bench.run(second)
+  bench.equipment = Equipment { silent_holes: [0, 1, 4, 6, 7], holes: [2, 3] }
+  _ = bench.run(12 * second)
+  expect bench.age(5) is some(age) and age <= second
+}

@@ -19,6 +19,7 @@ pub type Layout {
   pub readonly places: List<Place>,
   pub readonly unsafe: List<Span>,
   pub readonly max_size: u16,
+  // Its entries are in order of address.
   index_by_id: Map<u32, Size>,
 }
   claim are_in_order(@places)
@@ -104,6 +105,9 @@ pub fn Layout.new(values: [Value], unsafe_ranges: [Range], max_size: u16) -> Lay
 
 // Returns the index of the value's place.
 pub fn Layout.find(self, id: u32) -> Size? { @index_by_id.get(id) }
+
+// Returns the index of each value's place, in order of address.
+pub fn Layout.place_of_each_value(self) -> List<Size> { @index_by_id.values() }
 
 // Returns the edges inside a request where it could be cut without splitting a value, in order.
 // A gap is only cut once it has been singled out, since it may hold values that nobody declared.

@@ -168,8 +168,7 @@ export fn Device.poll(edit self, now: Int, read_block: fn(u32, edit [u16]) -> Ou
   span = match step {
     :wait_until(later) => return later
     :read_values(request) | :probe(request) => request
-    :check =>
-      @contact.choose_check(@layout.places, @slots) else panic("a value was requested before")
+    :check => @contact.choose_check(@layout, @slots) else panic("a value was requested before")
   }
 
   if step is not :check { @has_just_probed = step is :probe(_) }
@@ -359,22 +358,30 @@ fn Device.record(edit self, span: Span, reply: Reply, now: Micros) {
 
   claim if reply.outcome is :timed_out | :failed { @survey.has_nothing_beyond(old @survey) }
 
+  if reply.outcome is not :ok { @count_failure(span) }
+
   match reply.outcome {
     :ok => {
       @store(span, reply.words, now)
       @survey.note_accepted(span)
       @silences.note_success(span)
-      @contact.note_answer()
+      @contact.note_success()
     }
     :refused | :too_long => {
       @survey.note_refused(span, reply.outcome is :too_long, @layout, @waits, now)
       @silences.drop_containing(span)
-      @contact.note_answer()
+      @contact.note_refusal(span)
     }
     :timed_out | :failed => {
       if @contact.is_answering() { @note_silence(span, now) }
       @contact.note_timeout(now)
     }
+  }
+}
+
+fn Device.count_failure(edit self, span: Span) {
+  for index, place in @layout.places {
+    if span.contains(place.span) { @slots[index].failures += 1 }
   }
 }
 

@@ -6,12 +6,18 @@ import ./setup { Micros, Period }
 // The words of one value, as one request returned them, and when that request began.
 pub data Sample { words: List<u16>, read_at: Micros }
 
-pub data Slot { due_at: Int = 0, sample: Sample? = none }
+pub data Slot {
+  due_at: Int = 0,
+  sample: Sample? = none,
+  // How many failed requests it has been in since it was last read.
+  failures: Int = 0,
+}
 
 // Keeps the words that a request has just returned for this place.
 pub fn Slot.store(edit self, place: Place, words: [u16], now: Micros) {
   @sample = Sample { words, read_at: now }
   @due_at = next_multiple(now, place.period)
+  @failures = 0
 }
 
 // Values are due at multiples of their periods, and not a period after each read. Otherwise two
