@@ -1,6 +1,7 @@
 // Whole blocks of values that go bad, as when a module fails or isn't fitted, on a slow line.
 
 import ./bench { Bench, Equipment, second, slow_line, value }
+import ./survey
 
 const half_hour = 1800 * second
 
@@ -21,6 +22,40 @@ fn expect_read_between(bench: Bench, addresses: [Int], from: Int, to: Int) {
   }
 }
 
+// From its first read at or after `since` until now, none goes more than two periods unread.
+fn expect_steady_reads(bench: Bench, addresses: [Int], since: Int) {
+  for address in addresses {
+    times = bench.read_times(address, since) + [bench.now]
+    expect times.size > 1
+    for i in 1..times.size { expect times[i] - times[i - 1] <= 2 * second }
+  }
+}
+
+test "the good end of a request is read while the rest of it is searched" {
+  (bad, good) = each((block(0, 59), block(60, 79)), (block(20, 79), block(0, 19)))
+  bench = poll_through_fault(block(0, 79), Equipment { silent_holes: bad }, at: 60 * second)
+  expect_read_between(bench, good, 60 * second, 70 * second)
+  expect_steady_reads(bench, good, since: 60 * second)
+  expect bad.all(id => bench.status(id) == :no_answer) and bench.device.map().refused == []
+}
+
+test "a block that's ignored doesn't hold up another that never shared its request" {
+  (bad, good) = each((block(0, 59), block(1000, 1019)), (block(1000, 1059), block(0, 19)))
+  bench = poll_through_fault(bad + good, Equipment { silent_holes: bad }, at: 60 * second)
+  expect_steady_reads(bench, good, since: 0)
+}
+
+test "a block that's refused doesn't hold up another, and ends up on the map" {
+  (bad, good) = (block(0, 199), block(1000, 1019))
+  bench = poll_through_fault(bad + good, Equipment { holes: bad }, at: 60 * second)
+  expect_steady_reads(bench, good, since: 0)
+  expect bad.all(id => bench.status(id) == :refused)
+  expect bench.device
+      .map().refused
+      .map(one => (Int(one.range.first), Int(one.range.last), one.finding))
+    == bad.map(address => (address, address, survey.Finding.forbidden))
+}
+
 test "a few ignored values at the start of the table don't take the device offline" {
   fault = Equipment { silent_holes: block(0, 2) }
   bench = poll_through_fault(block(0, 79), fault, at: 60 * second)
@@ -31,6 +66,8 @@ test "a block that's ignored from the start doesn't hide a far one" {
   fault = Equipment { silent_holes: block(0, 59) }
   bench = poll_through_fault(block(0, 59) + block(1000, 1019), fault, at: 0)
   expect bench.log[..3].any(request => request.outcome is :ok)
+  expect_read_between(bench, block(1000, 1019), 0, 2 * second)
+  expect_steady_reads(bench, block(1000, 1019), since: 0)
 }
 
 test "a good quarter in the middle of the table is found within ten checks" {
