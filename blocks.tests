@@ -1,6 +1,7 @@
 // Whole blocks of values that go bad, as when a module fails or isn't fitted, on a slow line.
 
-import ./bench { Bench, Equipment, second, slow_line, value }
+import random
+import ./bench { Bench, Equipment, row, second, slow_line, value }
 import ./survey
 
 const half_hour = 1800 * second
@@ -93,4 +94,46 @@ test "a device that's off for ten minutes is paced, and is read as soon as it's 
   _ = bench.run(half_hour - bench.now)
   expect_read_between(bench, block(0, 79), 660 * second, 666 * second)
   expect bench.device.map().refused == []
+}
+
+// Returns equipment that ignores or refuses these addresses.
+fn fault_for(edit rng: random.Rng, bad: [Int]) -> Equipment {
+  if rng.below(2) == 0 { Equipment { silent_holes: bad } } else { Equipment { holes: bad } }
+}
+
+// Singling out 125 values takes a minute. Finding where they start and end takes a few seconds.
+test "wherever a bad block lies, its neighbors are soon read, and keep being read" (seed: Int) {
+  var rng = random.new(seed)
+  count = 2 + rng.below(124)
+  size = 1 + rng.below(count - 1)
+  first = [0, count - size, rng.below(count - size + 1)][rng.below(3)]
+  bad = block(first, first + size - 1)
+  good = block(0, count - 1).filter(address => not bad.has(address))
+
+  var bench = Bench(row(count), line: slow_line)
+  _ = bench.run(rng.below(3) * second)
+  failed_at = bench.now
+  bench.equipment = fault_for(edit rng, bad)
+  _ = bench.run(120 * second)
+
+  expect_read_between(bench, good, failed_at, failed_at + 6 * second)
+  expect_steady_reads(bench, good, since: failed_at)
+}
+
+test "on a line that's never idle, the search of a block still finishes" (seed: Int) {
+  var rng = random.new(seed)
+  first = rng.below(30)
+  bad = block(first, first + rng.below(30))
+  values = block(0, 59).map(address => value(address, period: [1, second][rng.below(2)]))
+  var bench = Bench(values + [value(1000, period: 1)], fault_for(edit rng, bad), line: slow_line)
+  _ = bench.run(60 * second)
+
+  is_refused = bench.equipment.silent_holes.is_empty()
+  for one in values {
+    expect bench.status(one.id)
+      == if not bad.has(one.address) { :ok } else if is_refused { :refused } else { :no_answer }
+  }
+
+  forbidden = bench.device.map().refused.filter(refusal => refusal.finding is :forbidden)
+  expect forbidden.map(refusal => Int(refusal.range.first)) == bench.equipment.holes
 }

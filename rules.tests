@@ -301,3 +301,49 @@ test "whatever came before, checks are spread over the table, and reach every va
     expect i < 2 or request.at == checks[i - 1].at + settings.min_retry_wait
   }
 }
+
+// How a value stands, going by the log alone.
+data Standing { due_at: Int = 0, has_failed: Bool = false }
+
+test "while a value that hasn't failed is due, it or another like it gets every other turn" (
+  seed: Int,
+) {
+  var rng = random.new(seed)
+  site = site_for(edit rng, has_one_period: false)
+  values = site.values.map(one => Value { ..one, period: one.period / [1, 1, 20][rng.below(3)] })
+  var bench = Bench(values, site.equipment, site.unsafe, slow_line)
+  for _ in 0..4 {
+    bench.forced = List.filled_by(rng.below(6), _ => Outcome.all[rng.below(Outcome.all.size)])
+    _ = bench.run(rng.below(15 * second))
+    (start, size) = (rng.below(60), rng.below(40))
+    bad = List.filled_by(size, i => start + i)
+    bench.equipment = equipment_for(edit rng, 100)
+    if rng.below(2) == 0 { bench.equipment.holes = bad } else { bench.equipment.silent_holes = bad }
+  }
+
+  readable = values.filter(one => is_safe(site, one.address, one.size))
+  var standings = List.filled(readable.size, Standing {})
+  var is_check = false, was_passed_over = false
+  for request in bench.log {
+    var is_any_waiting = false, is_any_served = false
+    for i, one in readable {
+      if not standings[i].has_failed and standings[i].due_at <= request.at {
+        is_any_waiting = true
+        if request.touches(one.address) { is_any_served = true }
+      }
+
+      if not request.touches(one.address) { continue }
+      standings[i].has_failed = request.outcome is not :ok
+      if request.outcome is :ok {
+        standings[i].due_at = (request.at / one.period + 1) * one.period
+      }
+    }
+
+    if not is_check {
+      expect is_any_served or not (is_any_waiting and was_passed_over)
+      was_passed_over = not is_any_served
+    }
+
+    is_check = request.outcome is :timed_out | :failed
+  }
+}
