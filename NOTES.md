@@ -7,16 +7,21 @@ None.
 1. An address that I declared unsafe is never in a request, whether to read a value, to bridge a gap or to investigate.
 2. No request takes part of a value, and a reading is the words that one successful request returned.
 3. A timeout never marks an address as forbidden.
-4. A value that my device can deliver keeps being read, however its neighbors fail.
+4. A value that my device can deliver keeps being read, however its neighbors fail. That holds while they're being searched out, and not only afterwards.
 5. A reading never looks younger than it is.
 6. The map shows only what the device really accepted or refused.
 7. A gap is read only when that saves time, and a refusal isn't paid for again in every round.
+8. A device that's off doesn't hog a shared line.
 
 ## Other rules
 - Values may have exactly the same addresses, as the bits of one status word do. Any other overlap is rejected when the device is set up, with both ids.
 - An address holds one 16-bit word, and addresses go up to 2^32 - 1. A device with several address spaces needs a handle for each.
 - A value is due at once, and then at each multiple of its period on the gateway's clock. Missed periods aren't made up.
-- Whatever has been due the longest goes first, but probes never take two turns running from values that are due.
+- While a value is due that hasn't been in a failed request since it was last read, probes and requests for values that have failed never take two turns running. A check after a timeout isn't a turn.
+- Apart from that, whatever has been due the longest goes first, but probes never take two turns running from values that are due.
+- The parts of a failed request take turns. The part that has failed least goes first, but those at an end of the table, or beside a value that's being read, go before the rest.
+- The values of a failed request are asked for apart from other due values, until they have been read.
+- The search of a block still finishes on a line that's never idle.
 - A value that's partly unsafe, or longer than the protocol allows, doesn't stop the device from being set up. It's never requested, and its status says why.
 - A request that includes a failed one is assumed to fail too, and isn't made.
 - Probes stay inside a request that failed. They stop at the first hole in a gap, and find a length limit only as exactly as the values need, so the map isn't a full scan.

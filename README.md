@@ -61,15 +61,18 @@ int main(void) {
 
 - `poller_Device_reading` gives a value's latest words, their age and its status. A failed read leaves the old words, so check the age before you rely on them.
 - `poller_Device_map` gives the addresses that were accepted, the requests that were refused and why, and the bounds on the length limit. Free it with `poller_drop_DeviceMap`.
+- An address holds one 16-bit word. Values may have exactly the same addresses, and any other overlap is rejected at set-up.
 - Make one `poller_Device` for each device. To share a line, poll each in turn, as hosts/c/checks.c does. Use a device from one thread at a time, and not from inside its read function.
 - A poll's work grows with the device's values and holes. Six devices of 1,000 values, one with a hole in every gap, took about 0.1 ms of processor time for each request.
 - Running out of memory aborts the process, unless you make the call inside `poller_TRY`.
 
-## When much of a device goes silent
+## When a block of values goes bad
 
 A dead device can't be told from one that ignores most of its values without asking for each. So a timeout is followed by checks, each of one value. The first two are far apart in the table, and if both go unanswered the device counts as offline: its values have the status `no_answer`, and it gets one check every `min_retry_wait`.
 
 If a quarter of the values that may be requested, consecutive in address order, can be delivered, one of them is asked for within the first ten checks. That's about eight times `min_retry_wait`. A smaller good part is found in the end, but that can take two checks for each value in the table.
+
+While bad values are being singled out, the values that haven't failed get at least every other request. A round of several requests can then take one timeout longer for each of them. Good values on either side of a bad block are found after a few halvings, but a small good part between two bad blocks may wait for most of the search.
 
 ## What's proved
 
@@ -87,7 +90,8 @@ The proofs describe requests as they reach the three-line function that calls yo
 
 These are tested on generated equipment that changes, loses replies and answers at random.
 
-- Every value that the device can deliver is read in each of its periods, however its neighbors fail, if the line has time for it.
+- Once a device has been learned, every value that it can deliver is read in each of its periods, however its neighbors fail, if the line has time for it.
+- Until then, good values and the search take turns as described above, and the search finishes even on a line that's never idle.
 - Gaps are bridged only when that saves time. Once a device has been learned, a round is as quick as the best plan of someone who knew its holes and limits.
 - The checks after a timeout are spread as described above, and a device that's off is paced.
 - What the map concludes from a refusal (forbidden, too long and so on), each value's status, and the timing of retries.

@@ -96,6 +96,19 @@ test "a device that's off for ten minutes is paced, and is read as soon as it's 
   expect bench.device.map().refused == []
 }
 
+test "on a line that's never idle, a lost reply doesn't wait behind the retries of a block" {
+  values = row(60) + [value(500), value(501), value(1000, period: 1)]
+  var bench = Bench(values, Equipment { silent_holes: block(0, 59) }, line: slow_line)
+  _ = bench.run(each(40, 50, 60, 70) * second)
+  bench.equipment.silent_holes.push(500)
+  while bench.log.last()?.address != 500 or bench.log.last()?.outcome == :ok { _ = bench.run(1) }
+
+  lost_at = bench.now
+  _ = bench.equipment.silent_holes.pop()
+  _ = bench.run(2 * second)
+  expect_read_between(bench, [500, 501], lost_at, bench.now)
+}
+
 // Returns equipment that ignores or refuses these addresses.
 fn fault_for(edit rng: random.Rng, bad: [Int]) -> Equipment {
   if rng.below(2) == 0 { Equipment { silent_holes: bad } } else { Equipment { holes: bad } }

@@ -5,8 +5,10 @@ import ./spans { Edge, Span }
 
 pub data Costs { request: Cost, address: Cost }
 
-// A value that's due, and the farthest end of a request that starts with it.
-pub data Wanted { span: Span, reach: Int } where span.end <= reach
+// A value that's due, and the farthest end of a request that starts with it. It shares a request
+// only with values that have the same `missed_by`, so the parts of a failed request only get
+// smaller, and never drag in a good neighbor that's due.
+pub data Wanted { span: Span, reach: Int, missed_by: Span? = none } where span.end <= reach
 
 pub spec fn are_in_order(wanted: [Wanted]) -> Bool {
   every later in 0..wanted.size {
@@ -53,6 +55,7 @@ fn quickest_groups(wanted: [Wanted], costs: Costs) -> List<Int> {
 
       span = wanted[last].span
       if span.end > wanted[first].reach { break }
+      if wanted[last].missed_by != wanted[first].missed_by { break }
       if not is_worth_bridging(wanted[last - 1].span, span, costs) { break }
 
       time = time_to_read(start, span.end, costs) + time_from[last + 1]

@@ -13,6 +13,7 @@ import ./slots { Sample, Slot }
 import ./spans { Span }
 import ./survey { DeviceMap, Survey }
 import ./troubles { Probe, Troubles, Waits }
+import ./turns { Standing, Turn, Turns }
 
 // What `poll` returns if the device has no value that may be read.
 export const never_due = Int.max_value()
@@ -68,7 +69,7 @@ pub type Device {
   // address.
   silences: Troubles = Troubles { repeats_first: true },
   contact: Contact = Contact.new(),
-  has_just_probed: Bool = false,
+  turns: Turns = Turns.new(),
   polled_at: Micros = 0,
 }
   claim @slots.size == @layout.places.size
@@ -167,12 +168,14 @@ export fn Device.poll(edit self, now: Int, read_block: fn(u32, edit [u16]) -> Ou
   step = @next_step(time)
   span = match step {
     :wait_until(later) => return later
-    :read_values(request) | :probe(request) => request
+    :take_turn(_, request) => request
     :check => @contact.choose_check(@layout, @slots) else panic("a value was requested before")
   }
 
-  if step is not :check { @has_just_probed = step is :probe(_) }
-  @record(span, send(span, read_block), time)
+  if step is :take_turn(turn, _) { @turns.note(turn) }
+  reply = send(span, read_block)
+  if reply.outcome is not :ok { @count_failure(span, step) }
+  @record(span, reply, time)
   now
 }
 
@@ -243,12 +246,10 @@ fn Device.status(self, index: Size) -> Status {
   if @slots[index].sample is none { :waiting } else { :ok }
 }
 
-type Step = read_values(Span) | probe(Span) | check | wait_until(Int)
+type Step = take_turn(Turn, Span) | check | wait_until(Int)
 
-// Whatever has been due the longest goes first, so that nothing starves on a busy line. But probes
-// never take two turns running from values that are due.
 fn Device.next_step(self, now: Micros) -> Step {
-  claim if result is :read_values(span) | :probe(span) { @layout.permits(span) }
+  claim if result is :take_turn(_, span) { @layout.permits(span) }
   claim if @has_sound_value_due(now) and not @contact.is_offline() { result is not :wait_until(_) }
 
   due = @due_values(now)
@@ -260,11 +261,12 @@ fn Device.next_step(self, now: Micros) -> Step {
   if not @contact.is_answering() { return :check }
 
   if probe is some(first) and first.due_at <= now {
-    is_older = first.due_at < due.oldest_at
-    if due.wanted.is_empty() or (is_older and not @has_just_probed) { return :probe(first.span) }
+    if @turns.is_for_probe(due.standings, first.due_at) { return :take_turn(:probe, first.span) }
   }
 
-  :read_values(planner.request_for(due.wanted, due.oldest, @costs))
+  chosen = @turns.choose_value(due.standings)
+  turn: Turn = if due.standings[chosen].has_failed() { :read_after_failure } else { :routine_read }
+  :take_turn(turn, planner.request_for(due.wanted, chosen, @costs))
 }
 
 // A refusal isn't searched while a part of it goes unanswered, since its probes would only time
@@ -277,9 +279,9 @@ fn Device.next_probe(self) -> Probe? {
   if of_refusal is some(probe) and probe.due_at <= of_silence.due_at { probe } else { of_silence }
 }
 
-// The values that are due, the index of the one that was due first, and when that was. If none is
-// due yet, it's when one will be.
-data Due { wanted: List<Wanted> = [], oldest: Size = 0, oldest_at: Int = never_due }
+// The values that are due, how each of them stands, and when the first fell due. If none is due
+// yet, it's when one will be.
+data Due { wanted: List<Wanted> = [], standings: List<Standing> = [], oldest_at: Int = never_due }
 
 const no_limit = 1 << 32
 
@@ -288,7 +290,7 @@ fn Device.due_values(self, now: Micros) -> Due {
   claim if @has_sound_value_due(now) { not result.wanted.is_empty() }
   claim planner.are_in_order(result.wanted)
   claim (result.oldest_at <= now) == not result.wanted.is_empty()
-  claim result.wanted.is_empty() or result.oldest < result.wanted.size
+  claim result.standings.size == result.wanted.size
   claim every one in result.wanted {
     any place in @layout.places { place.span == one.span and one.reach <= place.reach }
   }
@@ -308,12 +310,24 @@ fn Device.due_values(self, now: Micros) -> Due {
     // A limit that was only inferred never stops a value from being asked for by itself.
     reach = min(reach, max(place.span.start + too_long - 1, place.span.end))
 
-    due_at = @slots[index].due_at
-    if due_at < due.oldest_at { (due.oldest, due.oldest_at) = (due.wanted.size, due_at) }
-    if due_at <= now { due.wanted.push(Wanted { span: place.span, reach }) }
+    slot = @slots[index]
+    due.oldest_at = min(due.oldest_at, slot.due_at)
+    if slot.due_at <= now {
+      due.wanted.push(Wanted { span: place.span, reach, missed_by: slot.missed_by })
+      due.standings.push(@standing(index))
+    }
   }
 
   due
+}
+
+fn Device.standing(self, index: Size) -> Standing {
+  require index < @slots.size
+
+  is_surrounded = 0 < index < @slots.size - 1
+    and @slots[index - 1].missed_by is not none
+    and @slots[index + 1].missed_by is not none
+  Standing { due_at: @slots[index].due_at, failures: @slots[index].failures, is_surrounded }
 }
 
 fn Device.barriers(self) -> Barriers {
@@ -358,8 +372,6 @@ fn Device.record(edit self, span: Span, reply: Reply, now: Micros) {
 
   claim if reply.outcome is :timed_out | :failed { @survey.has_nothing_beyond(old @survey) }
 
-  if reply.outcome is not :ok { @count_failure(span) }
-
   match reply.outcome {
     :ok => {
       @store(span, reply.words, now)
@@ -379,9 +391,13 @@ fn Device.record(edit self, span: Span, reply: Reply, now: Micros) {
   }
 }
 
-fn Device.count_failure(edit self, span: Span) {
+fn Device.count_failure(edit self, span: Span, step: Step) {
+  was_for_values = step is :take_turn(turn, _) and turn is not :probe
   for index, place in @layout.places {
-    if span.contains(place.span) { @slots[index].failures += 1 }
+    if span.contains(place.span) {
+      @slots[index].failures += 1
+      if was_for_values { @slots[index].missed_by = span }
+    }
   }
 }
 

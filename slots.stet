@@ -2,6 +2,7 @@
 
 import ./layout { Place }
 import ./setup { Micros, Period }
+import ./spans { Span }
 
 // The words of one value, as one request returned them, and when that request began.
 pub data Sample { words: List<u16>, read_at: Micros }
@@ -11,13 +12,15 @@ pub data Slot {
   sample: Sample? = none,
   // How many failed requests it has been in since it was last read.
   failures: Int = 0,
+  // The latest of those that was a request for values, and not a probe or a check.
+  missed_by: Span? = none,
 }
 
 // Keeps the words that a request has just returned for this place.
 pub fn Slot.store(edit self, place: Place, words: [u16], now: Micros) {
   @sample = Sample { words, read_at: now }
   @due_at = next_multiple(now, place.period)
-  @failures = 0
+  (@failures, @missed_by) = (0, none)
 }
 
 // Values are due at multiples of their periods, and not a period after each read. Otherwise two

@@ -36,7 +36,7 @@ test "a boundary between two values isn't taken for a length limit" {
   var bench =
     Bench([value(0, 4), value(4, 4), value(99), value(104)], Equipment { bank_starts: [4] })
   _ = bench.run(second)
-  expect bench.run(second) == [(0, 4), (4, 4), (99, 6)]
+  expect bench.run(second).sorted() == [(0, 4), (4, 4), (99, 6)]
 }
 
 test "a value that's too long for the device is refused, and the rest are read" {

@@ -20,8 +20,9 @@ pub data Trouble {
   good_until: Edge,
   // Everything from here to the span's end has been accepted in one request.
   good_from: Edge,
-  // The middle of this span, and of each larger failure that led to it. Values are read on either
-  // side of these until the search is over, so that a few halvings get the good ones through.
+  // The middle of this span, and of each larger failure that led to it if that's inside it or at an
+  // end. Values are read on either side of these until the search is over, so that a few halvings
+  // get the good ones through.
   fences: List<Span>,
   // When the search began, which is its place in the queue.
   queued_at: Micros,
@@ -176,7 +177,12 @@ fn Trouble.inherit(edit self, larger: Trouble) {
   if larger.good_from > @span.start { @good_from = min(@good_from, larger.good_from) }
 
   @queued_at = min(@queued_at, larger.queued_at)
-  for fence in larger.fences { @fences.push_unique(fence) }
+
+  // A fence further out would only go on splitting the good values beside a bad block into many
+  // requests, each of which has to wait for its turn.
+  for fence in larger.fences {
+    if fence.overlaps(@span) { @fences.push_unique(fence) }
+  }
 }
 
 fn Trouble.note_repeat(edit self, was_called_too_long: Bool, waits: Waits, now: Micros) {

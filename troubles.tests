@@ -14,7 +14,7 @@ test "the neighbors of a refused value are read in the same round" {
 test "a hole in a gap is found, and other gaps are still bridged" {
   var bench = Bench(row(6, step: 10), Equipment { holes: [each(21..30)] })
   _ = bench.run(second)
-  expect bench.run(second) == [(0, 21), (30, 21)]
+  expect bench.run(second).sorted() == [(0, 21), (30, 21)]
 }
 
 test "a boundary between banks is found" {
@@ -32,7 +32,7 @@ test "a value with a hole in it is never taken apart" {
 
 test "if every gap is a hole, all the values are read after about one refusal each" {
   var bench = Bench(row(60, step: 2), Equipment { holes: List.filled_by(60, i => 2 * i + 1) })
-  while bench.status(118) is :waiting { _ = bench.run(1) }
+  while row(60, step: 2).any(one => bench.status(one.id) is :waiting) { _ = bench.run(1) }
   expect bench.failures() == 59
 }
 

@@ -1,0 +1,61 @@
+// Which of a device's due values, or its next probe, has the line.
+//
+// Whatever has been due the longest goes first, so that nothing starves on a busy line. But a value
+// that has failed stays due until it's read or singled out, so it's soon the oldest, and by age
+// alone a bad block would take every turn. So the search never takes two turns running from values
+// that haven't failed.
+
+// A value that's due.
+pub data Standing {
+  due_at: Int,
+  // How many failed requests it has been in since it was last read.
+  failures: Int,
+  // Whether the values on both sides of it were missed by failed requests, and are still unread.
+  is_surrounded: Bool,
+}
+
+pub fn Standing.has_failed(self) -> Bool { @failures > 0 }
+
+// The last two are the search. A check after a timeout isn't a turn.
+pub type Turn = routine_read | read_after_failure | probe
+
+pub type Turns {
+  has_just_searched: Bool = false,
+  // Whether the search's last turn was a probe. Its two kinds alternate, or a run of probes could
+  // hold up good values that were caught in a failure.
+  has_probed_last: Bool = false,
+}
+
+pub fn Turns.new() -> Turns { Turns {} }
+
+// Whether a probe that's due goes before all of these values.
+pub fn Turns.is_for_probe(self, due: [Standing], probe_due_at: Int) -> Bool {
+  due.all(one => {
+    is_owed_turn = if one.has_failed() { @has_probed_last } else { @has_just_searched }
+    probe_due_at < one.due_at and not is_owed_turn
+  })
+}
+
+// Returns the position of the value that goes next.
+pub fn Turns.choose_value(self, due: [Standing]) -> Size {
+  proved require not due.is_empty()
+  claim result < due.size
+
+  oldest = due.find_min_by(one => one.due_at) else never
+  if not due[oldest].has_failed() { return oldest }
+
+  if @has_just_searched and due.any(one => not one.has_failed()) {
+    return due.find_min_by(one => (one.has_failed(), one.due_at)) else never
+  }
+
+  // The parts of a failed request take turns, since the one that has failed least goes first. But
+  // those at the edges are narrowed before those in between. Otherwise a good value right beside a
+  // bad block would be among the last to be asked for.
+  due.find_min_by(one => (not one.has_failed(), one.is_surrounded, one.failures, one.due_at))
+    else never
+}
+
+pub fn Turns.note(edit self, turn: Turn) {
+  @has_just_searched = turn is not :routine_read
+  if @has_just_searched { @has_probed_last = turn is :probe }
+}
