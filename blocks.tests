@@ -57,6 +57,23 @@ test "a block that's refused doesn't hold up another, and ends up on the map" {
     == bad.map(address => (address, address, survey.Finding.forbidden))
 }
 
+test "a block that hides the example of a length limit doesn't hold up another" {
+  (bad, good) = (block(0, 39), block(1000, 1099))
+  equipment = each(Equipment { max_size: 8 }, Equipment { silent_above: 8 })
+  var bench = Bench((bad + good).map(address => value(address)), equipment, line: slow_line)
+  _ = bench.run(60 * second)
+  expect bench.log.last_where(one => one.outcome is not :ok) is some(retry) and retry.address < 40
+
+  bench.equipment.holes = bad
+  _ = bench.run(60 * second)
+  expect_steady_reads(bench, good, since: 59 * second)
+
+  // The limit is found again by requests that are only just too long.
+  for request in bench.log {
+    if request.at >= 60 * second and request.address >= 1000 { expect request.size <= 9 }
+  }
+}
+
 test "a few ignored values at the start of the table don't take the device offline" {
   fault = Equipment { silent_holes: block(0, 2) }
   bench = poll_through_fault(block(0, 79), fault, at: 60 * second)

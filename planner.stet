@@ -31,6 +31,30 @@ pub fn request_for(wanted: [Wanted], needed: Size, costs: Costs) -> Span {
   Span { start: wanted[first].span.start, end: wanted[lasts[first]].span.end }
 }
 
+// Returns a part of the request that still reads wanted[needed], and goes no further once it's
+// `size` addresses long.
+pub fn trimmed(request: Span, wanted: [Wanted], needed: Size, size: Int) -> Span {
+  require needed < wanted.size
+  proved require request.contains(wanted[needed].span)
+  claim request.contains(result) and result.contains(wanted[needed].span)
+  claim result.start == request.start or any one in wanted { one.span.start == result.start }
+  claim result.end == request.end or any one in wanted { one.span.end == result.end }
+
+  if request.size() <= size { return request }
+
+  value = wanted[needed].span
+  last = wanted.first_where(one => {
+    value.end <= one.span.end <= request.end and one.span.end - value.start >= size
+  })
+
+  end = last?.span.end else request.end
+  first = wanted.last_where(one => {
+    request.start <= one.span.start <= value.start and end - one.span.start >= size
+  })
+
+  Span { start: first?.span.start else request.start, end }
+}
+
 // For each value, returns the last one that shares its request in the quickest plan for it and
 // those after it. Taking the longest request each time wouldn't do, since it can pay for a gap
 // where a request had to end anyway.

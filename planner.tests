@@ -35,6 +35,14 @@ test "neighbors share a request even if requests are free" {
   expect requests(singles([0, 1, 3], 125), Costs { request: 0, address: 1 }) == [(0, 2), (3, 4)]
 }
 
+test "a trimmed request keeps its value, and only just reaches the size" {
+  wanted = singles([0, 2, 4, 6, 8, 50], 125)
+  request = Span { start: 0, end: 9 }
+  expect trimmed(request, wanted, 1, 4) == Span { start: 2, end: 7 }
+  expect trimmed(request, wanted, 4, 3) == Span { start: 6, end: 9 }
+  expect trimmed(request, wanted, 2, each(8, 9, 100)) == request
+}
+
 type Small = Int where 0 <= it <= 12
 data Drawn { gap: Small, extra_size: Small, slack: Small }
 type DrawnValues = List<Drawn> where it.size <= 9

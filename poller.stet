@@ -10,7 +10,7 @@ import ./layout { Layout, Place }
 import ./planner { Costs, Wanted }
 import ./setup { Cost, Micros, Period, Problem, Range, Settings, Value }
 import ./slots { Sample, Slot }
-import ./spans { Span }
+import ./spans { Edge, Span }
 import ./survey { DeviceMap, Survey }
 import ./troubles { Probe, Troubles, Waits }
 import ./turns { Standing, Turn, Turns }
@@ -68,6 +68,9 @@ pub type Device {
   // refusals are, but they're kept out of the survey, since they say nothing certain about any
   // address.
   silences: Troubles = Troubles { repeats_first: true },
+  // The shortest size that has been found too long, unless as long a request has been accepted
+  // since. It outlasts the example that showed it, which is lost if a part of that goes bad.
+  former_limit: Edge = no_limit,
   contact: Contact = Contact.new(),
   turns: Turns = Turns.new(),
   polled_at: Micros = 0,
@@ -266,7 +269,8 @@ fn Device.next_step(self, now: Micros) -> Step {
 
   chosen = @turns.choose_value(due.standings)
   turn: Turn = if due.standings[chosen].has_failed() { :read_after_failure } else { :routine_read }
-  :take_turn(turn, planner.request_for(due.wanted, chosen, @costs))
+  request = planner.request_for(due.wanted, chosen, @costs)
+  :take_turn(turn, planner.trimmed(request, due.wanted, chosen, @former_limit))
 }
 
 // A refusal isn't searched while a part of it goes unanswered, since its probes would only time
@@ -296,11 +300,7 @@ fn Device.due_values(self, now: Micros) -> Due {
   }
 
   barriers = @barriers()
-  longest_accepted = @survey.longest_accepted()
-  too_long = min(
-    @survey.refusals.shortest_too_long(longest_accepted) else no_limit,
-    @silences.shortest_too_long(longest_accepted) else no_limit,
-  )
+  too_long = @length_limit()
 
   var due = Due {}
   for index, place in @layout.places {
@@ -319,6 +319,23 @@ fn Device.due_values(self, now: Micros) -> Due {
   }
 
   due
+}
+
+// Returns the size from which values aren't grouped. A limit that has lost its example is kept to
+// during a search, or one bad block would make the requests for all the good values fail too. Once
+// the search is over, a request that's trimmed to just that size shows whether it still holds.
+fn Device.length_limit(self) -> Edge {
+  shown = @shown_limit()
+  is_kept = @former_limit < shown and (@survey.refusals.is_searching() or @silences.is_searching())
+  if is_kept { @former_limit } else { shown }
+}
+
+fn Device.shown_limit(self) -> Edge {
+  longest_accepted = @survey.longest_accepted()
+  min(
+    @survey.refusals.shortest_too_long(longest_accepted) else no_limit,
+    @silences.shortest_too_long(longest_accepted) else no_limit,
+  )
 }
 
 fn Device.standing(self, index: Size) -> Standing {
@@ -371,6 +388,12 @@ fn Device.record(edit self, span: Span, reply: Reply, now: Micros) {
   }
 
   claim if reply.outcome is :timed_out | :failed { @survey.has_nothing_beyond(old @survey) }
+
+  if reply.outcome is not :ok {
+    @former_limit = min(@former_limit, @shown_limit())
+  } else if span.size() >= @former_limit {
+    @former_limit = no_limit
+  }
 
   match reply.outcome {
     :ok => {

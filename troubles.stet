@@ -121,6 +121,8 @@ pub fn Troubles.drop_explained_by_length(edit self, longest_accepted: Int) {
 
 pub fn Troubles.has(self, span: Span) -> Bool { @items.any(trouble => trouble.span == span) }
 
+pub fn Troubles.is_searching(self) -> Bool { @items.any(trouble => not trouble.is_settled()) }
+
 // Returns the spans that a request for values mustn't include whole.
 pub fn Troubles.barriers(self) -> List<Span> {
   claim every barrier in result {
