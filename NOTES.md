@@ -30,6 +30,7 @@ None.
 - A length limit is inferred only above the longest request that was accepted. It never stops a value from being asked for by itself.
 - If a part of the request that showed a length limit goes bad, the limit leaves the map. Requests for values keep to it until the search is over, and then one that's only just too long tries it again.
 - Every failure is tried again after as long as it has been failing, between min_retry_wait and max_retry_wait, and is forgotten once it succeeds. Until then a value that failed by itself isn't read at its period.
+- When the retry of a boundary or a length limit fails, its parts are tried again too.
 - A refusal leaves the map if a part of it keeps timing out while the device answers other requests, since it can no longer be checked.
 - A timeout is followed by checks, each of one value, until one is answered. The first, and every other one after it, is of the value that was read last, or of one whose check has been refused since. The second is at least a third of the table away, and the rest are spread over the table.
 - After three timeouts running, a device is offline. Its readable values have the status no_answer, and it gets one request for a single value every min_retry_wait until it answers.

@@ -5,6 +5,7 @@ import random
 import ./bench { Bench, Equipment, Request, second, settings, slow_line, value, word_at }
 import ./poller { Outcome }
 import ./setup { Range, Value }
+import ./survey { DeviceMap, Refusal }
 
 data Site { values: List<Value>, unsafe: List<Range>, equipment: Equipment }
 
@@ -200,12 +201,44 @@ fn expect_to_learn_site(seed: Int) {
   if not answers { return }
 
   map = bench.device.map()
-  for refusal in map.refused {
-    if refusal.finding is :forbidden { expect site.equipment.holes.has(refusal.range.first) }
-  }
+  for refusal in map.refused { expect_true_finding(site, refusal) }
+  for one in site.values { expect_value_on_map(site, map, one) }
 
   if map.shortest_too_long is some(size) {
     expect size > min(site.equipment.max_size, site.equipment.silent_above)
+  }
+}
+
+fn expect_true_finding(site: Site, refusal: Refusal) {
+  (equipment, first) = (site.equipment, Int(refusal.range.first))
+  size = refusal.range.last - first + 1
+  expect equipment.answer(first, size) is :refused | :too_long
+
+  expect match refusal.finding {
+    :investigating => false
+    :forbidden => size == 1 and equipment.holes.has(first)
+    :unreadable_value =>
+      size > 1 and site.values.any(one => one.address == first and one.size == size)
+    :not_together => List.filled_by(size - 1, i => i + 1).any(cut => {
+      equipment.answer(first, cut) is :ok and equipment.answer(first + cut, size - cut) is :ok
+    })
+    :too_long => size > equipment.max_size
+  }
+}
+
+// A value that the device serves is among the accepted addresses, and one that it refuses isn't,
+// but has a refusal of its own.
+fn expect_value_on_map(site: Site, map: DeviceMap, one: Value) {
+  if not is_safe(site, one.address, one.size) { return }
+
+  own = Range { first: one.address, last: one.address + one.size - 1 }
+  match site.equipment.answer(one.address, one.size) {
+    :ok => expect map.accepted.any(range => range.first <= own.first and own.last <= range.last)
+    :refused | :too_long => {
+      expect map.refused.any(refusal => refusal.range == own)
+      expect map.accepted.all(range => range.last < own.first or own.last < range.first)
+    }
+    :timed_out | :failed => expect not map.refused.any(refusal => refusal.range == own)
   }
 }
 

@@ -102,3 +102,14 @@ test "a hole that opens inside the example of a limit doesn't keep that limit al
   expect bench.device.map().shortest_too_long is none
   expect bench.run(second).size == 2
 }
+
+test "a hole that opens beside a boundary isn't mapped as that boundary for ever" {
+  var bench = Bench([value(0), value(10)], Equipment { bank_starts: [1] })
+  _ = bench.run(2 * second)
+  expect bench.device.map().refused == [Refusal { range: range(0, 9), finding: :not_together }]
+
+  bench.equipment = Equipment { holes: [5] }
+  _ = bench.run(5 * second)
+  expect bench.device.map().refused == [Refusal { range: range(5, 5), finding: :forbidden }]
+  expect bench.device.map().accepted == [range(0, 4), range(6, 10)]
+}

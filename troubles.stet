@@ -188,9 +188,9 @@ fn Trouble.inherit(edit self, larger: Trouble) {
 }
 
 fn Trouble.note_repeat(edit self, was_called_too_long: Bool, waits: Waits, now: Micros) {
-  // If a hole had opened inside the example of a length limit, retries would seem to confirm the
-  // limit for ever. So the span has to pass again without its first piece, and without its last.
-  if @is_settled() and @cuts.size >= 2 {
+  // If a hole had opened inside the example of a limit or a boundary, retries would seem to confirm
+  // that for ever. So the span has to pass again without its first piece, and without its last.
+  if @is_settled() and not @cuts.is_empty() {
     @queued_at = now
     @parts_to_recheck = [
       Span { start: @span.start, end: @cuts[@cuts.size - 1] },
