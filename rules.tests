@@ -176,9 +176,14 @@ test "an old refusal that's now too long to be answered isn't retried without en
   expect_to_learn_site(8_192_256)
 }
 
-fn expect_to_learn_site(seed: Int) {
+test "a device that calls its holes too long is learned just as well" (seed: Int) {
+  expect_to_learn_site(seed, blames_length_for_holes: true)
+}
+
+fn expect_to_learn_site(seed: Int, blames_length_for_holes: Bool = false) {
   var rng = random.new(seed)
-  site = site_for(edit rng, has_one_period: true)
+  var site = site_for(edit rng, has_one_period: true)
+  site.equipment.blames_length_for_holes = blames_length_for_holes
   var bench = settled_bench(edit rng, site)
 
   // Some rounds also have retries, so this takes the usual one.

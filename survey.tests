@@ -32,6 +32,16 @@ test "a hole that's reported as too long doesn't shorten other requests" {
   expect bench.run(second) == [(2, 1), (100, 40)]
 }
 
+test "a hole that's reported as too long doesn't become a limit after a stray refusal" {
+  values = row(40) + [value(40, period: second / 2), value(100, 2)]
+  var bench = Bench(values, Equipment { holes: [101], blames_length_for_holes: true })
+  _ = bench.run(second / 2)
+  bench.forced = [:refused]
+  _ = bench.run(30 * second + second / 2)
+  expect bench.run(second) == [(0, 41), (40, 1)]
+  expect bench.device.map().shortest_too_long is none
+}
+
 test "a boundary between two values isn't taken for a length limit" {
   var bench =
     Bench([value(0, 4), value(4, 4), value(99), value(104)], Equipment { bank_starts: [4] })

@@ -230,11 +230,11 @@ fn Trouble.shorter_probe(self) -> Span? {
 pub fn Trouble.is_settled(self) -> Bool { @retry_at is not none and @shorter_probe() is none }
 
 // A hole narrows to one piece, and a boundary to two. So a failure that needs three or more is
-// about length. With fewer, it takes the device's word. Either way, nothing as long may have been
-// accepted.
+// about length. With two, it takes the device's word. Either way, nothing as long may have been
+// accepted. One value never shows a limit, since it can't be split to rule out a hole.
 pub fn Trouble.shows_length_limit(self, longest_accepted: Int) -> Bool {
-  (@cuts.size >= 2 or @was_called_too_long)
-    and @span.size() > max(longest_accepted, 1)
+  (@cuts.size >= 2 or (@cuts.size == 1 and @was_called_too_long))
+    and @span.size() > longest_accepted
     and @is_settled()
 }
 
