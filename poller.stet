@@ -59,6 +59,9 @@ pub data Reading {
 // One device: its values, their latest readings, and what it has been seen to accept.
 pub type Device {
   layout: Layout,
+  // Only `new` sets this, so a method that changes the layout breaks the last claim below. The C
+  // header would list a `claim every method` as not proved, even when it is.
+  layout_as_set_up: ProofOnly<Layout>,
   costs: Costs,
   waits: Waits,
   // There's one for each of the layout's places.
@@ -77,12 +80,19 @@ pub type Device {
 }
   claim @slots.size == @layout.places.size
   claim @survey.refusals.fit(@layout) and @silences.fit(@layout)
-  claim every method { identical(@layout, old @layout) }
+  claim identical(@layout, @layout_as_set_up)
 
 // Sets up a device. The tables are copied, and may be in any order.
 export fn Device.new(settings: Settings, values: [Value], unsafe: [Range]) -> Device fails Problem {
   claim if succeeds {
     result.layout.describes(values, unsafe) and result.layout.max_size == settings.max_request_size
+  }
+
+  claim if succeeds {
+    result.costs.request == settings.request_time
+      and result.costs.address == settings.address_time
+      and result.waits.shortest == settings.min_retry_wait
+      and result.waits.longest == settings.max_retry_wait
   }
 
   claim if succeeds {
@@ -103,6 +113,7 @@ export fn Device.new(settings: Settings, values: [Value], unsafe: [Range]) -> De
   layout = Layout.new(values, unsafe, settings.max_request_size)
   slots = List.filled(layout.places.size, Slot {})
   Device {
+    layout_as_set_up: proof_only(layout),
     layout,
     costs: Costs { request, address },
     waits: Waits { shortest, longest },
@@ -118,6 +129,9 @@ export fn Device.new(settings: Settings, values: [Value], unsafe: [Range]) -> De
 // It mustn't use this device.
 export fn Device.poll(edit self, now: Int, read_block: fn(u32, edit [u16]) -> Outcome) -> Int
     fails Problem {
+  // The tables and the settings stay as they were set up.
+  claim identical(@layout, old @layout) and @costs == old @costs and @waits == old @waits
+
   // No request has an unsafe address, takes part of a value, or is too long for the protocol.
   claim before send(span, _) { (old @layout).permits(span) }
   claim send.calls.size <= 1
