@@ -57,6 +57,16 @@ pub spec fn Layout.permits(self, request: Span) -> Bool {
     and @is_between_values(request.end)
 }
 
+// Whether these are exactly the addresses of some value.
+pub spec fn Layout.is_one_value(self, span: Span) -> Bool {
+  any place in @places { place.span == span }
+}
+
+// Whether a request is as short as one can be made.
+pub spec fn Layout.is_indivisible(self, request: Span) -> Bool {
+  request.end == request.start + 1 or @is_one_value(request)
+}
+
 // Whether it holds these tables.
 pub spec fn Layout.describes(self, values: [Value], unsafe_ranges: [Range]) -> Bool {
   (every value in values { is_placed(value, @places, @index_by_id) })
@@ -115,6 +125,8 @@ pub fn Layout.cuts_in(self, request: Span) -> List<Edge> {
   claim every cut in result {
     request.start < cut < request.end and @is_between_values(cut)
   }
+
+  claim if @permits(request) { result.is_empty() == @is_indivisible(request) }
 
   var cuts = List<Edge>(), has_values = false
   for place in @places {

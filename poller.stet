@@ -4,6 +4,8 @@
 // A panic would end the gateway, so each index and sum has to be proved safe.
 must only panic explicitly
 
+part terms
+
 import ./barriers { Barriers }
 import ./contact { Contact }
 import ./layout { Layout, Place }
@@ -179,6 +181,24 @@ export fn Device.poll(edit self, now: Int, read_block: fn(u32, edit [u16]) -> Ou
       }
   }
 
+  // What the device has just served is on the map as accepted, and none of it as refused.
+  claim every send(span, _) returned reply {
+    if reply.outcome is :ok { @is_mapped_as_served(span) }
+  }
+
+  // An accepted address leaves the map just when it's refused alone, or as a value.
+  claim every address: Int {
+    @survey.accepts(address)
+      or not (old @survey).accepts(address)
+      or any send(span, _) returned reply { rules_out(address, span, reply.outcome, @layout) }
+  }
+
+  claim every send(span, _) returned reply {
+    every address: Int {
+      if rules_out(address, span, reply.outcome, @layout) { not @survey.accepts(address) }
+    }
+  }
+
   time = @checked_time(now)
   @polled_at = time
 
@@ -194,33 +214,6 @@ export fn Device.poll(edit self, now: Int, read_block: fn(u32, edit [u16]) -> Ou
   if reply.outcome is not :ok { @count_failure(span, step) }
   @record(span, reply, time)
   now
-}
-
-// Whether some value is due that may be read, and hasn't failed by itself.
-spec fn Device.has_sound_value_due(self, now: Int) -> Bool {
-  any index, place in @layout.places { @is_sound(place) and @slots[index].due_at <= now }
-}
-
-spec fn Device.is_sound(self, place: Place) -> Bool {
-  place.span.end <= place.reach
-    and (every trouble in @survey.refusals.items { trouble.span != place.span })
-    and every trouble in @silences.items { trouble.span != place.span }
-}
-
-// Whether a sample is a value's whole share of a request's words, and has that request's time.
-spec fn is_sample_from(
-  sample: Sample?,
-  value: Span,
-  request: Span,
-  words: [u16],
-  now: Int,
-) -> Bool {
-  request.start <= value.start
-    and value.end <= request.end
-    and words.size == request.end - request.start
-    and sample is some(kept)
-    and kept.read_at == now
-    and kept.words == words[value.start - request.start..value.end - request.start]
 }
 
 // Returns a value's latest reading, without making a request.
@@ -242,7 +235,11 @@ export fn Device.reading(self, id: u32, now: Int) -> Reading fails Problem {
 }
 
 // Returns what the device has been seen to accept and to refuse.
-export fn Device.map(self) -> DeviceMap { @survey.map() }
+export fn Device.map(self) -> DeviceMap {
+  claim @survey.is_listed_by(result.accepted)
+
+  @survey.map()
+}
 
 // Describes a problem in English.
 export fn describe(problem: Problem) -> Text { "{problem}" }
@@ -399,6 +396,15 @@ fn Device.record(edit self, span: Span, reply: Reply, now: Micros) {
     not @survey.accepts(address)
       or (old @survey).accepts(address)
       or (span.start <= address < span.end and reply.outcome is :ok)
+  }
+
+  claim if reply.outcome is :ok { @is_mapped_as_served(span) }
+  claim every address: Int {
+    if rules_out(address, span, reply.outcome, @layout) {
+      not @survey.accepts(address)
+    } else {
+      @survey.accepts(address) or not (old @survey).accepts(address)
+    }
   }
 
   claim if reply.outcome is :timed_out | :failed { @survey.has_nothing_beyond(old @survey) }

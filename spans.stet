@@ -12,8 +12,16 @@ pub fn Span.contains(self, other: Span) -> Bool { @start <= other.start and othe
 
 pub fn Span.overlaps(self, other: Span) -> Bool { @start < other.end and other.start < @end }
 
-// A set of addresses. Its spans are in order, with a gap between each and the next.
+// A set of addresses.
 pub type SpanSet { pub readonly spans: List<Span> = [] }
+  claim are_apart(@spans)
+
+// Whether they're in order, with a gap between each and the next.
+spec fn are_apart(spans: [Span]) -> Bool {
+  every later in 0..spans.size {
+    every earlier in 0..later { spans[earlier].end < spans[later].start }
+  }
+}
 
 pub spec fn SpanSet.has(self, address: Int) -> Bool { covers(@spans, address) }
 
@@ -31,6 +39,14 @@ pub fn SpanSet.add(edit self, added: Span) {
   var merged = added, apart = List<Span>()
   for index, span in @spans {
     invariant merged.contains(added)
+    invariant are_apart(apart)
+    invariant every one in apart { one.end < merged.start or merged.end < one.start }
+    invariant every one in apart {
+      every later in index..@spans.size { one.end < @spans[later].start }
+    }
+
+    invariant merged.end == added.end
+      or every later in index..@spans.size { merged.end < @spans[later].start }
     invariant every address: Int {
       (covers(apart, address) or merged.start <= address < merged.end)
         == (covers(@spans[..index], address) or added.start <= address < added.end)
@@ -53,7 +69,12 @@ pub fn SpanSet.remove(edit self, removed: Span) {
   }
 
   var kept = List<Span>()
-  for span in @spans {
+  for index, span in @spans {
+    invariant are_apart(kept)
+    invariant every one in kept {
+      every later in index..@spans.size { one.end < @spans[later].start }
+    }
+
     if span.start < removed.start {
       kept.push(Span { start: span.start, end: min(span.end, removed.start) })
     }

@@ -44,6 +44,17 @@ pub type Survey {
 
 pub spec fn Survey.accepts(self, address: Int) -> Bool { @accepted.has(address) }
 
+// Whether a map's list has just the accepted addresses, in order and merged.
+pub spec fn Survey.is_listed_by(self, accepted: [Range]) -> Bool {
+  (every address: Int {
+    @accepts(address) == any range in accepted { range.first <= address <= range.last }
+  })
+    and every later, range in accepted {
+      range.first <= range.last
+        and every earlier in 0..later { accepted[earlier].last + 1 < range.first }
+    }
+}
+
 // Whether it differs from an earlier survey only by having forgotten some refusals.
 pub spec fn Survey.has_nothing_beyond(self, earlier: Survey) -> Bool {
   @accepted.spans == earlier.accepted.spans
@@ -75,6 +86,14 @@ pub fn Survey.note_refused(
     trouble.span == span or (old @refusals).has(trouble.span)
   }
 
+  claim if layout.permits(span) {
+    every address: Int {
+      @accepts(address)
+        == ((old self).accepts(address)
+          and not (span.start <= address < span.end and layout.is_indivisible(span)))
+    }
+  }
+
   if @longest is some(longest) and longest.contains(span) { @longest = none }
   if layout.cuts_in(span).is_empty() { @accepted.remove(span) }
   @refusals.note_failure(span, was_called_too_long, layout, waits, now)
@@ -97,6 +116,8 @@ pub fn Survey.map(self) -> DeviceMap {
   claim every range in result.accepted {
     every address in Int(range.first)..=range.last { @accepts(address) }
   }
+
+  claim @is_listed_by(result.accepted)
 
   longest_accepted = @longest_accepted()
   var refused = @refusals.items.map(trouble => {
