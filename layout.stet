@@ -70,6 +70,9 @@ pub spec fn Layout.is_indivisible(self, request: Span) -> Bool {
 // Whether it holds these tables.
 pub spec fn Layout.describes(self, values: [Value], unsafe_ranges: [Range]) -> Bool {
   (every value in values { is_placed(value, @places, @index_by_id) })
+    and (every place in @places {
+      any value in values { is_place_of(value, place) and place.period == value.period }
+    })
     and @unsafe.size == unsafe_ranges.size
     and every index, range in unsafe_ranges {
       @unsafe[index].start == range.first and @unsafe[index].end == range.last + 1
@@ -79,8 +82,12 @@ pub spec fn Layout.describes(self, values: [Value], unsafe_ranges: [Range]) -> B
 spec fn is_placed(value: Value, places: [Place], index_by_id: Map<u32, Size>) -> Bool {
   index_by_id.get(value.id) is some(index)
     and index < places.size
-    and places[index].span.start == value.address
-    and places[index].span.end == value.address + value.size
+    and is_place_of(value, places[index])
+    and places[index].period <= value.period
+}
+
+spec fn is_place_of(value: Value, place: Place) -> Bool {
+  place.span.start == value.address and place.span.end == value.address + value.size
 }
 
 pub fn Layout.new(values: [Value], unsafe_ranges: [Range], max_size: u16) -> Layout fails Problem {

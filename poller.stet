@@ -11,7 +11,7 @@ import ./contact { Contact }
 import ./layout { Layout, Place }
 import ./planner { Costs, Wanted }
 import ./setup { Cost, Micros, Period, Problem, Range, Settings, Value }
-import ./slots { Sample, Slot }
+import ./slots { Sample, Slot, is_next_multiple }
 import ./spans { Edge, Span }
 import ./survey { DeviceMap, Survey }
 import ./troubles { Probe, Troubles, Waits }
@@ -98,7 +98,7 @@ export fn Device.new(settings: Settings, values: [Value], unsafe: [Range]) -> De
   }
 
   claim if succeeds {
-    every slot in result.slots { slot.sample is none }
+    every slot in result.slots { slot.sample is none and slot.due_at == 0 }
   }
 
   claim if succeeds {
@@ -142,6 +142,30 @@ export fn Device.poll(edit self, now: Int, read_block: fn(u32, edit [u16]) -> Ou
   claim fails == not old @polled_at <= now <= setup.max_time
   claim if succeeds and (old self).has_sound_value_due(now) and not (old @contact).is_offline() {
     send called
+  }
+
+  // It asks to be called again at once if it made a request. If not, it names a later time, but
+  // none that would have the gateway sleep while a sound value is due.
+  claim if succeeds {
+    if send called { result == now } else { result > now }
+  }
+
+  claim if succeeds and result > now and not @contact.is_offline() {
+    not @has_sound_value_due(result - 1)
+  }
+
+  // A value stays due until it's read, and is then due at the next multiple of its period.
+  claim every index, place in @layout.places {
+    @slots[index].due_at == (old @slots)[index].due_at
+      or any send(span, _) returned reply { reply.outcome is :ok and span.contains(place.span) }
+  }
+
+  claim every send(span, _) returned reply {
+    every index, place in @layout.places {
+      if reply.outcome is :ok and span.contains(place.span) {
+        is_next_multiple(@slots[index].due_at, place.period, now)
+      }
+    }
   }
 
   // A reading changes only to words that this call's request returned, and is dated by it.
@@ -265,6 +289,10 @@ type Step = take_turn(Turn, Span) | check | wait_until(Int)
 fn Device.next_step(self, now: Micros) -> Step {
   claim if result is :take_turn(_, span) { @layout.permits(span) }
   claim if @has_sound_value_due(now) and not @contact.is_offline() { result is not :wait_until(_) }
+  claim if result is :wait_until(later) {
+    later > now
+      and (later == @contact.paused_until(@waits.shortest) or not @has_sound_value_due(later - 1))
+  }
 
   due = @due_values(now)
   probe = @next_probe()
@@ -303,6 +331,7 @@ const no_limit = 1 << 32
 // A value that has failed by itself is left out, since its probes ask for it.
 fn Device.due_values(self, now: Micros) -> Due {
   claim if @has_sound_value_due(now) { not result.wanted.is_empty() }
+  claim not @has_sound_value_due(result.oldest_at - 1)
   claim planner.are_in_order(result.wanted)
   claim (result.oldest_at <= now) == not result.wanted.is_empty()
   claim result.standings.size == result.wanted.size
@@ -387,6 +416,14 @@ fn Device.record(edit self, span: Span, reply: Reply, now: Micros) {
     }
   }
 
+  claim every index, place in @layout.places {
+    if reply.outcome is :ok and span.contains(place.span) {
+      is_next_multiple(@slots[index].due_at, place.period, now)
+    } else {
+      @slots[index] == (old @slots)[index]
+    }
+  }
+
   claim every trouble in @survey.refusals.items {
     (old @survey).refusals.has(trouble.span)
       or (span == trouble.span and reply.outcome is :refused | :too_long)
@@ -461,8 +498,9 @@ fn Device.store(edit self, span: Span, words: [u16], now: Micros) {
   claim every index, place in @layout.places {
     if span.contains(place.span) {
       is_sample_from(@slots[index].sample, place.span, span, words, now)
+        and is_next_multiple(@slots[index].due_at, place.period, now)
     } else {
-      @slots[index].sample == (old @slots)[index].sample
+      @slots[index] == (old @slots)[index]
     }
   }
 

@@ -25,4 +25,12 @@ pub fn Slot.store(edit self, place: Place, words: [u16], now: Micros) {
 
 // Values are due at multiples of their periods, and not a period after each read. Otherwise two
 // that were once read apart would never be due together again.
-fn next_multiple(now: Micros, period: Period) -> Int { now - now % period + period }
+fn next_multiple(now: Micros, period: Period) -> Int {
+  claim is_next_multiple(result, period, now)
+
+  now - now % period + period
+}
+
+pub spec fn is_next_multiple(time: Int, period: Period, now: Int) -> Bool {
+  now < time <= now + period and time % period == 0
+}
