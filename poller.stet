@@ -98,7 +98,9 @@ export fn Device.new(settings: Settings, values: [Value], unsafe: [Range]) -> De
   }
 
   claim if succeeds {
-    every slot in result.slots { slot.sample is none and slot.due_at == 0 }
+    every slot in result.slots {
+      slot.sample is none and slot.due_at == 0 and slot.failures == 0
+    }
   }
 
   claim if succeeds {
@@ -154,6 +156,12 @@ export fn Device.poll(edit self, now: Int, read_block: fn(u32, edit [u16]) -> Ou
     not @has_sound_value_due(result - 1)
   }
 
+  // Nothing changes for a value that wasn't in the request.
+  claim every index, place in @layout.places {
+    @slots[index] == (old @slots)[index]
+      or any send(span, _) returned _ { span.contains(place.span) }
+  }
+
   // A value stays due until it's read, and is then due at the next multiple of its period.
   claim every index, place in @layout.places {
     @slots[index].due_at == (old @slots)[index].due_at
@@ -165,6 +173,20 @@ export fn Device.poll(edit self, now: Int, read_block: fn(u32, edit [u16]) -> Ou
       if reply.outcome is :ok and span.contains(place.span) {
         is_next_multiple(@slots[index].due_at, place.period, now)
       }
+    }
+  }
+
+  // Each request that isn't a check is a turn, and keeps the rule of turns.
+  claim every send(span, _) returned _ {
+    if (old @contact).is_answering() { (old self).is_fair_turn(span, now, @turns) }
+  }
+
+  claim if send never called or not (old @contact).is_answering() { @turns == old @turns }
+
+  // A value counts as having failed from a failed request that it was in, until it's next read.
+  claim every send(span, _) returned reply {
+    every index, place in @layout.places {
+      if span.contains(place.span) { (@slots[index].failures == 0) == (reply.outcome is :ok) }
     }
   }
 
@@ -294,6 +316,23 @@ fn Device.next_step(self, now: Micros) -> Step {
       and (later == @contact.paused_until(@waits.shortest) or not @has_sound_value_due(later - 1))
   }
 
+  claim if result is :take_turn(turn, span) {
+    match turn {
+      :routine_read => @holds_oldest_unfailed_value(span, now)
+      :read_after_failure => @holds_failed_value(span, now)
+      :probe =>
+        @is_inside_failure(span) and not (@turns.has_just_probed() and @has_sound_value_due(now))
+    }
+  }
+
+  claim if result is :take_turn(turn, _)
+      and @turns.has_just_searched
+      and @has_unfailed_value_due(now) {
+    turn is :routine_read
+  }
+
+  claim if result is not :wait_until(_) { (result is :check) == not @contact.is_answering() }
+
   due = @due_values(now)
   probe = @next_probe()
 
@@ -315,7 +354,9 @@ fn Device.next_step(self, now: Micros) -> Step {
 // A refusal isn't searched while a part of it goes unanswered, since its probes would only time
 // out.
 fn Device.next_probe(self) -> Probe? {
-  claim if result is some(probe) { @layout.permits(probe.span) }
+  claim if result is some(probe) {
+    @layout.permits(probe.span) and @is_inside_failure(probe.span)
+  }
 
   of_refusal = @survey.refusals.next_probe(Barriers.new(@silences.barriers()))
   of_silence = @silences.next_probe(Barriers.new([])) else return of_refusal
@@ -337,6 +378,18 @@ fn Device.due_values(self, now: Micros) -> Due {
   claim result.standings.size == result.wanted.size
   claim every one in result.wanted {
     any place in @layout.places { place.span == one.span and one.reach <= place.reach }
+  }
+
+  claim every position, standing in result.standings {
+    standing.due_at <= now and any index, place in @layout.places {
+      place.span == result.wanted[position].span and is_standing_of(standing, @slots[index])
+    }
+  }
+
+  claim every index, place in @layout.places {
+    if @is_sound(place) and @slots[index].due_at <= now {
+      any standing in result.standings { is_standing_of(standing, @slots[index]) }
+    }
   }
 
   barriers = @barriers()
@@ -418,7 +471,7 @@ fn Device.record(edit self, span: Span, reply: Reply, now: Micros) {
 
   claim every index, place in @layout.places {
     if reply.outcome is :ok and span.contains(place.span) {
-      is_next_multiple(@slots[index].due_at, place.period, now)
+      is_next_multiple(@slots[index].due_at, place.period, now) and @slots[index].failures == 0
     } else {
       @slots[index] == (old @slots)[index]
     }
@@ -499,6 +552,7 @@ fn Device.store(edit self, span: Span, words: [u16], now: Micros) {
     if span.contains(place.span) {
       is_sample_from(@slots[index].sample, place.span, span, words, now)
         and is_next_multiple(@slots[index].due_at, place.period, now)
+        and @slots[index].failures == 0
     } else {
       @slots[index] == (old @slots)[index]
     }

@@ -11,7 +11,7 @@ pub data Slot {
   due_at: Int = 0,
   sample: Sample? = none,
   // How many failed requests it has been in since it was last read.
-  failures: Int = 0,
+  failures: Size = 0,
   // The latest of those that was a request for values, and not a probe or a check.
   missed_by: Span? = none,
 }

@@ -13,6 +13,54 @@ spec fn Device.is_sound(self, place: Place) -> Bool {
     and every trouble in @silences.items { trouble.span != place.span }
 }
 
+spec fn Device.has_unfailed_value_due(self, now: Int) -> Bool {
+  any index, place in @layout.places {
+    @is_sound(place) and @slots[index].failures == 0 and @slots[index].due_at <= now
+  }
+}
+
+// The rule of turns. It judges a turn by what the request holds, and not by what the code calls it.
+// `after` is what's remembered for the next turn.
+spec fn Device.is_fair_turn(self, request: Span, now: Int, after: Turns) -> Bool {
+  if @holds_oldest_unfailed_value(request, now) { return true }
+
+  // Anything else is the search, which never takes two turns running from such a value.
+  if not after.has_just_searched { return false }
+  if @turns.has_just_searched and @has_unfailed_value_due(now) { return false }
+  if @holds_failed_value(request, now) { return true }
+
+  // That leaves a probe, and those never take two turns running from any sound value.
+  @is_inside_failure(request)
+    and after.has_just_probed()
+    and not (@turns.has_just_probed() and @has_sound_value_due(now))
+}
+
+// Whether a request holds a value that's due and hasn't failed, and no other such value is older.
+spec fn Device.holds_oldest_unfailed_value(self, request: Span, now: Int) -> Bool {
+  any index, place in @layout.places {
+    request.contains(place.span)
+      and @slots[index].failures == 0
+      and @slots[index].due_at <= now
+      and not @has_unfailed_value_due(@slots[index].due_at - 1)
+  }
+}
+
+// Whether a request holds a value that's due, and has been in a failed request since it was read.
+spec fn Device.holds_failed_value(self, request: Span, now: Int) -> Bool {
+  any index, place in @layout.places {
+    request.contains(place.span) and @slots[index].failures > 0 and @slots[index].due_at <= now
+  }
+}
+
+spec fn Device.is_inside_failure(self, request: Span) -> Bool {
+  (any trouble in @survey.refusals.items { trouble.span.contains(request) })
+    or any trouble in @silences.items { trouble.span.contains(request) }
+}
+
+spec fn is_standing_of(standing: Standing, slot: Slot) -> Bool {
+  standing.due_at == slot.due_at and standing.failures == slot.failures
+}
+
 // Whether a sample is a value's whole share of a request's words, and has that request's time.
 spec fn is_sample_from(
   sample: Sample?,

@@ -57,7 +57,7 @@ spec fn Trouble.fits(self, layout: Layout) -> Bool {
     and (every fence in @fences {
       fence.end == fence.start + 2 and layout.is_between_values(fence.start + 1)
     })
-    and every part in @parts_to_recheck { layout.permits(part) }
+    and every part in @parts_to_recheck { layout.permits(part) and @span.contains(part) }
 }
 
 pub fn Troubles.note_failure(

@@ -20,7 +20,7 @@ pub fn Standing.has_failed(self) -> Bool { @failures > 0 }
 pub type Turn = routine_read | read_after_failure | probe
 
 pub type Turns {
-  has_just_searched: Bool = false,
+  pub readonly has_just_searched: Bool = false,
   // Whether the search's last turn was a probe. Its two kinds alternate, or a run of probes could
   // hold up good values that were caught in a failure.
   has_probed_last: Bool = false,
@@ -28,8 +28,20 @@ pub type Turns {
 
 pub fn Turns.new() -> Turns { Turns {} }
 
+pub spec fn Turns.has_just_probed(self) -> Bool { @has_just_searched and @has_probed_last }
+
 // Whether a probe that's due goes before all of these values.
 pub fn Turns.is_for_probe(self, due: [Standing], probe_due_at: Int) -> Bool {
+  claim if result {
+    every one in due { probe_due_at < one.due_at and not @has_just_probed() }
+  }
+
+  // A probe that's the oldest isn't starved by routine reads.
+  claim if not @has_just_searched
+      and (every one in due { probe_due_at < one.due_at and not one.has_failed() }) {
+    result
+  }
+
   due.all(one => {
     is_owed_turn = if one.has_failed() { @has_probed_last } else { @has_just_searched }
     probe_due_at < one.due_at and not is_owed_turn
@@ -40,6 +52,30 @@ pub fn Turns.is_for_probe(self, due: [Standing], probe_due_at: Int) -> Bool {
 pub fn Turns.choose_value(self, due: [Standing]) -> Size {
   proved require not due.is_empty()
   claim result < due.size
+  claim if @has_just_searched and (any one in due { not one.has_failed() }) {
+    not due[result].has_failed()
+  }
+
+  // A value that hasn't failed goes before an older one only if that has failed, and the search has
+  // just had a turn.
+  claim if not due[result].has_failed() {
+    every one in due {
+      due[result].due_at <= one.due_at or (one.has_failed() and @has_just_searched)
+    }
+  }
+
+  // Of those that have failed, the edges go first, and then the one that has failed least.
+  claim if due[result].has_failed() {
+    every one in due {
+      if one.has_failed() {
+        if one.is_surrounded == due[result].is_surrounded {
+          due[result].failures <= one.failures
+        } else {
+          one.is_surrounded
+        }
+      }
+    }
+  }
 
   oldest = due.find_min_by(one => one.due_at) else never
   if not due[oldest].has_failed() { return oldest }
