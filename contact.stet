@@ -14,8 +14,8 @@ const timeouts_until_offline = 3
 
 pub type Contact {
   // How many requests have gone unanswered since the last answer.
-  timeouts: Int = 0,
-  timed_out_at: Micros = 0,
+  pub readonly timeouts: Size = 0,
+  pub readonly timed_out_at: Micros = 0,
   // A check that was refused, if nothing has been read since. A refusal is an answer too, and the
   // value that was read last may have gone silent.
   refused_check: Span? = none,
@@ -25,7 +25,11 @@ pub fn Contact.new() -> Contact { Contact {} }
 
 pub fn Contact.is_answering(self) -> Bool { @timeouts == 0 }
 
-pub fn Contact.is_offline(self) -> Bool { @timeouts >= timeouts_until_offline }
+pub fn Contact.is_offline(self) -> Bool {
+  claim result == (@timeouts >= 3)
+
+  @timeouts >= timeouts_until_offline
+}
 
 // A device that's offline is left alone between checks, so that it can't hog a shared line.
 pub fn Contact.paused_until(self, wait: Period) -> Int {

@@ -108,6 +108,10 @@ export fn Device.new(settings: Settings, values: [Value], unsafe: [Range]) -> De
       and every address: Int { not result.survey.accepts(address) }
   }
 
+  claim if succeeds {
+    result.contact.timeouts == 0 and result.silences.items.is_empty()
+  }
+
   request = Cost.of(settings.request_time) else fail :bad_settings
   address = Cost.of(settings.address_time) else fail :bad_settings
   shortest = Period.of(settings.min_retry_wait) else fail :bad_settings
@@ -178,16 +182,38 @@ export fn Device.poll(edit self, now: Int, read_block: fn(u32, edit [u16]) -> Ou
 
   // Each request that isn't a check is a turn, and keeps the rule of turns.
   claim every send(span, _) returned _ {
-    if (old @contact).is_answering() { (old self).is_fair_turn(span, now, @turns) }
+    if (old @contact).timeouts == 0 { (old self).is_fair_turn(span, now, @turns) }
   }
 
-  claim if send never called or not (old @contact).is_answering() { @turns == old @turns }
+  claim if send never called or (old @contact).timeouts > 0 { @turns == old @turns }
 
   // A value counts as having failed from a failed request that it was in, until it's next read.
   claim every send(span, _) returned reply {
     every index, place in @layout.places {
       if span.contains(place.span) { (@slots[index].failures == 0) == (reply.outcome is :ok) }
     }
+  }
+
+  // Timeouts are counted until the device next answers.
+  claim if send never called { @contact == old @contact }
+  claim every send(_, _) returned reply {
+    if reply.outcome is :timed_out | :failed {
+      @contact.timeouts == (old @contact).timeouts + 1 and @contact.timed_out_at == now
+    } else {
+      @contact.timeouts == 0
+    }
+  }
+
+  // A timeout is followed by a request for one value. After three running, those are a wait apart,
+  // and the device is left no longer than that while a sound value is due.
+  claim before send(span, _) {
+    (old @contact).timeouts == 0 or (old @layout).is_one_value(span)
+  }
+
+  claim if succeeds and (old @contact).timeouts >= 3 {
+    pause_end = (old @contact).timed_out_at + @waits.shortest
+    (now >= pause_end or send never called)
+      and (result <= max(now, pause_end) or not @has_sound_value_due(result - 1))
   }
 
   // A reading changes only to words that this call's request returned, and is dated by it.
@@ -331,7 +357,10 @@ fn Device.next_step(self, now: Micros) -> Step {
     turn is :routine_read
   }
 
-  claim if result is not :wait_until(_) { (result is :check) == not @contact.is_answering() }
+  claim if result is not :wait_until(_) {
+    (result is :check) == not @contact.is_answering()
+      and now >= @contact.paused_until(@waits.shortest)
+  }
 
   due = @due_values(now)
   probe = @next_probe()
