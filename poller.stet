@@ -38,7 +38,8 @@ pub type Outcome =
 pub type Status =
   // It hasn't been read yet.
   | waiting
-  // It has been read, and hasn't failed by itself since. Its age says how long ago that was.
+  // It has been read, and hasn't failed by itself since. Its age says how long ago that was. A
+  // timeout that follows another isn't held against the value.
   | ok
   // The device refused it when it was asked for by itself. It's tried again now and then.
   | refused
@@ -233,6 +234,35 @@ export fn Device.poll(edit self, now: Int, read_block: fn(u32, edit [u16]) -> Ou
     }
   }
 
+  // A value is ok once it's read, and has the status of its failure once it fails by itself.
+  claim every send(span, _) returned reply {
+    every index, place in @layout.places {
+      status = @true_status(place, @slots[index])
+      match reply.outcome {
+        :ok => status is :ok or not span.contains(place.span)
+        :refused | :too_long => status is :refused or span != place.span
+        :timed_out | :failed =>
+          status is :no_answer or span != place.span or (old @contact).timeouts > 0
+      }
+    }
+  }
+
+  // A value that has failed by itself never looks ok again until it has been read.
+  claim every place in @layout.places {
+    @has_failed_alone(place)
+      or not (old self).has_failed_alone(place)
+      or any send(span, _) returned reply { reply.outcome is :ok and span.contains(place.span) }
+  }
+
+  // A request is avoided as unanswered only if it was, and the one before it was answered.
+  claim every trouble in @silences.items {
+    (old @silences).has(trouble.span) or any send(span, _) returned reply {
+      span == trouble.span
+        and reply.outcome is :timed_out | :failed
+        and (old @contact).timeouts == 0
+    }
+  }
+
   // Without an answer from the device, nothing is added to its map or confirmed there.
   claim if every send(_, _) returned reply { reply.outcome is :timed_out | :failed } {
     @survey.has_nothing_beyond(old @survey)
@@ -297,6 +327,10 @@ export fn Device.reading(self, id: u32, now: Int) -> Reading fails Problem {
         result.words == sample.words and result.age is some(age) and age == now - sample.read_at
       none => result.words.is_empty() and result.age is none
     }
+  }
+
+  claim if succeeds and @layout.find(id) is some(index) {
+    result.status == @true_status(@layout.places[index], @slots[index])
   }
 
   time = @checked_time(now)
@@ -490,43 +524,6 @@ fn send(span: Span, read_block: fn(u32, edit [u16]) -> Outcome) -> Reply {
 // The values of a request that fails stay due, and are asked for again in smaller requests.
 fn Device.record(edit self, span: Span, reply: Reply, now: Micros) {
   proved require @layout.permits(span) and reply.words.size == span.size()
-  claim every index, place in @layout.places {
-    if reply.outcome is :ok and span.contains(place.span) {
-      is_sample_from(@slots[index].sample, place.span, span, reply.words, now)
-    } else {
-      @slots[index].sample == (old @slots)[index].sample
-    }
-  }
-
-  claim every index, place in @layout.places {
-    if reply.outcome is :ok and span.contains(place.span) {
-      is_next_multiple(@slots[index].due_at, place.period, now) and @slots[index].failures == 0
-    } else {
-      @slots[index] == (old @slots)[index]
-    }
-  }
-
-  claim every trouble in @survey.refusals.items {
-    (old @survey).refusals.has(trouble.span)
-      or (span == trouble.span and reply.outcome is :refused | :too_long)
-  }
-
-  claim every address: Int {
-    not @survey.accepts(address)
-      or (old @survey).accepts(address)
-      or (span.start <= address < span.end and reply.outcome is :ok)
-  }
-
-  claim if reply.outcome is :ok { @is_mapped_as_served(span) }
-  claim every address: Int {
-    if rules_out(address, span, reply.outcome, @layout) {
-      not @survey.accepts(address)
-    } else {
-      @survey.accepts(address) or not (old @survey).accepts(address)
-    }
-  }
-
-  claim if reply.outcome is :timed_out | :failed { @survey.has_nothing_beyond(old @survey) }
 
   if reply.outcome is not :ok {
     @former_limit = min(@former_limit, @shown_limit())
@@ -537,13 +534,11 @@ fn Device.record(edit self, span: Span, reply: Reply, now: Micros) {
   match reply.outcome {
     :ok => {
       @store(span, reply.words, now)
-      @survey.note_accepted(span)
-      @silences.note_success(span)
+      @note_success(span)
       @contact.note_success()
     }
     :refused | :too_long => {
-      @survey.note_refused(span, reply.outcome is :too_long, @layout, @waits, now)
-      @silences.drop_containing(span)
+      @note_refusal(span, reply.outcome is :too_long, now)
       @contact.note_refusal(span)
     }
     :timed_out | :failed => {
@@ -563,8 +558,71 @@ fn Device.count_failure(edit self, span: Span, step: Step) {
   }
 }
 
+fn Device.note_success(edit self, span: Span) {
+  claim every trouble in @survey.refusals.items {
+    (old @survey).refusals.has(trouble.span) and not span.contains(trouble.span)
+  }
+
+  claim every trouble in @silences.items {
+    (old @silences).has(trouble.span) and not span.contains(trouble.span)
+  }
+
+  claim every place in @layout.places {
+    @has_failed_alone(place)
+      == ((old self).has_failed_alone(place) and not span.contains(place.span))
+  }
+
+  claim every address: Int {
+    @survey.accepts(address) == ((old @survey).accepts(address) or span.start <= address < span.end)
+  }
+
+  @survey.note_accepted(span)
+  @silences.note_success(span)
+}
+
+fn Device.note_refusal(edit self, span: Span, was_called_too_long: Bool, now: Micros) {
+  proved require @layout.permits(span)
+  claim every trouble in @survey.refusals.items {
+    trouble.span == span or (old @survey).refusals.has(trouble.span)
+  }
+
+  claim every trouble in @silences.items {
+    trouble.span != span and (old @silences).has(trouble.span)
+  }
+
+  claim every place in @layout.places {
+    @survey.refusals.has(place.span)
+      == (place.span == span or (old @survey).refusals.has(place.span))
+  }
+
+  claim every place in @layout.places {
+    @silences.has(place.span) == (place.span != span and (old @silences).has(place.span))
+  }
+
+  claim every address: Int {
+    @survey.accepts(address)
+      == ((old @survey).accepts(address) and not rules_out(address, span, :refused, @layout))
+  }
+
+  @survey.note_refused(span, was_called_too_long, @layout, @waits, now)
+  @silences.drop_containing(span)
+}
+
 fn Device.note_silence(edit self, span: Span, now: Micros) {
   proved require @layout.permits(span)
+  claim every place in @layout.places {
+    @silences.has(place.span) == (place.span == span or (old @silences).has(place.span))
+  }
+
+  claim every trouble in (old @survey).refusals.items {
+    @survey.refusals.has(trouble.span) or trouble.span.contains(span)
+  }
+
+  claim every trouble in @silences.items {
+    trouble.span == span or (old @silences).has(trouble.span)
+  }
+
+  claim @survey.has_nothing_beyond(old @survey)
 
   is_repeat = @silences.has(span)
   @silences.note_failure(span, false, @layout, @waits, now)

@@ -94,6 +94,12 @@ pub fn Survey.note_refused(
     }
   }
 
+  claim if (old @refusals).fit(layout) and layout.permits(span) {
+    every place in layout.places {
+      @refusals.has(place.span) == (place.span == span or (old @refusals).has(place.span))
+    }
+  }
+
   if @longest is some(longest) and longest.contains(span) { @longest = none }
   if layout.cuts_in(span).is_empty() { @accepted.remove(span) }
   @refusals.note_failure(span, was_called_too_long, layout, waits, now)

@@ -8,9 +8,12 @@ spec fn Device.has_sound_value_due(self, now: Int) -> Bool {
 }
 
 spec fn Device.is_sound(self, place: Place) -> Bool {
-  place.span.end <= place.reach
-    and (every trouble in @survey.refusals.items { trouble.span != place.span })
-    and every trouble in @silences.items { trouble.span != place.span }
+  place.span.end <= place.reach and not @has_failed_alone(place)
+}
+
+spec fn Device.has_failed_alone(self, place: Place) -> Bool {
+  (any trouble in @survey.refusals.items { trouble.span == place.span })
+    or any trouble in @silences.items { trouble.span == place.span }
 }
 
 spec fn Device.has_unfailed_value_due(self, now: Int) -> Bool {
@@ -59,6 +62,19 @@ spec fn Device.is_inside_failure(self, request: Span) -> Bool {
 
 spec fn is_standing_of(standing: Standing, slot: Slot) -> Bool {
   standing.due_at == slot.due_at and standing.failures == slot.failures
+}
+
+// The status that a value should have. Poll's claims tie what this reads to the device's answers.
+spec fn Device.true_status(self, place: Place, slot: Slot) -> Status {
+  own = place.span
+  if any span in @layout.unsafe { span.start < own.end and own.start < span.end } { return :unsafe }
+  if own.end - own.start > @layout.max_size { return :oversized }
+  if @contact.timeouts >= 3 or any trouble in @silences.items { trouble.span == own } {
+    return :no_answer
+  }
+
+  if any trouble in @survey.refusals.items { trouble.span == own } { return :refused }
+  if slot.sample is none { :waiting } else { :ok }
 }
 
 // Whether a sample is a value's whole share of a request's words, and has that request's time.

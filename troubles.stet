@@ -71,6 +71,7 @@ pub fn Troubles.note_failure(
   claim if (old self).fit(layout) and layout.permits(span) { @fit(layout) }
   claim @has(span)
   claim every trouble in @items { trouble.span == span or (old self).has(trouble.span) }
+  claim every trouble in old @items { @has(trouble.span) or trouble.span.contains(span) }
 
   if edit @items.first_where(trouble => trouble.span == span) is some(same) {
     same.note_repeat(was_called_too_long, waits, now)
@@ -109,6 +110,10 @@ pub fn Troubles.shortest_too_long(self, longest_accepted: Int) -> Int? {
 
 // Keeps one example of the length limit, and each value that failed by itself.
 pub fn Troubles.drop_explained_by_length(edit self, longest_accepted: Int) {
+  claim every trouble in old @items {
+    if trouble.cuts.is_empty() { @items.has(trouble) }
+  }
+
   size = @shortest_too_long(longest_accepted) else return
   example = @items.first_where(trouble => {
     trouble.span.size() == size and trouble.shows_length_limit(longest_accepted)
