@@ -133,6 +133,7 @@ pub fn Layout.cuts_in(self, request: Span) -> List<Edge> {
     request.start < cut < request.end and @is_between_values(cut)
   }
 
+  claim are_rising(result)
   claim if @permits(request) { result.is_empty() == @is_indivisible(request) }
 
   var cuts = List<Edge>(), has_values = false
@@ -152,6 +153,12 @@ pub fn Layout.cuts_in(self, request: Span) -> List<Edge> {
   }
 
   cuts
+}
+
+pub spec fn are_rising(cuts: [Edge]) -> Bool {
+  every later in 0..cuts.size {
+    every earlier in 0..later { cuts[earlier] <= cuts[later] }
+  }
 }
 
 fn safe_reach(start: Edge, unsafe: [Span], max_size: u16) -> Int {

@@ -106,6 +106,8 @@ export fn Device.new(settings: Settings, values: [Value], unsafe: [Range]) -> De
 
   claim if succeeds {
     result.survey.refusals.items.is_empty()
+      and result.survey.served.is_empty()
+      and result.survey.refused.is_empty()
       and every address: Int { not result.survey.accepts(address) }
   }
 
@@ -283,6 +285,10 @@ export fn Device.poll(edit self, now: Int, read_block: fn(u32, edit [u16]) -> Ou
       }
   }
 
+  // The answers that the map's findings are judged by are just the ones that the device gave.
+  claim if send never called { identical(@survey, old @survey) }
+  claim every send(span, _) returned reply { has_logged(@survey, old @survey, span, reply.outcome) }
+
   // What the device has just served is on the map as accepted, and none of it as refused.
   claim every send(span, _) returned reply {
     if reply.outcome is :ok { @is_mapped_as_served(span) }
@@ -343,6 +349,26 @@ export fn Device.reading(self, id: u32, now: Int) -> Reading fails Problem {
 // Returns what the device has been seen to accept and to refuse.
 export fn Device.map(self) -> DeviceMap {
   claim @survey.is_listed_by(result.accepted)
+  claim @survey.bears_out(result, @layout)
+  claim every trouble in @survey.refusals.items {
+    any refusal in result.refused { refusal.range.span() == trouble.span }
+  }
+
+  claim every refusal in result.refused {
+    any trouble in @survey.refusals.items { refusal.range.span() == trouble.span }
+  }
+
+  claim every later in 1..result.refused.size {
+    result.refused[later - 1].range.first <= result.refused[later].range.first
+  }
+
+  prove every trouble in @survey.refusals.items {
+    if trouble.is_settled() and not trouble.cuts.is_empty() {
+      troubles.was_served_in_parts(trouble.span, @survey.served)
+    }
+  } by {
+    troubles.settled_parts_were_served(trouble, @survey.served, @survey.refused)
+  }
 
   @survey.map()
 }

@@ -3,7 +3,7 @@
 import ./layout { Layout }
 import ./setup { Micros, Range, range_of }
 import ./spans { Span, SpanSet }
-import ./troubles { Trouble, Troubles, Waits }
+import ./troubles { Trouble, Troubles, Waits, was_served_in_parts }
 
 // What the refusal of a range of addresses has turned out to mean.
 pub type Finding =
@@ -40,7 +40,12 @@ pub type Survey {
   pub readonly refusals: Troubles = Troubles { repeats_first: false },
   // The longest request that was accepted, unless a part of it has been refused since.
   longest: Span? = none,
+  // Every request that the device has served, and every one that it has refused.
+  pub readonly served: ProofOnly<List<Span>> = proof_only([]),
+  pub readonly refused: ProofOnly<List<Span>> = proof_only([]),
 }
+  claim @refusals.rest_on(@served, @refused)
+  claim if @longest is some(span) { @served.has(span) }
 
 pub spec fn Survey.accepts(self, address: Int) -> Bool { @accepted.has(address) }
 
@@ -52,6 +57,34 @@ pub spec fn Survey.is_listed_by(self, accepted: [Range]) -> Bool {
     and every later, range in accepted {
       range.first <= range.last
         and every earlier in 0..later { accepted[earlier].last + 1 < range.first }
+    }
+}
+
+// Whether the device's own answers bear out each finding on a map, and its bounds on the length.
+pub spec fn Survey.bears_out(self, map: DeviceMap, layout: Layout) -> Bool {
+  (every refusal in map.refused { @bears_out_finding(refusal, map, layout) })
+    and (map.longest_accepted == 0
+      or any span in @served { span.end - span.start == map.longest_accepted })
+    and match map.shortest_too_long {
+      some(size) => any refusal in map.refused {
+        refusal.finding is :too_long and refusal.range.last + 1 - refusal.range.first == size
+      }
+      none => true
+    }
+}
+
+spec fn Survey.bears_out_finding(self, refusal: Refusal, map: DeviceMap, layout: Layout) -> Bool {
+  span = refusal.range.span() else return false
+  size = span.end - span.start
+  @refused.count_of(span) >= (if refusal.finding is :investigating { 1 } else { 2 })
+    and match refusal.finding {
+      :investigating => true
+      :forbidden => size == 1
+      :unreadable_value => size > 1 and layout.is_one_value(span)
+      :not_together => was_served_in_parts(span, @served)
+      :too_long => was_served_in_parts(span, @served)
+        and map.shortest_too_long is some(limit)
+        and map.longest_accepted < limit <= size
     }
 }
 
@@ -72,6 +105,7 @@ pub fn Survey.note_accepted(edit self, span: Span) {
   if span.size() >= @longest_accepted() { @longest = span }
   @accepted.add(span)
   @refusals.note_success(span)
+  @served = proof_only(@served + [span])
 }
 
 pub fn Survey.note_refused(
@@ -102,6 +136,7 @@ pub fn Survey.note_refused(
 
   if @longest is some(longest) and longest.contains(span) { @longest = none }
   if layout.cuts_in(span).is_empty() { @accepted.remove(span) }
+  @refused = proof_only(@refused + [span])
   @refusals.note_failure(span, was_called_too_long, layout, waits, now)
   @refusals.drop_explained_by_length(@longest_accepted())
 }

@@ -104,3 +104,12 @@ spec fn rules_out(address: Int, request: Span, outcome: Outcome, layout: Layout)
     and request.start <= address < request.end
     and layout.is_indivisible(request)
 }
+
+spec fn has_logged(after: Survey, before: Survey, request: Span, outcome: Outcome) -> Bool {
+  match outcome {
+    :ok => after.served == before.served + [request] and after.refused == before.refused
+    :refused | :too_long =>
+      after.served == before.served and after.refused == before.refused + [request]
+    :timed_out | :failed => after.served == before.served and after.refused == before.refused
+  }
+}

@@ -6,7 +6,7 @@
 // off either end, and what remains is tried again now and then in case the device has changed.
 
 import ./barriers { Barriers }
-import ./layout { Layout }
+import ./layout { Layout, are_rising }
 import ./setup { Micros, Period }
 import ./spans { Edge, Span }
 
@@ -53,11 +53,35 @@ pub spec fn Troubles.fit(self, layout: Layout) -> Bool {
 
 spec fn Trouble.fits(self, layout: Layout) -> Bool {
   layout.permits(@span)
+    and @cuts.is_empty() == layout.is_indivisible(@span)
+    and are_rising(@cuts)
     and (every cut in @cuts { layout.is_between_values(cut) })
     and (every fence in @fences {
       fence.end == fence.start + 2 and layout.is_between_values(fence.start + 1)
     })
     and every part in @parts_to_recheck { layout.permits(part) and @span.contains(part) }
+}
+
+// Whether all that these say is borne out by the requests that were served, and those that failed.
+pub spec fn Troubles.rest_on(self, served: [Span], failed: [Span]) -> Bool {
+  every trouble in @items { trouble.rests_on(served, failed) }
+}
+
+pub spec fn Trouble.rests_on(self, served: [Span], failed: [Span]) -> Bool {
+  failed.count_of(@span) >= (if @retry_at is none { 1 } else { 2 })
+    and (@good_until <= @span.start or was_served(@span.start, @good_until, served))
+    and (@good_from >= @span.end or was_served(@good_from, @span.end, served))
+}
+
+// Whether the span can be cut in two so that each part was within one of the requests.
+pub spec fn was_served_in_parts(span: Span, served: [Span]) -> Bool {
+  any cut in span.start + 1..span.end {
+    was_served(span.start, cut, served) and was_served(cut, span.end, served)
+  }
+}
+
+spec fn was_served(start: Int, end: Int, served: [Span]) -> Bool {
+  any request in served { request.start <= start and end <= request.end }
 }
 
 pub fn Troubles.note_failure(
@@ -101,6 +125,8 @@ pub fn Troubles.note_success(edit self, span: Span) {
 
 // Returns the size from which any request is expected to fail, if there's evidence of one.
 pub fn Troubles.shortest_too_long(self, longest_accepted: Int) -> Int? {
+  claim if result is some(size) { size > longest_accepted }
+
   @items
     .filter_map(trouble => {
       if trouble.shows_length_limit(longest_accepted) { trouble.span.size() } else { none }
@@ -232,7 +258,24 @@ fn Trouble.shorter_probe(self) -> Span? {
 }
 
 // Whether it's as short as it can be made, and has failed twice.
-pub fn Trouble.is_settled(self) -> Bool { @retry_at is not none and @shorter_probe() is none }
+pub fn Trouble.is_settled(self) -> Bool {
+  claim if result and are_rising(@cuts) {
+    every cut in @cuts { @good_from <= cut <= @good_until }
+  }
+
+  @retry_at is not none and @shorter_probe() is none
+}
+
+pub proof fn settled_parts_were_served(trouble: Trouble, served: [Span], failed: [Span]) {
+  require trouble.rests_on(served, failed) and are_rising(trouble.cuts)
+  claim if trouble.is_settled() and not trouble.cuts.is_empty() {
+    was_served_in_parts(trouble.span, served)
+  }
+
+  if trouble.is_settled() and trouble.cuts.first() is some(cut) {
+    prove was_served(trouble.span.start, cut, served) and was_served(cut, trouble.span.end, served)
+  }
+}
 
 // A hole narrows to one piece, and a boundary to two. So a failure that needs three or more is
 // about length. With two, it takes the device's word. Either way, nothing as long may have been
