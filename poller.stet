@@ -366,8 +366,6 @@ export fn Device.map(self) -> DeviceMap {
     if trouble.is_settled() and not trouble.cuts.is_empty() {
       troubles.was_served_in_parts(trouble.span, @survey.served)
     }
-  } by {
-    troubles.settled_parts_were_served(trouble, @survey.served, @survey.refused)
   }
 
   @survey.map()

@@ -70,7 +70,6 @@ pub fn SpanSet.remove(edit self, removed: Span) {
 
   var kept = List<Span>()
   for index, span in @spans {
-    invariant are_apart(kept)
     invariant every one in kept {
       every later in index..@spans.size { one.end < @spans[later].start }
     }

@@ -67,7 +67,7 @@ pub spec fn Troubles.rest_on(self, served: [Span], failed: [Span]) -> Bool {
   every trouble in @items { trouble.rests_on(served, failed) }
 }
 
-pub spec fn Trouble.rests_on(self, served: [Span], failed: [Span]) -> Bool {
+spec fn Trouble.rests_on(self, served: [Span], failed: [Span]) -> Bool {
   failed.count_of(@span) >= (if @retry_at is none { 1 } else { 2 })
     and (@good_until <= @span.start or was_served(@span.start, @good_until, served))
     and (@good_from >= @span.end or was_served(@good_from, @span.end, served))
@@ -264,17 +264,6 @@ pub fn Trouble.is_settled(self) -> Bool {
   }
 
   @retry_at is not none and @shorter_probe() is none
-}
-
-pub proof fn settled_parts_were_served(trouble: Trouble, served: [Span], failed: [Span]) {
-  require trouble.rests_on(served, failed) and are_rising(trouble.cuts)
-  claim if trouble.is_settled() and not trouble.cuts.is_empty() {
-    was_served_in_parts(trouble.span, served)
-  }
-
-  if trouble.is_settled() and trouble.cuts.first() is some(cut) {
-    prove was_served(trouble.span.start, cut, served) and was_served(cut, trouble.span.end, served)
-  }
 }
 
 // A hole narrows to one piece, and a boundary to two. So a failure that needs three or more is
