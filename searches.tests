@@ -48,18 +48,24 @@ fn requests_per_round(values: [Value], sound: Equipment) -> Int {
   count
 }
 
-// If both of its first checks fall in ignored blocks, a device counts as offline. How soon it's
-// found again is tested in rules.tests, so the waits here are timed from then.
-fn online_since(bench: Bench, failed_at: Int) -> Int {
-  var since = failed_at, timeouts = 0
-  for request in bench.log {
-    if request.at < failed_at { continue }
-    if timeouts >= 3 { since = request.at }
-    if request.outcome is :ok { break }
-    timeouts = if request.outcome is :timed_out { timeouts + 1 } else { 0 }
-  }
+// Polls until something is read, and returns when the device was last offline, or else the time at
+// the start. It's offline if its first checks fall in ignored blocks, and finding it again may take
+// two checks for each value.
+fn run_until_read(edit bench: Bench, value_count: Int) -> Int {
+  deadline = bench.now + (2 * value_count + 12) * slow_line.settings.min_retry_wait
+  var since = bench.now, timeouts = 0, next = bench.log.size
+  loop {
+    while next == bench.log.size {
+      expect bench.now < deadline
+      _ = bench.run(second)
+    }
 
-  since
+    request = bench.log[next]
+    if timeouts >= 3 { since = request.at }
+    if request.outcome is :ok { return since }
+    timeouts = if request.outcome is :timed_out { timeouts + 1 } else { 0 }
+    next += 1
+  }
 }
 
 // A time for which a value went unread, and how many failed requests it was in meanwhile.
@@ -68,10 +74,10 @@ data Wait { time: Int, failures: Int }
 fn waits_of(bench: Bench, address: Int, since: Int) -> List<Wait> {
   var waits = List<Wait>(), read_at = since, failures = 0
   for request in bench.log {
-    if request.at < since or not request.touches(address) { continue }
+    if not request.touches(address) { continue }
     if request.outcome is :ok {
-      waits.push(Wait { time: request.at - read_at, failures })
-      (read_at, failures) = (request.at, 0)
+      if request.at >= since { waits.push(Wait { time: request.at - read_at, failures }) }
+      (read_at, failures) = (max(request.at, since), 0)
     } else {
       failures += 1
     }
@@ -95,35 +101,49 @@ const longest_turn = 275_000
 const turns_to_find_edges = 4 * 7
 
 test "beside two bad blocks and a length limit, good values keep being read" (seed: Int) {
+  expect_reads_through_search(seed)
+}
+
+test "a value that was caught by the length limit just before the blocks went bad is found" {
+  expect_reads_through_search(7680)
+}
+
+test "a few good values are read once a device that seemed to be off has been found" {
+  expect_reads_through_search(each(21_134, 67_197))
+}
+
+test "a value between the blocks is found though long reads take many of the turns" {
+  expect_reads_through_search(35_958)
+}
+
+fn expect_reads_through_search(seed: Int) {
   var rng = random.new(seed)
   values = table_for(edit rng)
   var bench = Bench(values, sound_equipment(edit rng), line: slow_line)
   round = requests_per_round(values, bench.equipment)
   _ = bench.run([0, 1, 30][rng.below(3)] * second)
 
-  failed_at = bench.now
   for _ in 0..2 { add_bad_block(edit rng, values, edit bench.equipment) }
-  _ = bench.run(120 * second)
-
   bad = values.filter(one => final_status(bench.equipment, one) is not :ok)
-  since = online_since(bench, failed_at)
-  if bad.size < values.size { _ = bench.run(since - failed_at) }
+  if bad.size == values.size { return }
+
+  since = run_until_read(edit bench, values.size)
+  _ = bench.run(120 * second)
 
   // The search takes every other turn, and each block splits a request or two.
   turns_per_round = 2 * (round + 4)
   for one in values {
     if bad.has(one) { continue }
 
-    // A value between the blocks may wait until each bad one has failed in a pair and by itself.
+    // A value between the blocks may wait for all the halvings. That's two failures for each bad
+    // value, and a routine read may follow each.
     is_between = bad[0].address < one.address < bad[bad.size - 1].address
-    turns_to_find = turns_to_find_edges + if is_between { 2 * bad.size } else { 0 }
+    turns_to_find = turns_to_find_edges + if is_between { 4 * bad.size } else { 0 }
     for wait in waits_of(bench, one.address, since) {
       turns = turns_per_round + if wait.failures > 0 { turns_to_find } else { 0 }
       expect wait.time <= one.period + turns * longest_turn
     }
   }
-
-  if bad.size == values.size { return }
 
   for one in values {
     expect bench.status(one.id) == final_status(bench.equipment, one)
