@@ -16,7 +16,7 @@ None.
 ## Other rules
 - Values may have exactly the same addresses, as the bits of one status word do. Any other overlap is rejected when the device is set up, with both ids.
 - An address holds one 16-bit word, and addresses go up to 2^32 - 1. A device with several address spaces needs a handle for each.
-- A value is due at once, and then at each multiple of its period on the gateway's clock. Missed periods aren't made up.
+- A value is due at once, and then at each multiple of its period on the gateway's clock. Missed periods aren't made up. Values with the same addresses are read together, at the shortest of their periods.
 - While a value is due that hasn't been in a failed request since it was last read, probes and requests for values that have failed never take two turns running. A check after a timeout isn't a turn.
 - Apart from that, whatever has been due the longest goes first, but probes never take two turns running from values that are due.
 - The parts of a failed request take turns. The part that has failed least goes first, but those at an end of the table, or beside a value that's being read, go before the rest.

@@ -72,26 +72,48 @@ A dead device can't be told from one that ignores most of its values without ask
 
 If a quarter of the values that may be requested, consecutive in address order, can be delivered, one of them is asked for within the first ten checks. That's about eight times `min_retry_wait`. A smaller good part is found in the end, but that can take two checks for each value in the table.
 
-While bad values are being singled out, the values that haven't failed get at least every other request. A round of several requests can then take one timeout longer for each of them. Good values on either side of a bad block are found after a few halvings, but a small good part between two bad blocks may wait for most of the search.
+While bad values are being singled out, the values that haven't failed get at least every other request. A round of several requests can then take one timeout longer for each of them. When a block first goes silent, each request that it used to take can cost two timeouts before the round goes on. With a length limit of 8 and a timeout of 200 ms, that has held good values up for 17 s. Good values on either side of a bad block are found after a few halvings, but a small good part between two bad blocks may wait for most of the search.
 
 ## What's proved
 
-These hold whatever the read function answers.
+These hold whatever the read function answers. A *sound* value is one that's safe, fits the protocol, and hasn't failed by itself since it was last read.
 
-- No request has an address that was declared unsafe, takes part of a value, or is longer than `max_request_size`.
+**Requests and readings**
+
+- The tables and settings stay as they were set up. No request has an address that was declared unsafe, takes part of a value, or is longer than `max_request_size`.
 - A reading changes only to the value's own words from one successful request, and its age counts from the time of that poll. A successful request refreshes every value in it.
-- A timeout or other failure adds nothing to the map, and confirms nothing there. Each refusal on the map is a request that the device refused, and each accepted address was in one that it served.
-- Unless the device is offline, a poll makes a request whenever a value is due that's safe, fits the protocol and hasn't failed by itself. When a value falls due, and which request goes first, are only tested.
-- No index or sum is out of range, apart from 64-bit counts of failed requests. One assumption is checked at run time: a device that has timed out has a value that may be read.
+- A value is `unsafe` or `oversized` just when its addresses make it so. Any other is `waiting` until it's read, and then `ok`. When it fails by itself, it's `refused` or `no_answer` until it's read again, though a check that goes unanswered isn't held against it. The only other cause of `no_answer` is a device that's offline.
 
-The proofs describe requests as they reach the three-line function that calls yours. That last step, and the C bindings, are only tested.
+**Timing and turns**
+
+- A value is due at once, stays due until it's read, and is then due at the next multiple of its period. Values with the same addresses go by the shortest of their periods.
+- Unless the device is offline, a poll makes a request whenever a sound value is due, and never tells you to sleep past the time when one will be.
+- Each request that isn't a check is a turn. It holds a value that's due, or it's a probe inside a request that failed.
+- While a sound value is due that hasn't been in a failed request since it was read, at least every other turn holds the one of those that has been due the longest. While any sound value is due, no two turns running go by without a due value. These count turns: the seconds are only tested.
+- The request after a timeout is for one value. After three timeouts running, the requests start at least `min_retry_wait` apart, and you aren't told to wait longer than that while a sound value is due. Any answer ends this.
+
+**The map**
+
+- A timeout or other failure adds nothing to the map, and confirms nothing there.
+- The accepted list has just the addresses that the device has served, and hasn't since refused alone or as a value. It's in order and merged.
+- Each refusal is a request that the device refused, and hasn't served since. They're in order, and any finding but `investigating` was refused at least twice.
+- `forbidden` is one address, and `unreadable_value` is one value of several. The device has at some time served both parts of a `not_together` or a `too_long`.
+- `longest_accepted` is 0 or the size of a request that was served. `shortest_too_long` is above that, and is the size of the shortest `too_long`.
+
+**Crashes**
+
+- No index or sum is out of range, apart from counts of failed requests, which go up to 2^56. One assumption is checked at run time: a device that has timed out has a value that may be read.
+
+The proofs describe requests as they reach the three-line function that calls yours. That last step, and the C bindings, are only tested. So is which tables and settings are accepted at set-up.
 
 ## What's only tested
 
-These are tested on generated equipment that changes, loses replies and answers at random.
+These are tested on generated equipment that changes, loses replies, answers at random and calls its holes too long.
 
 - Once a device has been learned, every value that it can deliver is read in each of its periods, however its neighbors fail, if the line has time for it.
-- Until then, good values and the search take turns as described above, and the search finishes even on a line that's never idle.
+- Until then, how long good values wait. That's timed beside one bad block, and beside two that are each ignored or refused, in tables of up to 100 values with gaps, values of several addresses and a length limit.
+- The search finishes, even on a line that's never idle, so that nothing is left as `investigating`. Each finding then matches the equipment as it is now, even if it has changed, and a `too_long` really is above its limit.
 - Gaps are bridged only when that saves time. Once a device has been learned, a round is as quick as the best plan of someone who knew its holes and limits.
-- The checks after a timeout are spread as described above, and a device that's off is paced.
-- What the map concludes from a refusal (forbidden, too long and so on), each value's status, and the timing of retries.
+- The checks after a timeout are spread as described above, and a device that's off keeps being checked.
+
+The timing of retries is tested on examples.
