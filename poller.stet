@@ -74,7 +74,7 @@ pub type Device {
   // refusals are, but they're kept out of the survey, since they say nothing certain about any
   // address.
   silences: Troubles = Troubles { repeats_first: true },
-  // The shortest size that has been found too long, unless as long a request has been accepted
+  // The shortest limit that has passed a recheck, unless as long a request has been accepted
   // since. It outlasts the example that showed it, which is lost if a part of that goes bad.
   former_limit: Edge = no_limit,
   contact: Contact = Contact.new(),
@@ -518,6 +518,14 @@ fn Device.shown_limit(self) -> Edge {
   )
 }
 
+fn Device.rechecked_limit(self) -> Edge {
+  longest_accepted = @survey.longest_accepted()
+  min(
+    @survey.refusals.rechecked_too_long(longest_accepted) else no_limit,
+    @silences.rechecked_too_long(longest_accepted) else no_limit,
+  )
+}
+
 fn Device.standing(self, index: Size) -> Standing {
   require index < @slots.size
 
@@ -550,7 +558,7 @@ fn Device.record(edit self, span: Span, reply: Reply, now: Micros) {
   proved require @layout.permits(span) and reply.words.size == span.size()
 
   if reply.outcome is not :ok {
-    @former_limit = min(@former_limit, @shown_limit())
+    @former_limit = min(@former_limit, @rechecked_limit())
   } else if span.size() >= @former_limit {
     @former_limit = no_limit
   }

@@ -116,6 +116,10 @@ test "a value between the blocks is found though long reads take many of the tur
   expect_reads_through_search(35_958)
 }
 
+test "a block that goes bad during the search for a limit isn't taken for a very short one" {
+  expect_reads_through_search(each(73_848, 115_807, 191_099, 211_165, 220_228))
+}
+
 fn expect_reads_through_search(seed: Int) {
   var rng = random.new(seed)
   values = table_for(edit rng)

@@ -32,6 +32,8 @@ pub data Trouble {
   retry_at: Int? = none,
   // Parts that were accepted once, and are to be tried again since a retry has failed.
   parts_to_recheck: List<Span> = [],
+  // Whether they have ever all been accepted again.
+  has_passed_recheck: Bool = false,
 } where are_inside(cuts, span)
 
 fn are_inside(cuts: [Edge], span: Span) -> Bool { cuts.all(cut => span.start < cut < span.end) }
@@ -134,6 +136,17 @@ pub fn Troubles.shortest_too_long(self, longest_accepted: Int) -> Int? {
     .min()
 }
 
+// The same, but only by an example whose parts have passed again since it settled. Until then it
+// may be a hole that opened during its search.
+pub fn Troubles.rechecked_too_long(self, longest_accepted: Int) -> Int? {
+  @items
+    .filter_map(trouble => {
+      is_example = trouble.has_passed_recheck and trouble.shows_length_limit(longest_accepted)
+      if is_example { trouble.span.size() } else { none }
+    })
+    .min()
+}
+
 // Keeps one example of the length limit, and each value that failed by itself.
 pub fn Troubles.drop_explained_by_length(edit self, longest_accepted: Int) {
   claim every trouble in old @items {
@@ -205,9 +218,12 @@ fn Trouble.new(span: Span, layout: Layout, now: Micros) -> Trouble {
 fn Trouble.inherit(edit self, larger: Trouble) {
   claim every fence in @fences { (old @fences).has(fence) or larger.fences.has(fence) }
 
-  // An acceptance of all of this span is out of date, since the span has just failed.
-  if larger.good_until < @span.end { @good_until = max(@good_until, larger.good_until) }
-  if larger.good_from > @span.start { @good_from = min(@good_from, larger.good_from) }
+  // If all of this span was accepted before it failed, the device has changed, so neither
+  // acceptance can be trusted. An old one could make a new hole pass for a very short length limit.
+  if larger.good_until < @span.end and larger.good_from > @span.start {
+    @good_until = max(@good_until, larger.good_until)
+    @good_from = min(@good_from, larger.good_from)
+  }
 
   @queued_at = min(@queued_at, larger.queued_at)
 
@@ -236,7 +252,10 @@ fn Trouble.note_repeat(edit self, was_called_too_long: Bool, waits: Waits, now: 
 fn Trouble.note_accepted(edit self, accepted: Span) {
   if accepted.start <= @span.start { @good_until = max(@good_until, accepted.end) }
   if accepted.end >= @span.end { @good_from = min(@good_from, accepted.start) }
+  if @parts_to_recheck.is_empty() { return }
+
   @parts_to_recheck.retain(part => not accepted.contains(part))
+  if @parts_to_recheck.is_empty() { @has_passed_recheck = true }
 }
 
 fn Trouble.probe(self, repeats_first: Bool) -> Span {
