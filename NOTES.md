@@ -1,7 +1,7 @@
 # Notes
 
 ## Open questions about the spec
-None.
+How long may a good value wait during a search? Rule 4 sets no time, and the rule of turns can mean 21 s when a block goes bad on a device with a length limit. README.md has the cases. Shortening that needs other rules for turns, so they stay as they are.
 
 ## Rules that must always hold
 1. An address that I declared unsafe is never in a request, whether to read a value, to bridge a gap or to investigate.

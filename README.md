@@ -74,6 +74,8 @@ If a quarter of the values that may be requested, consecutive in address order, 
 
 While bad values are being singled out, the values that haven't failed get at least every other request. A round of several requests can then take one timeout longer for each of them. When a block first goes silent, each request that it used to take can cost two timeouts before the round goes on. With a length limit of 8 and a timeout of 200 ms, that has held good values up for 17 s. Good values on either side of a bad block are found after a few halvings, but a small good part between two bad blocks may wait for most of the search.
 
+It's slower if a block goes bad while a length limit is still being learned. A good value that was in many of those probes goes last, and in simulations with a timeout of 200 ms has waited 21 s. Rarely, the new hole is also taken for a very short limit, until its next retry.
+
 ## What's proved
 
 These hold whatever the read function answers. A *sound* value is one that's safe, fits the protocol, and hasn't failed by itself since it was last read.

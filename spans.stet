@@ -41,12 +41,7 @@ pub fn SpanSet.add(edit self, added: Span) {
     invariant merged.contains(added)
     invariant are_apart(apart)
     invariant every one in apart { one.end < merged.start or merged.end < one.start }
-    invariant every one in apart {
-      every later in index..@spans.size { one.end < @spans[later].start }
-    }
 
-    invariant merged.end == added.end
-      or every later in index..@spans.size { merged.end < @spans[later].start }
     invariant every address: Int {
       (covers(apart, address) or merged.start <= address < merged.end)
         == (covers(@spans[..index], address) or added.start <= address < added.end)
