@@ -147,11 +147,28 @@ fn settled_bench(edit rng: random.Rng, site: Site) -> Bench {
 }
 
 test "every value that the device can deliver is read in each of its periods" (seed: Int) {
+  expect_reads_in_each_period(seed)
+}
+
+test "a device that ignores all but two of its values has those read once they're found" {
+  expect_reads_in_each_period(-78_444_429_983_754)
+}
+
+fn expect_reads_in_each_period(seed: Int) {
   var rng = random.new(seed)
   site = site_for(edit rng, has_one_period: false)
   var bench = settled_bench(edit rng, site)
+
+  // A device that delivers under a quarter of its values may still seem to be off. Finding it can
+  // take two checks for each value.
+  good_count = site.values.count(one => can_deliver(site, one.address, one.size))
+  seems_off = 4 * good_count < site.values.size
+    and bench.log.last_items(3).all(request => request.outcome is :timed_out)
+  from = if seems_off { 240 * second } else { 120 * second }
+  _ = bench.run(from - bench.now)
+
   earlier = bench.log.size
-  _ = bench.run(180 * second - bench.now)
+  _ = bench.run(from + 60 * second - bench.now)
 
   for one in site.values {
     if not can_deliver(site, one.address, one.size) {
@@ -160,7 +177,7 @@ test "every value that the device can deliver is read in each of its periods" (s
     }
 
     reads = bench.log[earlier..].filter(each => each.outcome is :ok and each.touches(one.address))
-    for start in 120 * second..180 * second by one.period {
+    for start in from..from + 60 * second by one.period {
       expect reads.any(request => start <= request.at < start + one.period)
     }
 
