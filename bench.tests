@@ -81,12 +81,17 @@ pub fn Equipment.answer(self, address: Int, size: Int) -> Outcome {
   :ok
 }
 
+// One request for this address ends like this, whatever the equipment would have said.
+pub data Stray { address: Int, outcome: Outcome }
+
 pub data Bench {
   device: Device,
   equipment: Equipment,
   line: Line,
   // The next requests end like this, last first, whatever the equipment would have said.
   forced: List<Outcome> = [],
+  // These befall the next requests for their addresses, last first. They spare the checks.
+  strays: List<Stray> = [],
   now: Int = 0,
   log: List<Request> = [],
 }
@@ -106,9 +111,17 @@ pub fn Bench.run(edit self, duration: Int) -> List<(Int, Int)> {
   earlier = @log.size
   while @now < end {
     var made: Request? = none
+    is_check = @log.last()?.outcome is some(:timed_out | :failed)
     next = @device.poll(@now, (address, edit words) => {
       // It fills the buffer even if it fails, as a careless driver might.
       for offset in 0..words.size { words[offset] = word_at(address + offset, @log.size) }
+      if not is_check and @strays.last() is some(stray) {
+        if address <= stray.address < address + words.size {
+          @forced.push(stray.outcome)
+          _ = @strays.pop()
+        }
+      }
+
       outcome = @forced.pop() else @equipment.answer(address, words.size)
       made = Request { address, size: words.size, at: @now, outcome }
       outcome

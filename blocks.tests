@@ -1,7 +1,7 @@
 // Whole blocks of values that go bad, as when a module fails or isn't fitted, on a slow line.
 
 import random
-import ./bench { Bench, Equipment, row, second, slow_line, value }
+import ./bench { Bench, Equipment, Stray, row, second, slow_line, value }
 import ./survey
 
 const half_hour = 1800 * second
@@ -124,6 +124,19 @@ test "on a line that's never idle, a lost reply doesn't wait behind the retries 
   _ = bench.equipment.silent_holes.pop()
   _ = bench.run(2 * second)
   expect_read_between(bench, [500, 501], lost_at, bench.now)
+}
+
+test "a value that loses one reply by itself doesn't wait for the search of a block" {
+  // The checks after each timeout read the last value, so it's the one before that's lost.
+  var bench = Bench(row(120) + [value(1000), value(2000)], line: slow_line)
+  _ = bench.run(60 * second)
+  bench.equipment.silent_holes = block(0, 119)
+  _ = bench.run(3 * second)
+  bench.strays = [Stray { address: 1000, outcome: each(:timed_out, :refused) }]
+  _ = bench.run(120 * second)
+
+  expect bench.strays.is_empty()
+  expect_steady_reads(bench, [1000], since: 60 * second)
 }
 
 // Returns equipment that ignores or refuses these addresses.
