@@ -1,9 +1,10 @@
 // Times good values while several faults are searched at once: two bad blocks, each of which is
-// ignored or refused, in a table that may have gaps, long values and a length limit.
+// ignored or refused, in a table that may have gaps, long values and a length limit. Or one
+// long search, during which a good value elsewhere loses some replies.
 
 import random
-import ./bench { Bench, Equipment, second, slow_line, value }
-import ./poller { Status }
+import ./bench { Bench, Equipment, Stray, second, slow_line, value }
+import ./poller { Outcome, Status }
 import ./setup { Value }
 
 // Returns up to 100 values, in order of address.
@@ -154,4 +155,62 @@ fn expect_reads_through_search(seed: Int) {
   }
 
   expect bench.device.map().refused.all(refusal => refusal.finding is not :investigating)
+}
+
+// A long table whose search takes hundreds of turns.
+type BadPart = block | scattered_values | gaps
+
+test "whatever is being searched, a good value that loses replies is soon asked for again" (
+  seed: Int,
+) {
+  var rng = random.new(seed)
+  part = BadPart.all[rng.below(BadPart.all.size)]
+  step = match part {
+    :block => 1
+    :scattered_values => 20
+    :gaps => 2
+  }
+
+  addresses = List.filled_by(60 + rng.below(100), i => 1000 + i * step)
+  bad = addresses.map(address => if part is :gaps { address + 1 } else { address })
+  equipment = if rng.below(2) == 0 {
+    Equipment { silent_holes: bad }
+  } else {
+    Equipment { holes: bad }
+  }
+
+  // The unlucky value may share its request.
+  unlucky = 5000
+  good = [0, 6000, unlucky, unlucky + 1].first_items(3 + rng.below(2))
+  var bench = Bench((addresses + good).map(address => value(address)), equipment, line: slow_line)
+  while bench.status(unlucky) is :waiting { _ = bench.run(second) }
+  _ = bench.run(rng.below(20 * second))
+
+  // After a second loss, it would look no better than bad values that are each asked for alone.
+  losses = if part is :scattered_values { 1 } else { 1 + rng.below(3) }
+  bench.strays = List.filled_by(losses, _ => {
+    Stray { address: unlucky, outcome: [Outcome.timed_out, :failed, :refused][rng.below(3)] }
+  })
+
+  earlier = bench.log.size
+  _ = bench.run(40 * second)
+  expect bench.strays.is_empty() and bench.status(unlucky) == :ok
+
+  // A first failure is repeated at once, and a later one after as long as it has been failing.
+  requests = bench.log[earlier..].filter(request => request.touches(unlucky))
+  var failing_since: Int? = none
+  for i, request in requests {
+    if request.outcome is :ok {
+      failing_since = none
+      continue
+    }
+
+    rest = match failing_since {
+      some(time) => max(slow_line.settings.min_retry_wait, request.at - time)
+      none => 0
+    }
+
+    expect requests[i + 1].at <= request.at + rest + 12 * longest_turn
+    failing_since = failing_since else request.at
+  }
 }
