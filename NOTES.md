@@ -19,6 +19,7 @@ How long may a good value wait during a search? Rule 4 sets no time, and the rul
 - A value is due at once, and then at each multiple of its period on the gateway's clock. Missed periods aren't made up. Values with the same addresses are read together, at the shortest of their periods.
 - While a value is due that hasn't been in a failed request since it was last read, probes and requests for values that have failed never take two turns running. A check after a timeout isn't a turn.
 - Apart from that, whatever has been due the longest goes first, but probes never take two turns running from values that are due.
+- A value that has failed by itself doesn't wait for an older search. Once it and its retry are due, it may take the search's turn, though never two of those running, and not from a part that has failed less. The one that has failed least goes first, and then the one that fell due last.
 - The parts of a failed request take turns. The part that has failed least goes first, but those at an end of the table, or beside a value that's being read, go before the rest.
 - The values of a failed request are asked for apart from other due values, until they have been read.
 - The search of a block still finishes on a line that's never idle.

@@ -114,8 +114,9 @@ These are tested on generated equipment that changes, loses replies, answers at 
 
 - Once a device has been learned, every value that it can deliver is read in each of its periods, however its neighbors fail, if the line has time for it.
 - Until then, how long good values wait. That's timed beside one bad block, and beside two that are each ignored or refused, in tables of up to 100 values with gaps, values of several addresses and a length limit.
+- A good value that loses up to three replies is retried on time during the search of another block.
 - The search finishes, even on a line that's never idle, so that nothing is left as `investigating`. Each finding then matches the equipment as it is now, even if it has changed, and a `too_long` really is above its limit.
 - Gaps are bridged only when that saves time. Once a device has been learned, a round is as quick as the best plan of someone who knew its holes and limits.
 - The checks after a timeout are spread as described above, and a device that's off keeps being checked.
 
-The timing of retries is tested on examples.
+The timing of other retries is tested on examples.

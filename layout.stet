@@ -123,6 +123,12 @@ pub fn Layout.new(values: [Value], unsafe_ranges: [Range], max_size: u16) -> Lay
 // Returns the index of the value's place.
 pub fn Layout.find(self, id: u32) -> Size? { @index_by_id.get(id) }
 
+// Returns the index of the place that has just these addresses.
+pub fn Layout.find_span(self, span: Span) -> Size? {
+  index = @places.partition_point(place => place.span.start < span.start)
+  if index < @places.size and @places[index].span == span { index } else { none }
+}
+
 // Returns the index of each value's place, in order of address.
 pub fn Layout.place_of_each_value(self) -> List<Size> { @index_by_id.values() }
 

@@ -403,7 +403,7 @@ fn Device.next_step(self, now: Micros) -> Step {
   claim if result is :take_turn(turn, span) {
     match turn {
       :routine_read => @holds_oldest_unfailed_value(span, now)
-      :read_after_failure => @holds_failed_value(span, now)
+      :read_after_failure | :early_retry => @holds_failed_value(span, now)
       :probe =>
         @is_inside_failure(span) and not (@turns.has_just_probed() and @has_sound_value_due(now))
     }
@@ -429,13 +429,41 @@ fn Device.next_step(self, now: Micros) -> Step {
   if not @contact.is_answering() { return :check }
 
   if probe is some(first) and first.due_at <= now {
-    if @turns.is_for_probe(due.standings, first.due_at) { return :take_turn(:probe, first.span) }
+    if @turns.is_for_probe(due.standings, first.due_at) {
+      if @early_retry(now) is some(retry) { return :take_turn(:early_retry, retry.span) }
+      return :take_turn(:probe, first.span)
+    }
   }
 
   chosen = @turns.choose_value(due.standings)
-  turn: Turn = if due.standings[chosen].has_failed() { :read_after_failure } else { :routine_read }
+  standing = due.standings[chosen]
+  if standing.has_failed() and @early_retry(now) is some(retry) {
+    if retry.failures <= standing.failures { return :take_turn(:early_retry, retry.span) }
+  }
+
+  turn: Turn = if standing.has_failed() { :read_after_failure } else { :routine_read }
   request = planner.request_for(due.wanted, chosen, @costs)
   :take_turn(turn, planner.trimmed(request, due.wanted, chosen, @former_limit))
+}
+
+data Retry { span: Span, failures: Int }
+
+// Probes go by age, so a value that loses a reply by itself would wait for the whole of any search
+// that began before that. This returns one that may have the search's turn instead. The likeliest
+// to be good has failed least, and of those fell due last.
+fn Device.early_retry(self, now: Micros) -> Retry? {
+  claim if result is some(retry) {
+    @layout.permits(retry.span) and @holds_failed_value(retry.span, now)
+  }
+
+  if @turns.has_retried_last { return none }
+
+  spans = @survey.refusals.due_spans(now) + @silences.due_spans(now)
+  index = try spans
+    .filter_map(span => @layout.find_span(span))
+    .filter(each => @slots[each].failures > 0 and @slots[each].due_at <= now)
+    .max_by(each => (-@slots[each].failures, @slots[each].due_at))
+  Retry { span: @layout.places[index].span, failures: @slots[index].failures }
 }
 
 // A refusal isn't searched while a part of it goes unanswered, since its probes would only time

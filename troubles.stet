@@ -182,6 +182,11 @@ pub fn Troubles.barriers(self) -> List<Span> {
   barriers
 }
 
+// Returns the spans of those whose next probe or retry is due.
+pub fn Troubles.due_spans(self, now: Micros) -> List<Span> {
+  @items.filter_map(trouble => if trouble.due_at() <= now { trouble.span } else { none })
+}
+
 // A trouble that includes one of the barriers waits until that has gone.
 pub fn Troubles.next_probe(self, barriers: Barriers) -> Probe? {
   index = try @items.find_min_by(each => {

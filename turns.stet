@@ -16,14 +16,16 @@ pub data Standing {
 
 pub fn Standing.has_failed(self) -> Bool { @failures > 0 }
 
-// The last two are the search. A check after a timeout isn't a turn.
-pub type Turn = routine_read | read_after_failure | probe
+// All but the first are the search. A check after a timeout isn't a turn.
+pub type Turn = routine_read | read_after_failure | probe | early_retry
 
 pub type Turns {
   pub readonly has_just_searched: Bool = false,
-  // Whether the search's last turn was a probe. Its two kinds alternate, or a run of probes could
-  // hold up good values that were caught in a failure.
+  // Whether the search last probed, or last read after a failure. The two alternate, or a run of
+  // probes could hold up good values that were caught in a failure.
   has_probed_last: Bool = false,
+  // Whether an early retry has come since then. Those take at most every other turn of the search.
+  pub readonly has_retried_last: Bool = false,
 }
 
 pub fn Turns.new() -> Turns { Turns {} }
@@ -93,5 +95,6 @@ pub fn Turns.choose_value(self, due: [Standing]) -> Size {
 
 pub fn Turns.note(edit self, turn: Turn) {
   @has_just_searched = turn is not :routine_read
-  if @has_just_searched { @has_probed_last = turn is :probe }
+  if @has_just_searched { @has_retried_last = turn is :early_retry }
+  if turn is :read_after_failure | :probe { @has_probed_last = turn is :probe }
 }

@@ -1,4 +1,4 @@
-302 requests in a minute
+304 requests in a minute
 value 1: ok, 1000 ms old: 1000 1001
 value 2: ok, 1000 ms old: 1002 1003
 value 3: ok, 1000 ms old: 1010
