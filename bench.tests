@@ -52,6 +52,9 @@ pub fn word_at(address: Int, request_number: Int) -> u16 {
   u16.wrap(address * 257 + request_number)
 }
 
+// From this address on, a request that's longer than max_size ends like this.
+pub data NarrowPart { start: Int, max_size: Int, outcome: Outcome }
+
 pub data Equipment {
   holes: List<Int> = [],
   // It refuses a request that has both one of these addresses and the one before it.
@@ -64,6 +67,8 @@ pub data Equipment {
   is_off: Bool = false,
   says_too_long: Bool = false,
   blames_length_for_holes: Bool = false,
+  blames_length_for_banks: Bool = false,
+  narrow_part: NarrowPart? = none,
 }
 
 pub fn Equipment.answer(self, address: Int, size: Int) -> Outcome {
@@ -77,7 +82,14 @@ pub fn Equipment.answer(self, address: Int, size: Int) -> Outcome {
     return if @blames_length_for_holes { :too_long } else { :refused }
   }
 
-  if @bank_starts.any(start => address < start < address + size) { return :refused }
+  if @bank_starts.any(start => address < start < address + size) {
+    return if @blames_length_for_banks { :too_long } else { :refused }
+  }
+
+  if @narrow_part is some(part) and address >= part.start and size > part.max_size {
+    return part.outcome
+  }
+
   :ok
 }
 

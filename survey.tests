@@ -1,4 +1,4 @@
-import ./bench { Bench, Equipment, row, second, value }
+import ./bench { Bench, Equipment, NarrowPart, Stray, row, second, value }
 
 test "a length limit is learned, whatever error the device gives for it" {
   limit = each(2, 7, 16, 100)
@@ -39,6 +39,20 @@ test "a hole that's reported as too long doesn't become a limit after a stray re
   bench.forced = [:refused]
   _ = bench.run(30 * second + second / 2)
   expect bench.run(second) == [(0, 41), (40, 1)]
+  expect bench.device.map().shortest_too_long is none
+}
+
+test "one stray refusal doesn't give the whole device the limit of one part" {
+  equipment = each(
+    Equipment { bank_starts: [1001], blames_length_for_banks: true },
+    Equipment { narrow_part: NarrowPart { start: 1000, max_size: 4, outcome: :refused } },
+  )
+
+  var bench = Bench(row(100) + row(8).map(one => value(one.address + 1000)), equipment)
+  _ = bench.run(2 * second)
+  bench.strays = [Stray { address: 0, outcome: :refused }]
+  _ = bench.run(120 * second)
+  expect bench.run(second).size == 3
   expect bench.device.map().shortest_too_long is none
 }
 
