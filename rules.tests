@@ -2,7 +2,9 @@
 // from what the equipment would answer, and calls nothing inside the library.
 
 import random
-import ./bench { Bench, Equipment, Request, second, settings, slow_line, value, word_at }
+import ./bench {
+  Bench, Equipment, NarrowPart, Request, row, second, settings, slow_line, value, word_at,
+}
 import ./poller { Outcome }
 import ./setup { Range, Value }
 import ./survey { DeviceMap, Refusal }
@@ -197,21 +199,23 @@ test "a device that calls its holes too long is learned just as well" (seed: Int
   expect_to_learn_site(seed, blames_length_for_holes: true)
 }
 
-fn expect_to_learn_site(seed: Int, blames_length_for_holes: Bool = false) {
-  var rng = random.new(seed)
-  var site = site_for(edit rng, has_one_period: true)
-  site.equipment.blames_length_for_holes = blames_length_for_holes
-  var bench = settled_bench(edit rng, site)
-
-  // Some rounds also have retries, so this takes the usual one.
+// Some rounds also have retries, so this takes the median.
+fn usual_round_time(edit bench: Bench) -> Int {
   var times = List<Int>()
   for _ in 0..21 {
     requests = bench.run(second)
     times.push(requests.sum(request => settings.request_time + request.1 * settings.address_time))
   }
 
-  expect times.sorted()[10] == least_round_time(site)
+  times.sorted()[10]
+}
 
+fn expect_to_learn_site(seed: Int, blames_length_for_holes: Bool = false) {
+  var rng = random.new(seed)
+  var site = site_for(edit rng, has_one_period: true)
+  site.equipment.blames_length_for_holes = blames_length_for_holes
+  var bench = settled_bench(edit rng, site)
+  expect usual_round_time(edit bench) == least_round_time(site)
   expect_true_map(bench)
 
   // A device that now ignores every value keeps the map that its last answers gave it.
@@ -262,6 +266,40 @@ fn expect_value_on_map(site: Site, map: DeviceMap, one: Value) {
     }
     :timed_out | :failed => expect not map.refused.any(refusal => refusal.range == own)
   }
+}
+
+// Returns equipment that takes only short requests somewhere from address 1000 on.
+fn uneven_equipment(edit rng: random.Rng) -> Equipment {
+  if rng.below(3) == 0 {
+    return Equipment { bank_starts: [1001 + rng.below(3)], blames_length_for_banks: true }
+  }
+
+  outcome = [Outcome.refused, :too_long, :timed_out][rng.below(3)]
+  Equipment { narrow_part: NarrowPart { start: 1000, max_size: 1 + rng.below(8), outcome } }
+}
+
+test "once any fault has passed, a round is as quick as it was before" (seed: Int) {
+  var rng = random.new(seed)
+  values = row(20 + rng.below(30)) + row(4 + rng.below(12)).map(one => value(one.address + 1000))
+  equipment = uneven_equipment(edit rng)
+  var bench = Bench(values, equipment)
+  _ = bench.run(60 * second)
+  before = usual_round_time(edit bench)
+
+  bad = List.filled_by(1 + rng.below(50), i => i)
+  match rng.below(5) {
+    0 => bench.equipment.holes = bad
+    1 => bench.equipment.silent_holes = bad
+    2 => bench.equipment.holes = addresses(edit rng, 5, 50)
+    3 => bench.equipment.holes = values.map(one => Int(one.address))
+    else => bench.forced = List.filled_by(1 + rng.below(3), _ => Outcome.all[1 + rng.below(4)])
+  }
+
+  _ = bench.run((1 + rng.below(20)) * second)
+  bench.equipment = equipment
+  _ = bench.run(200 * second - bench.now)
+  expect usual_round_time(edit bench) == before
+  expect bench.device.map().shortest_too_long is none
 }
 
 test "a line that loses one reply in ten starves no value, and forbids nothing" (seed: Int) {
