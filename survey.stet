@@ -29,7 +29,7 @@ pub data DeviceMap {
   // These are in order too.
   refused: List<Refusal>,
   // The size of the longest request that was accepted, or 0. It starts again if a part of that
-  // request is refused.
+  // request is found to be too long.
   longest_accepted: Int,
   // The size from which requests are no longer tried, if a length limit has been found.
   shortest_too_long: Int?,
@@ -38,7 +38,7 @@ pub data DeviceMap {
 pub type Survey {
   accepted: SpanSet,
   pub readonly refusals: Troubles = Troubles { repeats_first: false },
-  // The longest request that was accepted, unless a part of it has been refused since.
+  // The longest request that was accepted, unless a part of it has since been too long.
   longest: Span? = none,
   // Every request that the device has served, and every one that it has refused.
   pub readonly served: ProofOnly<List<Span>> = proof_only([]),
@@ -134,10 +134,10 @@ pub fn Survey.note_refused(
     }
   }
 
-  if @longest is some(longest) and longest.contains(span) { @longest = none }
   if layout.cuts_in(span).is_empty() { @accepted.remove(span) }
   @refused = proof_only(@refused + [span])
   @refusals.note_failure(span, was_called_too_long, layout, waits, now)
+  @longest = @refusals.longest_still_accepted(@longest)
   @refusals.drop_explained_by_length(@longest_accepted())
 }
 

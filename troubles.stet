@@ -20,6 +20,8 @@ pub data Trouble {
   good_until: Edge,
   // Everything from here to the span's end has been accepted in one request.
   good_from: Edge,
+  // The longest request that has been accepted anywhere since the search began.
+  longest_since: Span? = none,
   // The middle of this span, and of each larger failure that led to it if that's inside it or at an
   // end. Values are read on either side of these until the search is over, so that a few halvings
   // get the good ones through.
@@ -73,6 +75,7 @@ spec fn Trouble.rests_on(self, served: [Span], failed: [Span]) -> Bool {
   failed.count_of(@span) >= (if @retry_at is none { 1 } else { 2 })
     and (@good_until <= @span.start or was_served(@span.start, @good_until, served))
     and (@good_from >= @span.end or was_served(@good_from, @span.end, served))
+    and (if @longest_since is some(longest) { served.has(longest) } else { true })
 }
 
 // Whether the span can be cut in two so that each part was within one of the requests.
@@ -124,6 +127,20 @@ pub fn Troubles.note_success(edit self, span: Span) {
   @items.retain(trouble => not span.contains(trouble.span))
   for edit trouble in @items { trouble.note_accepted(span) }
 }
+
+// A request that was accepted goes on ruling out any lower limit, until one is found inside that
+// very request. A hole or a stray failure says nothing about length, and once a limit has been
+// inferred, no request is long enough to disprove it.
+pub fn Troubles.longest_still_accepted(self, longest: Span?) -> Span? {
+  known = try longest
+  example = @items.first_where(trouble => {
+    known.contains(trouble.span) and trouble.shows_length_limit(size_of(trouble.longest_since))
+  })
+
+  if example is some(trouble) { trouble.longest_since } else { known }
+}
+
+fn size_of(request: Span?) -> Int { request?.size() else 0 }
 
 // Returns the size from which any request is expected to fail, if there's evidence of one.
 pub fn Troubles.shortest_too_long(self, longest_accepted: Int) -> Int? {
@@ -231,6 +248,9 @@ fn Trouble.inherit(edit self, larger: Trouble) {
   }
 
   @queued_at = min(@queued_at, larger.queued_at)
+  if size_of(larger.longest_since) > size_of(@longest_since) {
+    @longest_since = larger.longest_since
+  }
 
   // A fence further out would only go on splitting the good values beside a bad block into many
   // requests, each of which has to wait for its turn.
@@ -257,6 +277,7 @@ fn Trouble.note_repeat(edit self, was_called_too_long: Bool, waits: Waits, now: 
 fn Trouble.note_accepted(edit self, accepted: Span) {
   if accepted.start <= @span.start { @good_until = max(@good_until, accepted.end) }
   if accepted.end >= @span.end { @good_from = min(@good_from, accepted.start) }
+  if accepted.size() >= size_of(@longest_since) { @longest_since = accepted }
   if @parts_to_recheck.is_empty() { return }
 
   @parts_to_recheck.retain(part => not accepted.contains(part))
