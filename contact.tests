@@ -43,6 +43,14 @@ test "a gap or a length that's never answered is avoided, but isn't on the map" 
   expect bench.device.map().refused == [] and bench.device.map().shortest_too_long is none
 }
 
+test "a device that starts to ignore long requests has that limit learned" {
+  var bench = Bench(row(300))
+  _ = bench.run(2 * second)
+  bench.equipment.silent_above = 16
+  _ = bench.run(300 * second)
+  expect bench.failures(since: bench.now - settings.max_retry_wait) == 1
+}
+
 test "a device that's off gets one short request in each wait, and keeps its readings" {
   var bench = Bench(row(100))
   _ = bench.run(second)
