@@ -302,6 +302,25 @@ test "once any fault has passed, a round is as quick as it was before" (seed: In
   expect bench.device.map().shortest_too_long is none
 }
 
+test "however a limit changes, and however it shows, one retry is all that it goes on costing" (
+  seed: Int,
+) {
+  var rng = random.new(seed)
+  var bench = Bench(row(50 + rng.below(30)))
+  _ = bench.run(rng.below(2) * second)
+  for _ in 0..2 {
+    limit = 4 + rng.below(40)
+    bench.equipment = match rng.below(3) {
+      0 => Equipment { max_size: limit }
+      1 => Equipment { max_size: limit, says_too_long: true }
+      else => Equipment { silent_above: limit }
+    }
+
+    _ = bench.run(3 * settings.max_retry_wait)
+    expect bench.failures(since: bench.now - settings.max_retry_wait) <= 1
+  }
+}
+
 test "a line that loses one reply in ten starves no value, and forbids nothing" (seed: Int) {
   var rng = random.new(seed)
   site = site_for(edit rng, has_one_period: true)
