@@ -117,6 +117,7 @@ These are tested on generated equipment that changes, loses replies, answers at 
 - A good value that loses up to three replies is retried on time during the search of another block.
 - The search finishes, even on a line that's never idle, so that nothing is left as `investigating`. Each finding then matches the equipment as it is now, even if it has changed, and a `too_long` really is above its limit.
 - A fault that passes leaves a round as quick as it was, even if one part of the device takes only short requests.
+- A length limit that rises or drops is learned again, whether it's refused or ignored.
 - Gaps are bridged only when that saves time. Once a device has been learned, a round is as quick as the best plan of someone who knew its holes and limits.
 - The checks after a timeout are spread as described above, and a device that's off keeps being checked.
 

@@ -539,18 +539,16 @@ fn Device.length_limit(self) -> Edge {
 }
 
 fn Device.shown_limit(self) -> Edge {
-  longest_accepted = @survey.longest_accepted()
   min(
-    @survey.refusals.shortest_too_long(longest_accepted) else no_limit,
-    @silences.shortest_too_long(longest_accepted) else no_limit,
+    @survey.refusals.shortest_too_long() else no_limit,
+    @silences.shortest_too_long() else no_limit,
   )
 }
 
 fn Device.rechecked_limit(self) -> Edge {
-  longest_accepted = @survey.longest_accepted()
   min(
-    @survey.refusals.rechecked_too_long(longest_accepted) else no_limit,
-    @silences.rechecked_too_long(longest_accepted) else no_limit,
+    @survey.refusals.rechecked_too_long() else no_limit,
+    @silences.rechecked_too_long() else no_limit,
   )
 }
 
@@ -686,7 +684,7 @@ fn Device.note_silence(edit self, span: Span, now: Micros) {
 
   is_repeat = @silences.has(span)
   @silences.note_failure(span, false, @layout, @waits, now)
-  @silences.drop_explained_by_length(@survey.longest_accepted())
+  @silences.drop_explained_by_length()
 
   is_explained = not @silences.has(span)
   if is_repeat or is_explained { @survey.forget_refusals_around(span) }

@@ -38,14 +38,11 @@ pub data DeviceMap {
 pub type Survey {
   accepted: SpanSet,
   pub readonly refusals: Troubles = Troubles { repeats_first: false },
-  // The longest request that was accepted, unless a part of it has since been too long.
-  longest: Span? = none,
   // Every request that the device has served, and every one that it has refused.
   pub readonly served: ProofOnly<List<Span>> = proof_only([]),
   pub readonly refused: ProofOnly<List<Span>> = proof_only([]),
 }
   claim @refusals.rest_on(@served, @refused)
-  claim if @longest is some(span) { @served.has(span) }
 
 pub spec fn Survey.accepts(self, address: Int) -> Bool { @accepted.has(address) }
 
@@ -91,18 +88,13 @@ spec fn Survey.bears_out_finding(self, refusal: Refusal, map: DeviceMap, layout:
 // Whether it differs from an earlier survey only by having forgotten some refusals.
 pub spec fn Survey.has_nothing_beyond(self, earlier: Survey) -> Bool {
   @accepted.spans == earlier.accepted.spans
-    and @longest == earlier.longest
+    and @refusals.longest == earlier.refusals.longest
     and every trouble in @refusals.items { earlier.refusals.items.has(trouble) }
 }
 
 pub fn Survey.new() -> Survey { Survey { accepted: SpanSet.new() } }
 
-pub fn Survey.longest_accepted(self) -> Int {
-  if @longest is some(span) { span.size() } else { 0 }
-}
-
 pub fn Survey.note_accepted(edit self, span: Span) {
-  if span.size() >= @longest_accepted() { @longest = span }
   @accepted.add(span)
   @refusals.note_success(span)
   @served = proof_only(@served + [span])
@@ -137,8 +129,7 @@ pub fn Survey.note_refused(
   if layout.cuts_in(span).is_empty() { @accepted.remove(span) }
   @refused = proof_only(@refused + [span])
   @refusals.note_failure(span, was_called_too_long, layout, waits, now)
-  @longest = @refusals.longest_still_accepted(@longest)
-  @refusals.drop_explained_by_length(@longest_accepted())
+  @refusals.drop_explained_by_length()
 }
 
 // A refusal that includes a request that's never answered can't be searched or checked, so it would
@@ -150,7 +141,7 @@ pub fn Survey.map(self) -> DeviceMap {
   claim every refusal in result.refused {
     any trouble in @refusals.items {
       refusal.range == range_of(trouble.span)
-        and refusal.finding == finding(trouble, @longest_accepted())
+        and refusal.finding == finding(trouble, @refusals.longest_accepted())
     }
   }
 
@@ -160,7 +151,7 @@ pub fn Survey.map(self) -> DeviceMap {
 
   claim @is_listed_by(result.accepted)
 
-  longest_accepted = @longest_accepted()
+  longest_accepted = @refusals.longest_accepted()
   var refused = @refusals.items.map(trouble => {
     Refusal { range: range_of(trouble.span), finding: finding(trouble, longest_accepted) }
   })
@@ -171,7 +162,7 @@ pub fn Survey.map(self) -> DeviceMap {
     accepted: @accepted.spans.map(range_of),
     refused,
     longest_accepted,
-    shortest_too_long: @refusals.shortest_too_long(longest_accepted),
+    shortest_too_long: @refusals.shortest_too_long(),
   }
 }
 

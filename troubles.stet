@@ -48,6 +48,8 @@ pub data Troubles {
   items: List<Trouble> = [],
   // Whether a failure is repeated before it's searched, since it's most likely a stray one.
   repeats_first: Bool,
+  // The longest request that was accepted, unless a part of it has since been too long.
+  longest: Span? = none,
 }
 
 // Whether every probe that these could lead to is permitted.
@@ -68,14 +70,20 @@ spec fn Trouble.fits(self, layout: Layout) -> Bool {
 
 // Whether all that these say is borne out by the requests that were served, and those that failed.
 pub spec fn Troubles.rest_on(self, served: [Span], failed: [Span]) -> Bool {
-  every trouble in @items { trouble.rests_on(served, failed) }
+  (every trouble in @items { trouble.rests_on(served, failed) })
+    and is_none_or_among(@longest, served)
 }
 
 spec fn Trouble.rests_on(self, served: [Span], failed: [Span]) -> Bool {
   failed.count_of(@span) >= (if @retry_at is none { 1 } else { 2 })
     and (@good_until <= @span.start or was_served(@span.start, @good_until, served))
     and (@good_from >= @span.end or was_served(@good_from, @span.end, served))
-    and (if @longest_since is some(longest) { served.has(longest) } else { true })
+    and is_none_or_among(@longest_since, served)
+}
+
+spec fn is_none_or_among(request: Span?, requests: [Span]) -> Bool {
+  span = request else return true
+  requests.has(span)
 }
 
 // Whether the span can be cut in two so that each part was within one of the requests.
@@ -104,6 +112,7 @@ pub fn Troubles.note_failure(
 
   if edit @items.first_where(trouble => trouble.span == span) is some(same) {
     same.note_repeat(was_called_too_long, waits, now)
+    @longest = @longest_still_accepted()
     return
   }
 
@@ -124,6 +133,7 @@ pub fn Troubles.drop_containing(edit self, span: Span) {
 }
 
 pub fn Troubles.note_success(edit self, span: Span) {
+  if span.size() >= @longest_accepted() { @longest = span }
   @items.retain(trouble => not span.contains(trouble.span))
   for edit trouble in @items { trouble.note_accepted(span) }
 }
@@ -131,21 +141,24 @@ pub fn Troubles.note_success(edit self, span: Span) {
 // A request that was accepted goes on ruling out any lower limit, until one is found inside that
 // very request. A hole or a stray failure says nothing about length, and once a limit has been
 // inferred, no request is long enough to disprove it.
-pub fn Troubles.longest_still_accepted(self, longest: Span?) -> Span? {
-  known = try longest
+fn Troubles.longest_still_accepted(self) -> Span? {
+  longest = try @longest
   example = @items.first_where(trouble => {
-    known.contains(trouble.span) and trouble.shows_length_limit(size_of(trouble.longest_since))
+    longest.contains(trouble.span) and trouble.shows_length_limit(size_of(trouble.longest_since))
   })
 
-  if example is some(trouble) { trouble.longest_since } else { known }
+  if example is some(trouble) { trouble.longest_since } else { longest }
 }
+
+pub fn Troubles.longest_accepted(self) -> Int { size_of(@longest) }
 
 fn size_of(request: Span?) -> Int { request?.size() else 0 }
 
 // Returns the size from which any request is expected to fail, if there's evidence of one.
-pub fn Troubles.shortest_too_long(self, longest_accepted: Int) -> Int? {
-  claim if result is some(size) { size > longest_accepted }
+pub fn Troubles.shortest_too_long(self) -> Int? {
+  claim if result is some(size) { size > @longest_accepted() }
 
+  longest_accepted = @longest_accepted()
   @items
     .filter_map(trouble => {
       if trouble.shows_length_limit(longest_accepted) { trouble.span.size() } else { none }
@@ -155,7 +168,8 @@ pub fn Troubles.shortest_too_long(self, longest_accepted: Int) -> Int? {
 
 // The same, but only by an example whose parts have passed again since it settled. Until then it
 // may be a hole that opened during its search.
-pub fn Troubles.rechecked_too_long(self, longest_accepted: Int) -> Int? {
+pub fn Troubles.rechecked_too_long(self) -> Int? {
+  longest_accepted = @longest_accepted()
   @items
     .filter_map(trouble => {
       is_example = trouble.has_passed_recheck and trouble.shows_length_limit(longest_accepted)
@@ -165,12 +179,13 @@ pub fn Troubles.rechecked_too_long(self, longest_accepted: Int) -> Int? {
 }
 
 // Keeps one example of the length limit, and each value that failed by itself.
-pub fn Troubles.drop_explained_by_length(edit self, longest_accepted: Int) {
+pub fn Troubles.drop_explained_by_length(edit self) {
   claim every trouble in old @items {
     if trouble.cuts.is_empty() { @items.has(trouble) }
   }
 
-  size = @shortest_too_long(longest_accepted) else return
+  size = @shortest_too_long() else return
+  longest_accepted = @longest_accepted()
   example = @items.first_where(trouble => {
     trouble.span.size() == size and trouble.shows_length_limit(longest_accepted)
   })?.span
