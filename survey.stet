@@ -43,6 +43,7 @@ pub type Survey {
   pub readonly refused: ProofOnly<List<Span>> = proof_only([]),
 }
   claim @refusals.rest_on(@served, @refused)
+  claim every request: Span { not @refusals.keep_as_longest(request) or @served.has(request) }
 
 pub spec fn Survey.accepts(self, address: Int) -> Bool { @accepted.has(address) }
 
@@ -129,6 +130,7 @@ pub fn Survey.note_refused(
   if layout.cuts_in(span).is_empty() { @accepted.remove(span) }
   @refused = proof_only(@refused + [span])
   @refusals.note_failure(span, was_called_too_long, layout, waits, now)
+  prove @refusals.rest_on(@served, @refused)
   @refusals.drop_explained_by_length()
 }
 

@@ -70,20 +70,27 @@ spec fn Trouble.fits(self, layout: Layout) -> Bool {
 
 // Whether all that these say is borne out by the requests that were served, and those that failed.
 pub spec fn Troubles.rest_on(self, served: [Span], failed: [Span]) -> Bool {
-  (every trouble in @items { trouble.rests_on(served, failed) })
-    and is_none_or_among(@longest, served)
+  every trouble in @items { trouble.rests_on(served, failed) }
 }
 
 spec fn Trouble.rests_on(self, served: [Span], failed: [Span]) -> Bool {
   failed.count_of(@span) >= (if @retry_at is none { 1 } else { 2 })
     and (@good_until <= @span.start or was_served(@span.start, @good_until, served))
     and (@good_from >= @span.end or was_served(@good_from, @span.end, served))
-    and is_none_or_among(@longest_since, served)
 }
 
-spec fn is_none_or_among(request: Span?, requests: [Span]) -> Bool {
-  span = request else return true
-  requests.has(span)
+// Whether it says no more than earlier troubles did, apart from one more failure of its own.
+spec fn Trouble.follows_from(self, earlier: [Trouble]) -> Bool {
+  (@retry_at is none or any one in earlier { one.span == @span })
+    and (@good_until <= @span.start
+      or any one in earlier { one.span.contains(@span) and one.good_until == @good_until })
+    and (@good_from >= @span.end
+      or any one in earlier { one.span.contains(@span) and one.good_from == @good_from })
+}
+
+// Whether a request is kept as the longest that was accepted, ever or during some search.
+pub spec fn Troubles.keep_as_longest(self, request: Span) -> Bool {
+  @longest == request or any trouble in @items { trouble.longest_since == request }
 }
 
 // Whether the span can be cut in two so that each part was within one of the requests.
@@ -109,6 +116,10 @@ pub fn Troubles.note_failure(
   claim @has(span)
   claim every trouble in @items { trouble.span == span or (old self).has(trouble.span) }
   claim every trouble in old @items { @has(trouble.span) or trouble.span.contains(span) }
+  claim every request: Span { not @keep_as_longest(request) or (old self).keep_as_longest(request) }
+  claim every trouble in @items {
+    (old @items).has(trouble) or (trouble.span == span and trouble.follows_from(old @items))
+  }
 
   if edit @items.first_where(trouble => trouble.span == span) is some(same) {
     same.note_repeat(was_called_too_long, waits, now)
@@ -120,6 +131,9 @@ pub fn Troubles.note_failure(
   found.was_called_too_long = was_called_too_long
   for larger in @items {
     invariant if @fit(layout) and layout.permits(span) { found.fits(layout) }
+    invariant found.follows_from(@items)
+    invariant found.longest_since is none
+      or any trouble in @items { found.longest_since == trouble.longest_since }
 
     if larger.span.contains(span) and not larger.is_settled() { found.inherit(larger) }
   }
@@ -142,6 +156,8 @@ pub fn Troubles.note_success(edit self, span: Span) {
 // very request. A hole or a stray failure says nothing about length, and once a limit has been
 // inferred, no request is long enough to disprove it.
 fn Troubles.longest_still_accepted(self) -> Span? {
+  claim result == @longest or any trouble in @items { result == trouble.longest_since }
+
   longest = try @longest
   example = @items.first_where(trouble => {
     longest.contains(trouble.span) and trouble.shows_length_limit(size_of(trouble.longest_since))
@@ -254,6 +270,7 @@ fn Trouble.new(span: Span, layout: Layout, now: Micros) -> Trouble {
 // Carries on the search of a failure that included this one.
 fn Trouble.inherit(edit self, larger: Trouble) {
   claim every fence in @fences { (old @fences).has(fence) or larger.fences.has(fence) }
+  claim @longest_since == old @longest_since or @longest_since == larger.longest_since
 
   // If all of this span was accepted before it failed, the device has changed, so neither
   // acceptance can be trusted. An old one could make a new hole pass for a very short length limit.
