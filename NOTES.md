@@ -1,7 +1,13 @@
 # Notes
 
 ## Open questions about the spec
-How long may a good value wait during a search? Rule 4 sets no time, and the rule of turns can mean 21 s when a block goes bad on a device with a length limit. README.md has the cases. Shortening that needs other rules for turns, so they stay as they are.
+The times are from simulations with a timeout of 200 ms, and retry waits of 5 s and 600 s.
+
+1. How long may a good value wait during a search? Rule 4 sets no time. The rule of turns can mean 21 s when a block goes bad on a device with a length limit, and 200 s for one value between two ignored blocks of 190. If the device seems to be off meanwhile, five good values among 200 can wait half an hour. Shortening these needs other rules for turns and checks, so they stay as they are.
+2. May parts of a device have different length limits? Each is kept to if the longer requests were accepted first. But if a part that takes 100 addresses is fitted after a limit of 4 was learned elsewhere, it's read four at a time until the device is set up again. The alternative is to try a longer request elsewhere at each retry, which costs every device with a limit another failure.
+3. Should a lower limit be believed at once? If it drops while the longest accepted request isn't due, or has gone bad, each request that's too long is learned by itself. The values are read, but 200 of them cost some 700 refusals, and then 86 retries every max_retry_wait. Believing it would risk the slow reads of question 2.
+4. Must it support a device that serves a block only whole? After one lost reply, such a device refuses the check and the halves, and every address is mapped as forbidden. The block is never asked for whole again. The alternative is to retry requests that were once accepted, even though they include a failed one.
+5. Should a bad checksum or a busy device count toward being offline? They count as timeouts. A line that loses three replies in ten is then paused most of the time, and a value has waited 45 minutes (with a timeout of 50 ms). At one in ten it was 24 s. The alternative is to pause only for real timeouts, or only after more of them.
 
 ## Rules that must always hold
 1. An address that I declared unsafe is never in a request, whether to read a value, to bridge a gap or to investigate.

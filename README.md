@@ -59,6 +59,9 @@ int main(void) {
 | `too_long` | The device said that it was too long | The same. The reason is only a hint |
 | `timed_out`, `failed` | No answer, a bad checksum, a busy device or any other error | Single values are tried until one is answered. A request that keeps failing is then avoided, but is never put on the map |
 
+- Return only those five outcomes. Any other number, such as -1, aborts the process.
+- If the device needs a pause between requests, make it in your read function.
+- The device has to serve any value of a block by itself. It's taken to have one length limit, unless it has already accepted a longer request elsewhere.
 - `poller_Device_reading` gives a value's latest words, their age and its status. A failed read leaves the old words, so check the age before you rely on them.
 - `poller_Device_map` gives the addresses that were accepted, the requests that were refused and why, and the bounds on the length limit. Free it with `poller_drop_DeviceMap`.
 - An address holds one 16-bit word. Values may have exactly the same addresses, and any other overlap is rejected at set-up.
@@ -78,7 +81,7 @@ It's slower if a block goes bad while a length limit is still being learned. A g
 
 ## What's proved
 
-These hold whatever the read function answers. A *sound* value is one that's safe, fits the protocol, and hasn't failed by itself since it was last read.
+These hold whatever the read function answers. A *sound* value is one that's safe, fits the protocol, and hasn't failed by itself since it was last read. One lost reply can be such a failure, and when that value is asked for again is only tested.
 
 **Requests and readings**
 
@@ -114,10 +117,10 @@ These are tested on generated equipment that changes, loses replies, answers at 
 
 - Once a device has been learned, every value that it can deliver is read in each of its periods, however its neighbors fail, if the line has time for it.
 - Until then, how long good values wait. That's timed beside one bad block, and beside two that are each ignored or refused, in tables of up to 100 values with gaps, values of several addresses and a length limit.
-- A good value that loses up to three replies is retried on time during the search of another block.
+- A good value that loses up to three replies is retried within a few turns of its time, while a block elsewhere is searched. Beside many bad values that are each asked for alone, that's tested for one loss.
 - The search finishes, even on a line that's never idle, so that nothing is left as `investigating`. Each finding then matches the equipment as it is now, even if it has changed, and a `too_long` really is above its limit.
 - A fault that passes leaves a round as quick as it was, even if one part of the device takes only short requests.
-- A length limit that rises or drops is learned again, whether it's refused or ignored.
+- A length limit that rises or drops is learned again, whether it's refused or ignored, if the longest request is still being made.
 - Gaps are bridged only when that saves time. Once a device has been learned, a round is as quick as the best plan of someone who knew its holes and limits.
 - The checks after a timeout are spread as described above, and a device that's off keeps being checked.
 
