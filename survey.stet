@@ -43,7 +43,9 @@ pub type Survey {
   pub readonly refused: ProofOnly<List<Span>> = proof_only([]),
 }
   claim @refusals.rest_on(@served, @refused)
-  claim every request: Span { not @refusals.keep_as_longest(request) or @served.has(request) }
+  claim every request: Span {
+    not @refusals.keep_as_longest(request) or @served.has(request)
+  }
 
 pub spec fn Survey.accepts(self, address: Int) -> Bool { @accepted.has(address) }
 

@@ -116,7 +116,10 @@ pub fn Troubles.note_failure(
   claim @has(span)
   claim every trouble in @items { trouble.span == span or (old self).has(trouble.span) }
   claim every trouble in old @items { @has(trouble.span) or trouble.span.contains(span) }
-  claim every request: Span { not @keep_as_longest(request) or (old self).keep_as_longest(request) }
+  claim every request: Span {
+    not @keep_as_longest(request) or (old self).keep_as_longest(request)
+  }
+
   claim every trouble in @items {
     (old @items).has(trouble) or (trouble.span == span and trouble.follows_from(old @items))
   }
