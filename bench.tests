@@ -55,6 +55,11 @@ pub fn word_at(address: Int, request_number: Int) -> u16 {
 // From this address on, a request that's longer than max_size ends like this.
 pub data NarrowPart { start: Int, max_size: Int, outcome: Outcome }
 
+// Addresses that the equipment holds as one, whatever its manual says.
+pub data Item { address: Int, size: Int }
+
+fn Item.is_cut_at(self, edge: Int) -> Bool { @address < edge < @address + @size }
+
 pub data Equipment {
   holes: List<Int> = [],
   // It refuses a request that has both one of these addresses and the one before it.
@@ -69,6 +74,8 @@ pub data Equipment {
   blames_length_for_holes: Bool = false,
   blames_length_for_banks: Bool = false,
   narrow_part: NarrowPart? = none,
+  // It refuses a request that has only a part of one of these.
+  items: List<Item> = [],
 }
 
 pub fn Equipment.answer(self, address: Int, size: Int) -> Outcome {
@@ -84,6 +91,10 @@ pub fn Equipment.answer(self, address: Int, size: Int) -> Outcome {
 
   if @bank_starts.any(start => address < start < address + size) {
     return if @blames_length_for_banks { :too_long } else { :refused }
+  }
+
+  if @items.any(item => item.is_cut_at(address) or item.is_cut_at(address + size)) {
+    return :refused
   }
 
   if @narrow_part is some(part) and address >= part.start and size > part.max_size {
@@ -166,6 +177,14 @@ pub fn Bench.read_times(self, address: Int, since: Int = 0) -> List<Int> {
   @log
     .filter(request => request.at >= since and request.outcome is :ok and request.touches(address))
     .map(request => request.at)
+}
+
+// Returns the longest that a value has gone unread, from a time until now.
+pub fn Bench.longest_wait(self, address: Int, since: Int = 0) -> Int {
+  times = [since] + @read_times(address, since) + [@now]
+  var longest = 0
+  for i in 1..times.size { longest = max(longest, times[i] - times[i - 1]) }
+  longest
 }
 
 // Returns this many values of one address each, the first of them at address 0.
