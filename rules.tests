@@ -3,7 +3,7 @@
 
 import random
 import ./bench {
-  Bench, Equipment, NarrowPart, Request, row, second, settings, slow_line, value, word_at,
+  Bench, Equipment, Item, NarrowPart, Request, row, second, settings, slow_line, value, word_at,
 }
 import ./poller { Outcome }
 import ./setup { Range, Value }
@@ -300,6 +300,88 @@ test "once any fault has passed, a round is as quick as it was before" (seed: In
   _ = bench.run(200 * second - bench.now)
   expect usual_round_time(edit bench) == before
   expect bench.device.map().shortest_too_long is none
+}
+
+// Returns items that each join a run of the values, with the gaps between them.
+fn items_for(edit rng: random.Rng, values: [Value]) -> List<Item> {
+  most = [2, 4, values.size][rng.below(3)]
+  var items = List<Item>(), first = 0
+  while first < values.size {
+    last = min(first + rng.below(most), values.size - 1)
+    address = Int(values[first].address)
+    items.push(Item { address, size: values[last].address + values[last].size - address })
+    first = last + 1
+  }
+
+  items
+}
+
+// Polls through some faults of any kind, and then puts the equipment back as it was.
+fn poll_through_faults(edit rng: random.Rng, edit bench: Bench) {
+  sound = copy bench.equipment
+  for _ in 0..=rng.below(3) {
+    bench.equipment = sound
+    start = rng.below(2) * rng.below(60)
+    bad = List.filled_by(1 + rng.below(60), i => start + i)
+    match rng.below(6) {
+      0 => bench.equipment.holes += bad
+      1 => bench.equipment.silent_holes += bad
+      2 => bench.equipment.is_off = true
+      3 => bench.equipment.max_size = min(sound.max_size, rng.below(2) * rng.below(20))
+      else => bench.forced = List.filled_by(1 + rng.below(4), _ => Outcome.all[1 + rng.below(4)])
+    }
+
+    _ = bench.run((1 + rng.below(30)) * second)
+  }
+
+  (bench.forced, bench.equipment) = ([], sound)
+}
+
+test "any value that has been delivered is read again once a fault has passed" (seed: Int) {
+  var rng = random.new(seed)
+  var site = site_for(edit rng, has_one_period: rng.below(2) == 0)
+  site.equipment.items = items_for(edit rng, site.values)
+  var bench = Bench(site.values, site.equipment, site.unsafe)
+  _ = bench.run(10 * second)
+  poll_through_faults(edit rng, edit bench)
+  delivered = site.values.filter(one => bench.age(one.id) is not none)
+  if delivered.is_empty() { return }
+
+  // A device that seems to be off has to be found first, which can take two checks for each value.
+  found_by = bench.now + (2 * site.values.size + 12) * settings.min_retry_wait
+  while bench.log.last()?.outcome is some(:timed_out | :failed) and bench.now < found_by {
+    _ = bench.run(second)
+  }
+
+  passed_at = bench.now
+  _ = bench.run(settings.max_retry_wait + 10 * second)
+  for one in delivered {
+    expect not bench.read_times(one.address, since: passed_at).is_empty()
+  }
+
+  expect_allowed_requests(site, bench.log)
+  expect_true_readings(site, bench)
+  expect_true_map(bench)
+}
+
+test "wherever the items lie in a round's requests, a fault that passes leaves no trace" (
+  seed: Int,
+) {
+  var rng = random.new(seed)
+  site = site_for(edit rng, has_one_period: true)
+  var bench = Bench(site.values, unsafe: site.unsafe)
+  round = bench.run(second)
+  for request in copy bench.log {
+    bench.equipment.items += items_for(
+      edit rng,
+      site.values.filter(one => request.touches(one.address)),
+    )
+  }
+
+  poll_through_faults(edit rng, edit bench)
+  _ = bench.run(300 * second - bench.now)
+  for _ in 0..10 { expect bench.run(second) == round }
+  expect bench.device.map().refused == []
 }
 
 test "however a limit changes, and however it shows, one retry is all that it goes on costing" (
