@@ -6,11 +6,10 @@ The times are from simulations with a timeout of 200 ms, and retry waits of 5 s 
 1. How long may a good value wait during a search? Rule 4 sets no time. The rule of turns can mean 21 s when a block goes bad on a device with a length limit, and 200 s for one value between two ignored blocks of 190. If the device seems to be off meanwhile, five good values among 200 can wait half an hour. Shortening these needs other rules for turns and checks, so they stay as they are.
 2. May parts of a device have different length limits? Each is kept to if the longer requests were accepted first. But if a part that takes 100 addresses is fitted after a limit of 4 was learned elsewhere, it's read four at a time until the device is set up again. The alternative is to try a longer request elsewhere at each retry, which costs every device with a limit another failure.
 3. Should a lower limit be believed at once? If it drops while the longest accepted request isn't due, or has gone bad, each request that's too long is learned by itself. The values are read, but 200 of them cost some 700 refusals, and then 86 retries every max_retry_wait. Believing it would risk the slow reads of question 2.
-4. Must it support a device that serves a block only whole? After one lost reply, such a device refuses the check and the halves, and every address is mapped as forbidden. The block is never asked for whole again. The alternative is to retry requests that were once accepted, even though they include a failed one.
-5. Should a bad checksum or a busy device count toward being offline? They count as timeouts. A line that loses three replies in ten is then paused most of the time, and a value has waited 45 minutes (with a timeout of 50 ms). At one in ten it was 24 s. The alternative is to pause only for real timeouts, or only after more of them.
+4. Should a bad checksum or a busy device count toward being offline? They count as timeouts. A line that loses three replies in ten is then paused most of the time, and a value has waited 45 minutes (with a timeout of 50 ms). At one in ten it was 24 s. The alternative is to pause only for real timeouts, or only after more of them.
 
 ## Rules that must always hold
-1. An address that I declared unsafe is never in a request, whether to read a value, to bridge a gap or to investigate.
+1. An address that I declared unsafe is never in a request, whether to read a value, to bridge a gap, to investigate or to retry.
 2. No request takes part of a value, and a reading is the words that one successful request returned.
 3. A timeout never marks an address as forbidden.
 4. A value that my device can deliver keeps being read, however its neighbors fail. That holds while they're being searched out, and not only afterwards.
@@ -18,6 +17,8 @@ The times are from simulations with a timeout of 200 ms, and retry waits of 5 s 
 6. The map shows only what the device really accepted or refused.
 7. A gap is read only when that saves time, and a refusal isn't paid for again in every round.
 8. A device that's off doesn't hog a shared line.
+9. A value that my device has delivered, and refuses only when it's asked for apart, is read again once a passing fault is over.
+10. No failure is given up on for good.
 
 ## Other rules
 - Values may have exactly the same addresses, as the bits of one status word do. Any other overlap is rejected when the device is set up, with both ids.
@@ -30,7 +31,10 @@ The times are from simulations with a timeout of 200 ms, and retry waits of 5 s 
 - The values of a failed request are asked for apart from other due values, until they have been read.
 - The search of a block still finishes on a line that's never idle.
 - A value that's partly unsafe, or longer than the protocol allows, doesn't stop the device from being set up. It's never requested, and its status says why.
-- A request that includes a failed one is assumed to fail too, and isn't made.
+- A request that includes a failed one is assumed to fail too, and isn't made, unless it's a fallback.
+- While a value stands refused by itself, the request that last delivered it, if that was longer, is its fallback, and is retried whole. One retry serves all the values that it last delivered. It's a turn of the search, and isn't made while the device is offline.
+- A fallback keeps the waits of any other failure, and counts as having first failed when the first of its values was refused alone. It may go ahead of an older search as that value may, but by its own count of failures.
+- A fallback that's served refreshes its values and clears the refusals inside it. One that's refused or unanswered changes nothing on the map and starts no search, and its good values go on being read. A timeout is still followed by checks.
 - Probes stay inside a request that failed. They stop at the first hole in a gap, and find a length limit only as exactly as the values need, so the map isn't a full scan.
 - A refusal becomes a finding once it's as short as it can be made, and has been repeated.
 - A refused value of several addresses is mapped as a whole, since finding its bad address would split it. It's never taken for a length limit, even if the device calls it too long.

@@ -61,13 +61,19 @@ int main(void) {
 
 - Return only those five outcomes. Any other number, such as -1, aborts the process.
 - If the device needs a pause between requests, make it in your read function.
-- The device has to serve any value of a block by itself. It's taken to have one length limit, unless it has already accepted a longer request elsewhere.
+- The device is taken to have one length limit, unless it has already accepted a longer request elsewhere.
 - `poller_Device_reading` gives a value's latest words, their age and its status. A failed read leaves the old words, so check the age before you rely on them.
 - `poller_Device_map` gives the addresses that were accepted, the requests that were refused and why, and the bounds on the length limit. Free it with `poller_drop_DeviceMap`.
 - An address holds one 16-bit word. Values may have exactly the same addresses, and any other overlap is rejected at set-up.
 - Make one `poller_Device` for each device. To share a line, poll each in turn, as hosts/c/checks.c does. Use a device from one thread at a time, and not from inside its read function.
 - A poll's work grows with the device's values and holes. Six devices of 1,000 values, one with a hole in every gap, took about 0.1 ms of processor time for each request.
 - Running out of memory aborts the process, unless you make the call inside `poller_TRY`.
+
+## Values that are only served together
+
+Some devices hold several of the manual's values as one item, and refuse a request that splits it. One lost reply then leads to a search in which those values are refused and mapped as `forbidden`. So while a value stands refused by itself, the longer request that last delivered it is retried whole. That request is its *fallback*. It's first tried after `min_retry_wait`, and then keeps the waits of any other failure. If it's served, its values are back and their refusals leave the map. Real holes cost one more failure in each wait for each such request.
+
+Values that were never delivered together, or that are ignored when they're asked for apart, have to be declared as one value.
 
 ## When a block of values goes bad
 

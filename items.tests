@@ -1,8 +1,9 @@
 // Equipment that holds several values as one item, and refuses them when they're asked for apart.
 
-import ./bench { Bench, Equipment, Item, row, second, slow_line, value }
+import ./bench { Bench, Equipment, Item, Stray, row, second, slow_line, value }
 import ./poller { Outcome }
-import ./setup { Value }
+import ./setup { Range, Value }
+import ./survey { Refusal }
 
 const half_hour = 1800 * second
 
@@ -80,4 +81,85 @@ test "values that are only served in pairs are back after a minute of refusals" 
 
   _ = bench.run(240 * second - bench.now)
   expect_recovered(edit bench, row(20), [(0, 20)], until: half_hour)
+}
+
+test "a real hole costs one more failure in each wait, and its neighbors go on being read" {
+  (holes, failures_in_each_wait) = each((row_at(50, 1), 2), (row(100), 101))
+  values = row(100) + row_at(1000, 10)
+  var bench = sound_bench(values, [])
+  bench.equipment.holes = holes.map(one => Int(one.address))
+  _ = bench.run(4 * half_hour - bench.now)
+
+  for one in values {
+    expect holes.has(one) or bench.longest_wait(one.address) <= 2 * second
+  }
+
+  expect bench.failures(since: 2 * half_hour) == 6 * failures_in_each_wait
+  expect bench.device.map().refused == holes.map(one => {
+    Refusal { range: Range { first: one.address, last: one.address }, finding: :forbidden }
+  })
+}
+
+test "the old request keeps the usual waits, and changes nothing by failing" {
+  var bench = sound_bench(row(10), [])
+  bench.equipment.holes = [3]
+  _ = bench.run(2 * second)
+  bench.equipment.silent_above = each(125, 9)
+  map = bench.device.map()
+  while bench.now < half_hour {
+    _ = bench.run(second)
+    expect bench.device.map() == map
+  }
+
+  for address in 0..10 {
+    expect address == 3 or bench.longest_wait(address) <= 2 * second
+  }
+
+  for request in bench.log {
+    if request.at >= 62 * second and request.outcome is not :ok {
+      expect (request.address, request.size) is (3, 1) | (0, 10)
+    }
+  }
+
+  retries = bench.log.filter(request => request.at > 60 * second and request.size == 10)
+  expect retries.map(request => request.at / second - 60)
+    == [5, 10, 20, 40, 80, 160, 320, 640, 1240]
+}
+
+test "a value that was last delivered by itself is only retried by itself" {
+  var bench = sound_bench([value(0), value(1, period: half_hour)], [])
+  bench.equipment.holes = [0]
+  expect bench.run(600 * second).all(request => request == (0, 1))
+}
+
+test "the old request isn't retried once its refused value has gone silent instead" {
+  var bench = sound_bench(row(10), [])
+  bench.equipment.holes = [3]
+  _ = bench.run(2 * second)
+  bench.equipment = Equipment { silent_holes: [3] }
+  _ = bench.run(10 * second)
+  expect not bench.run(600 * second).has((0, 10))
+}
+
+test "the old request isn't retried while the device is offline" {
+  var bench = meter()
+  bench.forced = [:refused]
+  _ = bench.run(2 * second)
+  bench.equipment.is_off = true
+  expect bench.run(100 * second)[1..].all(request => request.1 == 1)
+
+  bench.equipment.is_off = false
+  _ = bench.run(200 * second - bench.now)
+  expect_recovered(edit bench, row(20), [(0, 20)], until: 300 * second)
+}
+
+test "a block that's only served whole doesn't wait for the search of another" {
+  block = row_at(1000, 40)
+  var bench = sound_bench(row(400) + block + [value(2000)], [Item { address: 1000, size: 40 }])
+  bench.equipment.silent_holes = List.filled_by(400, address => address)
+  _ = bench.run(3 * second)
+  bench.strays = [Stray { address: 1000, outcome: each(:timed_out, :refused) }]
+  _ = bench.run(240 * second)
+  expect bench.strays.is_empty()
+  for one in block { expect bench.longest_wait(one.address) <= 15 * second }
 }

@@ -8,6 +8,7 @@ part terms
 
 import ./barriers { Barriers }
 import ./contact { Contact }
+import ./fallbacks { Fallbacks }
 import ./layout { Layout, Place }
 import ./planner { Costs, Wanted }
 import ./setup { Cost, Micros, Period, Problem, Range, Settings, Value }
@@ -74,6 +75,7 @@ pub type Device {
   // refusals are, but they're kept out of the survey, since they say nothing certain about any
   // address.
   silences: Troubles = Troubles { repeats_first: true },
+  fallbacks: Fallbacks = Fallbacks {},
   // The shortest limit that has passed a recheck, unless as long a request has been accepted
   // since. It outlasts the example that showed it, which is lost if a part of that goes bad.
   former_limit: Edge = no_limit,
@@ -446,11 +448,12 @@ fn Device.next_step(self, now: Micros) -> Step {
   :take_turn(turn, planner.trimmed(request, due.wanted, chosen, @former_limit))
 }
 
-data Retry { span: Span, failures: Int }
+data Retry { span: Span, failures: Size, due_at: Int }
 
 // Probes go by age, so a value that loses a reply by itself would wait for the whole of any search
 // that began before that. This returns one that may have the search's turn instead. The likeliest
-// to be good has failed least, and of those fell due last.
+// to be good has failed least, and of those fell due last. A fallback goes by its own failures,
+// since those of its parts say nothing against it.
 fn Device.early_retry(self, now: Micros) -> Retry? {
   claim if result is some(retry) {
     @layout.permits(retry.span) and @holds_failed_value(retry.span, now)
@@ -458,12 +461,27 @@ fn Device.early_retry(self, now: Micros) -> Retry? {
 
   if @turns.has_retried_last { return none }
 
-  spans = @survey.refusals.due_spans(now) + @silences.due_spans(now)
-  index = try spans
-    .filter_map(span => @layout.find_span(span))
-    .filter(each => @slots[each].failures > 0 and @slots[each].due_at <= now)
-    .max_by(each => (-@slots[each].failures, @slots[each].due_at))
-  Retry { span: @layout.places[index].span, failures: @slots[index].failures }
+  var retries = List<Retry>()
+  for span in @survey.refusals.due_spans(now) + @silences.due_spans(now) {
+    index = @find_failed_value(span, now) else continue
+    retries.push(Retry { span, failures: @slots[index].failures, due_at: @slots[index].due_at })
+  }
+
+  for fallback in @fallbacks.items {
+    if fallback.retry_at > now { continue }
+
+    index = @find_failed_value(fallback.value, now) else continue
+    due_at = @slots[index].due_at
+    retries.push(Retry { span: fallback.request, failures: fallback.failures, due_at })
+  }
+
+  retries.max_by(retry => (-retry.failures, retry.due_at))
+}
+
+// Returns the index of the value that has just these addresses, if it has failed and is due.
+fn Device.find_failed_value(self, span: Span, now: Micros) -> Size? {
+  index = try @layout.find_span(span)
+  if @slots[index].failures > 0 and @slots[index].due_at <= now { index } else { none }
 }
 
 // A refusal isn't searched while a part of it goes unanswered, since its probes would only time
@@ -474,8 +492,13 @@ fn Device.next_probe(self) -> Probe? {
   }
 
   of_refusal = @survey.refusals.next_probe(Barriers.new(@silences.barriers()))
-  of_silence = @silences.next_probe(Barriers.new([])) else return of_refusal
-  if of_refusal is some(probe) and probe.due_at <= of_silence.due_at { probe } else { of_silence }
+  of_silence = @silences.next_probe(Barriers.new([]))
+  earlier(earlier(of_refusal, of_silence), @fallbacks.next_probe())
+}
+
+fn earlier(one: Probe?, other: Probe?) -> Probe? {
+  second = other else return one
+  if one is some(first) and first.due_at <= second.due_at { first } else { second }
 }
 
 // The values that are due, how each of them stands, and when the first fell due. If none is due
@@ -579,7 +602,8 @@ fn send(span: Span, read_block: fn(u32, edit [u16]) -> Outcome) -> Reply {
   Reply { outcome, words }
 }
 
-// The values of a request that fails stay due, and are asked for again in smaller requests.
+// The values of a request that fails stay due, and are asked for again in smaller requests. A
+// fallback that fails isn't searched, since it has a part that's already known to fail.
 fn Device.record(edit self, span: Span, reply: Reply, now: Micros) {
   proved require @layout.permits(span) and reply.words.size == span.size()
 
@@ -596,18 +620,30 @@ fn Device.record(edit self, span: Span, reply: Reply, now: Micros) {
       @contact.note_success()
     }
     :refused | :too_long => {
-      @note_refusal(span, reply.outcome is :too_long, now)
+      if @fallbacks.has(span) {
+        @fallbacks.note_failure(span, @waits, now)
+        @survey.log_refusal(span)
+      } else {
+        @note_refusal(span, reply.outcome is :too_long, now)
+        @add_fallback(span, now)
+      }
+
       @contact.note_refusal(span)
     }
     :timed_out | :failed => {
-      if @contact.is_answering() { @note_silence(span, now) }
+      if @fallbacks.has(span) {
+        @fallbacks.note_failure(span, @waits, now)
+      } else if @contact.is_answering() {
+        @note_silence(span, now)
+      }
+
       @contact.note_timeout(now)
     }
   }
 }
 
 fn Device.count_failure(edit self, span: Span, step: Step) {
-  was_for_values = step is :take_turn(turn, _) and turn is not :probe
+  was_for_values = step is :take_turn(turn, _) and turn is not :probe and not @fallbacks.has(span)
   for index, place in @layout.places {
     if span.contains(place.span) {
       @slots[index].failures += 1
@@ -636,6 +672,7 @@ fn Device.note_success(edit self, span: Span) {
 
   @survey.note_accepted(span)
   @silences.note_success(span)
+  @fallbacks.note_success(span)
 }
 
 fn Device.note_refusal(edit self, span: Span, was_called_too_long: Bool, now: Micros) {
@@ -666,6 +703,12 @@ fn Device.note_refusal(edit self, span: Span, was_called_too_long: Bool, now: Mi
   @silences.drop_containing(span)
 }
 
+fn Device.add_fallback(edit self, refused: Span, now: Micros) {
+  index = @layout.find_span(refused) else return
+  request = @slots[index].sample?.request else return
+  @fallbacks.add(refused, request, @waits, now)
+}
+
 fn Device.note_silence(edit self, span: Span, now: Micros) {
   proved require @layout.permits(span)
   claim every place in @layout.places {
@@ -687,7 +730,10 @@ fn Device.note_silence(edit self, span: Span, now: Micros) {
   @silences.drop_explained_by_length()
 
   is_explained = not @silences.has(span)
-  if is_repeat or is_explained { @survey.forget_refusals_around(span) }
+  if is_repeat or is_explained {
+    @survey.forget_refusals_around(span)
+    @fallbacks.drop(span)
+  }
 }
 
 // A value that lay in a gap is refreshed too, though it wasn't due.
@@ -706,7 +752,7 @@ fn Device.store(edit self, span: Span, words: [u16], now: Micros) {
   for index, place in @layout.places {
     if span.contains(place.span) {
       offset = place.span.start - span.start
-      @slots[index].store(place, words[offset..offset + place.span.size()], now)
+      @slots[index].store(place, words[offset..offset + place.span.size()], span, now)
     }
   }
 }

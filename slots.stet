@@ -4,8 +4,8 @@ import ./layout { Place }
 import ./setup { Micros, Period }
 import ./spans { Span }
 
-// The words of one value, as one request returned them, and when that request began.
-pub data Sample { words: List<u16>, read_at: Micros }
+// The words of one value, the request that returned them, and when that request began.
+pub data Sample { words: List<u16>, request: Span, read_at: Micros }
 
 pub data Slot {
   due_at: Int = 0,
@@ -17,8 +17,8 @@ pub data Slot {
 }
 
 // Keeps the words that a request has just returned for this place.
-pub fn Slot.store(edit self, place: Place, words: [u16], now: Micros) {
-  @sample = Sample { words, read_at: now }
+pub fn Slot.store(edit self, place: Place, words: [u16], request: Span, now: Micros) {
+  @sample = Sample { words, request, read_at: now }
   @due_at = next_multiple(now, place.period)
   (@failures, @missed_by) = (0, none)
 }

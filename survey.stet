@@ -136,6 +136,9 @@ pub fn Survey.note_refused(
   @refusals.drop_explained_by_length()
 }
 
+// Keeps a refusal in the record that claims go by, and adds nothing to the map.
+pub fn Survey.log_refusal(edit self, span: Span) { @refused = proof_only(@refused + [span]) }
+
 // A refusal that includes a request that's never answered can't be searched or checked, so it would
 // shape the requests for ever, whether or not it still held.
 pub fn Survey.forget_refusals_around(edit self, silent: Span) { @refusals.drop_containing(silent) }

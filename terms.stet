@@ -89,6 +89,7 @@ spec fn is_sample_from(
     and value.end <= request.end
     and words.size == request.end - request.start
     and sample is some(kept)
+    and kept.request == request
     and kept.read_at == now
     and kept.words == words[value.start - request.start..value.end - request.start]
 }

@@ -12,6 +12,11 @@ import ./spans { Edge, Span }
 
 pub data Waits { shortest: Period, longest: Period } where shortest <= longest
 
+// A request that has just failed is tried again after as long as it has been failing.
+pub fn Waits.next_try(self, first_failed_at: Micros, now: Micros) -> Int {
+  now + (now - first_failed_at).clamp(@shortest, @longest)
+}
+
 pub data Trouble {
   span: Span,
   // The edges inside the span where a probe may start or end, in order.
@@ -305,7 +310,7 @@ fn Trouble.note_repeat(edit self, was_called_too_long: Bool, waits: Waits, now: 
     ]
   }
 
-  @retry_at = now + (now - @first_failed_at).clamp(waits.shortest, waits.longest)
+  @retry_at = waits.next_try(@first_failed_at, now)
   @was_called_too_long = was_called_too_long
 }
 

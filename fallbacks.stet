@@ -1,0 +1,56 @@
+// The requests that last delivered values which are now refused by themselves.
+//
+// The search assumes that a request which includes a failed one would fail too. That's false of a
+// device that holds several values as one item, and refuses to split it. Nothing says where such
+// items lie, so the request that's known to have worked is tried again now and then.
+
+import ./setup { Micros }
+import ./spans { Span }
+import ./troubles { Probe, Waits }
+
+pub data Fallback {
+  value: Span,
+  request: Span,
+  // The request counts as having failed once when the first of its values is refused.
+  first_failed_at: Micros,
+  failures: Size = 1,
+  retry_at: Int,
+}
+
+// There's one for each value. Those with the same request keep the same times, so that one retry
+// serves them all.
+pub data Fallbacks { items: List<Fallback> = [] }
+
+// Notes that a value was refused by itself, and which request last delivered it.
+pub fn Fallbacks.add(edit self, value: Span, request: Span, waits: Waits, now: Micros) {
+  if request == value or @items.any(each => each.value == value) { return }
+
+  fallback = match @items.first_where(each => each.request == request) {
+    some(shared) => Fallback { ..shared, value }
+    none => Fallback { value, request, first_failed_at: now, retry_at: waits.next_try(now, now) }
+  }
+
+  @items.push(fallback)
+}
+
+pub fn Fallbacks.drop(edit self, value: Span) { @items.retain(each => each.value != value) }
+
+pub fn Fallbacks.note_success(edit self, span: Span) {
+  @items.retain(each => not span.contains(each.value))
+}
+
+pub fn Fallbacks.has(self, request: Span) -> Bool { @items.any(each => each.request == request) }
+
+pub fn Fallbacks.note_failure(edit self, request: Span, waits: Waits, now: Micros) {
+  for edit fallback in @items {
+    if fallback.request == request {
+      fallback.failures += 1
+      fallback.retry_at = waits.next_try(fallback.first_failed_at, now)
+    }
+  }
+}
+
+pub fn Fallbacks.next_probe(self) -> Probe? {
+  first = try @items.min_by(each => each.retry_at)
+  Probe { span: first.request, due_at: first.retry_at }
+}
