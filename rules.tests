@@ -367,6 +367,14 @@ test "any value that has been delivered is read again once a fault has passed" (
 test "wherever the items lie in a round's requests, a fault that passes leaves no trace" (
   seed: Int,
 ) {
+  expect_items_to_recover(seed)
+}
+
+test "the request that tries a former length limit doesn't cut the same item for ever" {
+  expect_items_to_recover(190_621_882_864_435)
+}
+
+fn expect_items_to_recover(seed: Int) {
   var rng = random.new(seed)
   site = site_for(edit rng, has_one_period: true)
   var bench = Bench(site.values, unsafe: site.unsafe)
