@@ -79,6 +79,8 @@ pub type Device {
   // The shortest limit that has passed a recheck, unless as long a request has been accepted
   // since. It outlasts the example that showed it, which is lost if a part of that goes bad.
   former_limit: Edge = no_limit,
+  // Whether a request of that size has failed since the limit lost its example.
+  has_tried_former_limit: Bool = false,
   contact: Contact = Contact.new(),
   turns: Turns = Turns.new(),
   polled_at: Micros = 0,
@@ -557,9 +559,10 @@ fn Device.due_values(self, now: Micros) -> Due {
 // the search is over, a request that's trimmed to just that size shows whether it still holds.
 fn Device.length_limit(self) -> Edge {
   shown = @shown_limit()
-  is_kept = @former_limit < shown and (@survey.refusals.is_searching() or @silences.is_searching())
-  if is_kept { @former_limit } else { shown }
+  if @former_limit < shown and @is_searching() { @former_limit } else { shown }
 }
+
+fn Device.is_searching(self) -> Bool { @survey.refusals.is_searching() or @silences.is_searching() }
 
 fn Device.shown_limit(self) -> Edge {
   min(
@@ -607,12 +610,7 @@ fn send(span: Span, read_block: fn(u32, edit [u16]) -> Outcome) -> Reply {
 fn Device.record(edit self, span: Span, reply: Reply, now: Micros) {
   proved require @layout.permits(span) and reply.words.size == span.size()
 
-  if reply.outcome is not :ok {
-    @former_limit = min(@former_limit, @rechecked_limit())
-  } else if span.size() >= @former_limit {
-    @former_limit = no_limit
-  }
-
+  @update_former_limit(span, reply.outcome)
   match reply.outcome {
     :ok => {
       @store(span, reply.words, now)
@@ -640,6 +638,20 @@ fn Device.record(edit self, span: Span, reply: Reply, now: Micros) {
       @contact.note_timeout(now)
     }
   }
+}
+
+fn Device.update_former_limit(edit self, span: Span, outcome: Outcome) {
+  is_long_enough = span.size() >= @former_limit
+  if outcome is not :ok {
+    @former_limit = min(@former_limit, @rechecked_limit())
+    @has_tried_former_limit =
+      (@has_tried_former_limit or is_long_enough) and @former_limit < @shown_limit()
+    return
+  }
+
+  // A try that's only put right by a fallback has cut an item in two, and so would the next.
+  has_cut_item = @has_tried_former_limit and @fallbacks.has(span) and not @is_searching()
+  if is_long_enough or has_cut_item { (@former_limit, @has_tried_former_limit) = (no_limit, false) }
 }
 
 fn Device.count_failure(edit self, span: Span, step: Step) {
