@@ -4,6 +4,7 @@
 // device that holds several values as one item, and refuses to split it. Nothing says where such
 // items lie, so the request that's known to have worked is tried again now and then.
 
+import ./layout { Layout }
 import ./setup { Micros }
 import ./spans { Span }
 import ./troubles { Probe, Waits }
@@ -20,6 +21,16 @@ pub data Fallback {
 // There's one for each value. Those with the same request keep the same times, so that one retry
 // serves them all.
 pub data Fallbacks { items: List<Fallback> = [] }
+
+// Whether each request is permitted, and is longer than its value.
+pub spec fn Fallbacks.fit(self, layout: Layout) -> Bool {
+  every fallback in @items {
+    layout.is_one_value(fallback.value)
+      and layout.permits(fallback.request)
+      and fallback.request.contains(fallback.value)
+      and fallback.request != fallback.value
+  }
+}
 
 // Notes that a value was refused by itself, and which request last delivered it.
 pub fn Fallbacks.add(edit self, value: Span, request: Span, waits: Waits, now: Micros) {

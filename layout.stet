@@ -125,6 +125,8 @@ pub fn Layout.find(self, id: u32) -> Size? { @index_by_id.get(id) }
 
 // Returns the index of the place that has just these addresses.
 pub fn Layout.find_span(self, span: Span) -> Size? {
+  claim every at, place in @places { (result == at) == (place.span == span) }
+
   index = @places.partition_point(place => place.span.start < span.start)
   if index < @places.size and @places[index].span == span { index } else { none }
 }

@@ -87,6 +87,11 @@ pub type Device {
 }
   claim @slots.size == @layout.places.size
   claim @survey.refusals.fit(@layout) and @silences.fit(@layout)
+  claim have_permitted_requests(@slots, @layout)
+  claim @fallbacks.fit(@layout)
+  claim every index, place in @layout.places {
+    has_right_fallback(place, @slots[index], @survey.refusals, @fallbacks)
+  }
   claim identical(@layout, @layout_as_set_up)
 
 // Sets up a device. The tables are copied, and may be in any order.
@@ -274,6 +279,13 @@ export fn Device.poll(edit self, now: Int, read_block: fn(u32, edit [u16]) -> Ou
     @survey.has_nothing_beyond(old @survey)
   }
 
+  // A fallback that fails changes nothing on the map, and starts no search.
+  claim every send(span, _) returned reply {
+    if (old @fallbacks).has(span) and reply.outcome is not :ok {
+      @survey.has_same_map_as(old @survey) and @silences == old @silences
+    }
+  }
+
   // The map gains a refusal, or an accepted address, only by the device's own answer.
   claim every trouble in @survey.refusals.items {
     (old @survey).refusals.has(trouble.span) or any send(span, _) returned reply {
@@ -408,8 +420,7 @@ fn Device.next_step(self, now: Micros) -> Step {
     match turn {
       :routine_read => @holds_oldest_unfailed_value(span, now)
       :read_after_failure | :early_retry => @holds_failed_value(span, now)
-      :probe =>
-        @is_inside_failure(span) and not (@turns.has_just_probed() and @has_sound_value_due(now))
+      :probe => @is_probe(span) and not (@turns.has_just_probed() and @has_sound_value_due(now))
     }
   }
 
@@ -457,19 +468,21 @@ data Retry { span: Span, failures: Size, due_at: Int }
 // to be good has failed least, and of those fell due last. A fallback goes by its own failures,
 // since those of its parts say nothing against it.
 fn Device.early_retry(self, now: Micros) -> Retry? {
-  claim if result is some(retry) {
-    @layout.permits(retry.span) and @holds_failed_value(retry.span, now)
-  }
+  claim if result is some(retry) { @may_retry(retry.span, now) }
 
   if @turns.has_retried_last { return none }
 
   var retries = List<Retry>()
   for span in @survey.refusals.due_spans(now) + @silences.due_spans(now) {
+    invariant every retry in retries { @may_retry(retry.span, now) }
+
     index = @find_failed_value(span, now) else continue
     retries.push(Retry { span, failures: @slots[index].failures, due_at: @slots[index].due_at })
   }
 
   for fallback in @fallbacks.items {
+    invariant every retry in retries { @may_retry(retry.span, now) }
+
     if fallback.retry_at > now { continue }
 
     index = @find_failed_value(fallback.value, now) else continue
@@ -489,9 +502,7 @@ fn Device.find_failed_value(self, span: Span, now: Micros) -> Size? {
 // A refusal isn't searched while a part of it goes unanswered, since its probes would only time
 // out.
 fn Device.next_probe(self) -> Probe? {
-  claim if result is some(probe) {
-    @layout.permits(probe.span) and @is_inside_failure(probe.span)
-  }
+  claim if result is some(probe) { @layout.permits(probe.span) and @is_probe(probe.span) }
 
   of_refusal = @survey.refusals.next_probe(Barriers.new(@silences.barriers()))
   of_silence = @silences.next_probe(Barriers.new([]))
@@ -613,8 +624,8 @@ fn Device.record(edit self, span: Span, reply: Reply, now: Micros) {
   @update_former_limit(span, reply.outcome)
   match reply.outcome {
     :ok => {
-      @store(span, reply.words, now)
       @note_success(span)
+      @store(span, reply.words, now)
       @contact.note_success()
     }
     :refused | :too_long => {
@@ -623,7 +634,6 @@ fn Device.record(edit self, span: Span, reply: Reply, now: Micros) {
         @survey.log_refusal(span)
       } else {
         @note_refusal(span, reply.outcome is :too_long, now)
-        @add_fallback(span, now)
       }
 
       @contact.note_refusal(span)
@@ -713,12 +723,9 @@ fn Device.note_refusal(edit self, span: Span, was_called_too_long: Bool, now: Mi
 
   @survey.note_refused(span, was_called_too_long, @layout, @waits, now)
   @silences.drop_containing(span)
-}
-
-fn Device.add_fallback(edit self, refused: Span, now: Micros) {
-  index = @layout.find_span(refused) else return
-  request = @slots[index].sample?.request else return
-  @fallbacks.add(refused, request, @waits, now)
+  if @layout.find_span(span) is some(index) and @slots[index].sample is some(sample) {
+    @fallbacks.add(span, sample.request, @waits, now)
+  }
 }
 
 fn Device.note_silence(edit self, span: Span, now: Micros) {
@@ -751,6 +758,8 @@ fn Device.note_silence(edit self, span: Span, now: Micros) {
 // A value that lay in a gap is refreshed too, though it wasn't due.
 fn Device.store(edit self, span: Span, words: [u16], now: Micros) {
   require words.size == span.size()
+  proved require @layout.permits(span)
+  proved require every trouble in @survey.refusals.items { not span.contains(trouble.span) }
   claim every index, place in @layout.places {
     if span.contains(place.span) {
       is_sample_from(@slots[index].sample, place.span, span, words, now)

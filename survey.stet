@@ -95,6 +95,10 @@ pub spec fn Survey.has_nothing_beyond(self, earlier: Survey) -> Bool {
     and every trouble in @refusals.items { earlier.refusals.items.has(trouble) }
 }
 
+pub spec fn Survey.has_same_map_as(self, other: Survey) -> Bool {
+  @accepted.spans == other.accepted.spans and @refusals == other.refusals
+}
+
 pub fn Survey.new() -> Survey { Survey { accepted: SpanSet.new() } }
 
 pub fn Survey.note_accepted(edit self, span: Span) {

@@ -33,7 +33,7 @@ spec fn Device.is_fair_turn(self, request: Span, now: Int, after: Turns) -> Bool
   if @holds_failed_value(request, now) { return true }
 
   // That leaves a probe, and those never take two turns running from any sound value.
-  @is_inside_failure(request)
+  @is_probe(request)
     and after.has_just_probed()
     and not (@turns.has_just_probed() and @has_sound_value_due(now))
 }
@@ -55,9 +55,42 @@ spec fn Device.holds_failed_value(self, request: Span, now: Int) -> Bool {
   }
 }
 
-spec fn Device.is_inside_failure(self, request: Span) -> Bool {
+spec fn Device.may_retry(self, request: Span, now: Int) -> Bool {
+  @layout.permits(request) and @holds_failed_value(request, now)
+}
+
+// Whether a request is inside one that failed, or is a fallback.
+spec fn Device.is_probe(self, request: Span) -> Bool {
   (any trouble in @survey.refusals.items { trouble.span.contains(request) })
-    or any trouble in @silences.items { trouble.span.contains(request) }
+    or (any trouble in @silences.items { trouble.span.contains(request) })
+    or @fallbacks.has(request)
+}
+
+// Whether each sample is from a request that's permitted, and holds its value.
+spec fn have_permitted_requests(slots: [Slot], layout: Layout) -> Bool {
+  slots.size == layout.places.size and every index, place in layout.places {
+    if slots[index].sample is some(sample) {
+      layout.permits(sample.request) and sample.request.contains(place.span)
+    }
+  }
+}
+
+// A value has a fallback just while it stands refused by itself, if the request that last delivered
+// it was longer. That's then its only one.
+spec fn has_right_fallback(
+  place: Place,
+  slot: Slot,
+  refusals: Troubles,
+  fallbacks: Fallbacks,
+) -> Bool {
+  if refusals.has(place.span) and slot.sample is some(sample) and sample.request != place.span {
+    (any fallback in fallbacks.items { fallback.value == place.span })
+      and every fallback in fallbacks.items {
+        if fallback.value == place.span { fallback.request == sample.request }
+      }
+  } else {
+    every fallback in fallbacks.items { fallback.value != place.span }
+  }
 }
 
 spec fn is_standing_of(standing: Standing, slot: Slot) -> Bool {
