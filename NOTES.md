@@ -18,7 +18,7 @@ The times are from simulations with a timeout of 200 ms, and retry waits of 5 s 
 7. A gap is read only when that saves time, and a refusal isn't paid for again in every round.
 8. A device that's off doesn't hog a shared line.
 9. A value that my device has delivered, and refuses only when it's asked for apart, is read again once a passing fault is over.
-10. No failure is given up on for good.
+10. No failure is given up on for good. Each is tried again, within max_retry_wait if the line has time.
 
 ## Other rules
 - Values may have exactly the same addresses, as the bits of one status word do. Any other overlap is rejected when the device is set up, with both ids.

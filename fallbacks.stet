@@ -32,8 +32,27 @@ pub spec fn Fallbacks.fit(self, layout: Layout) -> Bool {
   }
 }
 
+// A value's own refusal sets the time only for a request that has none yet.
+pub spec fn Fallbacks.keep_retry_times(
+  self,
+  before: Fallbacks,
+  request: Span,
+  waits: Waits,
+  now: Int,
+) -> Bool {
+  every fallback in @items {
+    is_new = fallback.value == request and not before.has(fallback.request)
+    ((is_new or fallback.request == request) and waits.allow(fallback.retry_at - now))
+      or any one in before.items {
+        one.request == fallback.request and one.retry_at == fallback.retry_at
+      }
+  }
+}
+
 // Notes that a value was refused by itself, and which request last delivered it.
 pub fn Fallbacks.add(edit self, value: Span, request: Span, waits: Waits, now: Micros) {
+  claim @keep_retry_times(old self, value, waits, now)
+
   if request == value or @items.any(each => each.value == value) { return }
 
   fallback = match @items.first_where(each => each.request == request) {
@@ -53,6 +72,8 @@ pub fn Fallbacks.note_success(edit self, span: Span) {
 pub fn Fallbacks.has(self, request: Span) -> Bool { @items.any(each => each.request == request) }
 
 pub fn Fallbacks.note_failure(edit self, request: Span, waits: Waits, now: Micros) {
+  claim @keep_retry_times(old self, request, waits, now)
+
   for edit fallback in @items {
     if fallback.request == request {
       fallback.failures += 1

@@ -87,6 +87,7 @@ pub type Device {
 }
   claim @slots.size == @layout.places.size
   claim @survey.refusals.fit(@layout) and @silences.fit(@layout)
+  claim @survey.refusals.were_queued_by(@polled_at) and @silences.were_queued_by(@polled_at)
   claim have_permitted_requests(@slots, @layout)
   claim @fallbacks.fit(@layout)
   claim every index, place in @layout.places {
@@ -171,6 +172,16 @@ export fn Device.poll(edit self, now: Int, read_block: fn(u32, edit [u16]) -> Ou
   claim if succeeds and result > now and not @contact.is_offline() {
     not @has_sound_value_due(result - 1)
   }
+
+  // No failure is given up on. The gateway never sleeps through a retry, except to pace a device
+  // that's offline, and a retry is put off only by failing again, for at most max_retry_wait.
+  claim if succeeds and result > now {
+    @has_no_retry_before(result)
+      or (@contact.timeouts >= 3 and result == @contact.timed_out_at + @waits.shortest)
+  }
+
+  claim if send never called { @silences == old @silences and @fallbacks == old @fallbacks }
+  claim every send(span, _) returned _ { @keeps_retry_times(old self, span, now) }
 
   // Nothing changes for a value that wasn't in the request.
   claim every index, place in @layout.places {
@@ -409,11 +420,16 @@ fn Device.status(self, index: Size) -> Status {
 type Step = take_turn(Turn, Span) | check | wait_until(Int)
 
 fn Device.next_step(self, now: Micros) -> Step {
+  proved require @polled_at <= now
   claim if result is :take_turn(_, span) { @layout.permits(span) }
   claim if @has_sound_value_due(now) and not @contact.is_offline() { result is not :wait_until(_) }
   claim if result is :wait_until(later) {
     later > now
       and (later == @contact.paused_until(@waits.shortest) or not @has_sound_value_due(later - 1))
+  }
+
+  claim if result is :wait_until(later) {
+    later == @contact.paused_until(@waits.shortest) or @has_no_retry_before(later)
   }
 
   claim if result is :take_turn(turn, span) {
@@ -619,7 +635,9 @@ fn send(span: Span, read_block: fn(u32, edit [u16]) -> Outcome) -> Reply {
 // The values of a request that fails stay due, and are asked for again in smaller requests. A
 // fallback that fails isn't searched, since it has a part that's already known to fail.
 fn Device.record(edit self, span: Span, reply: Reply, now: Micros) {
-  proved require @layout.permits(span) and reply.words.size == span.size()
+  proved require @layout.permits(span) and reply.words.size == span.size() and now == @polled_at
+  claim @keeps_retry_times(old self, span, now)
+  claim has_logged(@survey, old @survey, span, reply.outcome)
 
   @update_former_limit(span, reply.outcome)
   match reply.outcome {
@@ -698,7 +716,8 @@ fn Device.note_success(edit self, span: Span) {
 }
 
 fn Device.note_refusal(edit self, span: Span, was_called_too_long: Bool, now: Micros) {
-  proved require @layout.permits(span)
+  proved require @layout.permits(span) and now == @polled_at
+  claim @keeps_retry_times(old self, span, now)
   claim every trouble in @survey.refusals.items {
     trouble.span == span or (old @survey).refusals.has(trouble.span)
   }
@@ -729,7 +748,7 @@ fn Device.note_refusal(edit self, span: Span, was_called_too_long: Bool, now: Mi
 }
 
 fn Device.note_silence(edit self, span: Span, now: Micros) {
-  proved require @layout.permits(span)
+  proved require @layout.permits(span) and now == @polled_at
   claim every place in @layout.places {
     @silences.has(place.span) == (place.span == span or (old @silences).has(place.span))
   }

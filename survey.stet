@@ -115,6 +115,7 @@ pub fn Survey.note_refused(
   waits: Waits,
   now: Micros,
 ) {
+  claim @refusals.keep_retry_times(old @refusals, span, waits, now)
   claim every trouble in @refusals.items {
     trouble.span == span or (old @refusals).has(trouble.span)
   }

@@ -93,6 +93,26 @@ spec fn has_right_fallback(
   }
 }
 
+// Whether every failure has a time for its retry, and none of those is before this. A refusal may
+// wait for the retry of a part that goes unanswered instead.
+spec fn Device.has_no_retry_before(self, time: Int) -> Bool {
+  (every trouble in @survey.refusals.items {
+    (trouble.retry_at is some(retry_at) and time <= retry_at)
+      or any silence in @silences.items { trouble.span.contains(silence.span) }
+  })
+    and (every trouble in @silences.items {
+      trouble.retry_at is some(retry_at) and time <= retry_at
+    })
+    and every fallback in @fallbacks.items { time <= fallback.retry_at }
+}
+
+// Whether each retry keeps its earlier time, unless this request has set it to one wait from now.
+spec fn Device.keeps_retry_times(self, before: Device, request: Span, now: Int) -> Bool {
+  @survey.refusals.keep_retry_times(before.survey.refusals, request, @waits, now)
+    and @silences.keep_retry_times(before.silences, request, @waits, now)
+    and @fallbacks.keep_retry_times(before.fallbacks, request, @waits, now)
+}
+
 spec fn is_standing_of(standing: Standing, slot: Slot) -> Bool {
   standing.due_at == slot.due_at and standing.failures == slot.failures
 }

@@ -17,6 +17,8 @@ pub fn Waits.next_try(self, first_failed_at: Micros, now: Micros) -> Int {
   now + (now - first_failed_at).clamp(@shortest, @longest)
 }
 
+pub spec fn Waits.allow(self, wait: Int) -> Bool { @shortest <= wait <= @longest }
+
 pub data Trouble {
   span: Span,
   // The edges inside the span where a probe may start or end, in order.
@@ -93,6 +95,25 @@ spec fn Trouble.follows_from(self, earlier: [Trouble]) -> Bool {
       or any one in earlier { one.span.contains(@span) and one.good_from == @good_from })
 }
 
+pub spec fn Troubles.were_queued_by(self, time: Int) -> Bool {
+  every trouble in @items { trouble.queued_at <= time }
+}
+
+pub spec fn Troubles.keep_retry_times(
+  self,
+  before: Troubles,
+  request: Span,
+  waits: Waits,
+  now: Int,
+) -> Bool {
+  every trouble in @items {
+    if trouble.retry_at is some(time) {
+      (trouble.span == request and waits.allow(time - now))
+        or any one in before.items { one.span == trouble.span and one.retry_at == time }
+    }
+  }
+}
+
 // Whether a request is kept as the longest that was accepted, ever or during some search.
 pub spec fn Troubles.keep_as_longest(self, request: Span) -> Bool {
   @longest == request or any trouble in @items { trouble.longest_since == request }
@@ -119,6 +140,8 @@ pub fn Troubles.note_failure(
 ) {
   claim if (old self).fit(layout) and layout.permits(span) { @fit(layout) }
   claim @has(span)
+  claim @keep_retry_times(old self, span, waits, now)
+  claim if (old self).were_queued_by(now) { @were_queued_by(now) }
   claim every trouble in @items { trouble.span == span or (old self).has(trouble.span) }
   claim every trouble in old @items { @has(trouble.span) or trouble.span.contains(span) }
   claim every request: Span {
@@ -155,6 +178,12 @@ pub fn Troubles.drop_containing(edit self, span: Span) {
 }
 
 pub fn Troubles.note_success(edit self, span: Span) {
+  claim every trouble in @items {
+    any one in old @items {
+      one.span == trouble.span and one.retry_at == trouble.retry_at
+    }
+  }
+
   if span.size() >= @longest_accepted() { @longest = span }
   @items.retain(trouble => not span.contains(trouble.span))
   for edit trouble in @items { trouble.note_accepted(span) }
@@ -226,7 +255,9 @@ pub fn Troubles.is_searching(self) -> Bool { @items.any(trouble => not trouble.i
 // Returns the spans that a request for values mustn't include whole.
 pub fn Troubles.barriers(self) -> List<Span> {
   claim every barrier in result {
-    any trouble in @items { trouble.span == barrier or trouble.fences.has(barrier) }
+    any trouble in @items {
+      trouble.span == barrier or (trouble.fences.has(barrier) and not trouble.is_settled())
+    }
   }
 
   var barriers = List<Span>()
