@@ -39,6 +39,7 @@ The times are from simulations with a timeout of 200 ms, and retry waits of 5 s 
 - A refusal becomes a finding once it's as short as it can be made, and has been repeated.
 - A refused value of several addresses is mapped as a whole, since finding its bad address would split it. It's never taken for a length limit, even if the device calls it too long.
 - A length limit is inferred only above the longest request that was accepted, or inside that very request. A hole or a stray failure there doesn't lower that bound. Refusals and timeouts each have their own bound, and the map shows that of refusals. A limit never stops a value from being asked for by itself.
+- The map's longest_accepted is the longest request that was served, until a limit is found inside that request. Of several that are as long, it's the latest.
 - If a part of the request that showed a length limit goes bad, the limit leaves the map. If it had outlasted a retry, requests for values keep to it until the search is over, and then one that's only just too long tries it again. If that fails without showing the limit, and a fallback is then served, the limit is forgotten.
 - Every failure is tried again after as long as it has been failing, between min_retry_wait and max_retry_wait, and is forgotten once it succeeds. Until then a value that failed by itself isn't read at its period.
 - When the retry of a boundary or a length limit fails, its parts are tried again too.

@@ -132,35 +132,39 @@ pub fn Bench.new(
 pub fn Bench.run(edit self, duration: Int) -> List<(Int, Int)> {
   end = @now + duration
   earlier = @log.size
-  while @now < end {
-    var made: Request? = none
-    is_check = @log.last()?.outcome is some(:timed_out | :failed)
-    next = @device.poll(@now, (address, edit words) => {
-      // It fills the buffer even if it fails, as a careless driver might.
-      for offset in 0..words.size { words[offset] = word_at(address + offset, @log.size) }
-      if not is_check and @strays.last() is some(stray) {
-        if address <= stray.address < address + words.size {
-          @forced.push(stray.outcome)
-          _ = @strays.pop()
-        }
+  while @now < end { _ = @poll(end) }
+  @log[earlier..].map(request => (request.address, request.size))
+}
+
+// Polls once, and returns the request. If there is none, it sleeps, though not past `end`.
+pub fn Bench.poll(edit self, end: Int) -> Request? {
+  var made: Request? = none
+  is_check = @log.last()?.outcome is some(:timed_out | :failed)
+  next = @device.poll(@now, (address, edit words) => {
+    // It fills the buffer even if it fails, as a careless driver might.
+    for offset in 0..words.size { words[offset] = word_at(address + offset, @log.size) }
+    if not is_check and @strays.last() is some(stray) {
+      if address <= stray.address < address + words.size {
+        @forced.push(stray.outcome)
+        _ = @strays.pop()
       }
-
-      outcome = @forced.pop() else @equipment.answer(address, words.size)
-      made = Request { address, size: words.size, at: @now, outcome }
-      outcome
-    })
-
-    if made is some(request) {
-      expect next == @now
-      @log.push(request)
-      @now += @line.time_for(request)
-    } else {
-      expect next > @now
-      @now = min(next, end)
     }
+
+    outcome = @forced.pop() else @equipment.answer(address, words.size)
+    made = Request { address, size: words.size, at: @now, outcome }
+    outcome
+  })
+
+  if made is some(request) {
+    expect next == @now
+    @log.push(request)
+    @now += @line.time_for(request)
+  } else {
+    expect next > @now
+    @now = min(next, end)
   }
 
-  @log[earlier..].map(request => (request.address, request.size))
+  made
 }
 
 pub fn Bench.status(self, id: Int) -> Status { @device.reading(u32(id), @now).status }

@@ -116,6 +116,7 @@ export fn Device.new(settings: Settings, values: [Value], unsafe: [Range]) -> De
 
   claim if succeeds {
     result.survey.refusals.items.is_empty()
+      and result.survey.refusals.longest is none
       and result.survey.served.is_empty()
       and result.survey.refused.is_empty()
       and every address: Int { not result.survey.accepts(address) }
@@ -321,6 +322,11 @@ export fn Device.poll(edit self, now: Int, read_block: fn(u32, edit [u16]) -> Ou
     if reply.outcome is :ok { @is_mapped_as_served(span) }
   }
 
+  // The longest request that was served stands until a limit is found inside it.
+  claim every send(span, _) returned reply {
+    keeps_longest(@survey, old @survey, span, reply.outcome)
+  }
+
   // An accepted address leaves the map just when it's refused alone, or as a value.
   claim every address: Int {
     @survey.accepts(address)
@@ -377,6 +383,7 @@ export fn Device.reading(self, id: u32, now: Int) -> Reading fails Problem {
 export fn Device.map(self) -> DeviceMap {
   claim @survey.is_listed_by(result.accepted)
   claim @survey.bears_out(result, @layout)
+  claim result.longest_accepted == @survey.longest_size()
   claim every trouble in @survey.refusals.items {
     any refusal in result.refused { refusal.range.span() == trouble.span }
   }
@@ -638,6 +645,7 @@ fn Device.record(edit self, span: Span, reply: Reply, now: Micros) {
   proved require @layout.permits(span) and reply.words.size == span.size() and now == @polled_at
   claim @keeps_retry_times(old self, span, now)
   claim has_logged(@survey, old @survey, span, reply.outcome)
+  claim keeps_longest(@survey, old @survey, span, reply.outcome)
 
   @update_former_limit(span, reply.outcome)
   match reply.outcome {
@@ -693,6 +701,7 @@ fn Device.count_failure(edit self, span: Span, step: Step) {
 }
 
 fn Device.note_success(edit self, span: Span) {
+  claim keeps_longest(@survey, old @survey, span, :ok)
   claim every trouble in @survey.refusals.items {
     (old @survey).refusals.has(trouble.span) and not span.contains(trouble.span)
   }
@@ -718,6 +727,7 @@ fn Device.note_success(edit self, span: Span) {
 fn Device.note_refusal(edit self, span: Span, was_called_too_long: Bool, now: Micros) {
   proved require @layout.permits(span) and now == @polled_at
   claim @keeps_retry_times(old self, span, now)
+  claim keeps_longest(@survey, old @survey, span, :refused)
   claim every trouble in @survey.refusals.items {
     trouble.span == span or (old @survey).refusals.has(trouble.span)
   }
@@ -762,6 +772,7 @@ fn Device.note_silence(edit self, span: Span, now: Micros) {
   }
 
   claim @survey.has_nothing_beyond(old @survey)
+  claim @keeps_retry_times(old self, span, now)
 
   is_repeat = @silences.has(span)
   @silences.note_failure(span, false, @layout, @waits, now)

@@ -136,6 +136,46 @@ test "whatever the device answers, requests are safe, and readings and the map a
   expect_allowed_requests(site, bench.log)
 }
 
+test "after every poll, the map has the longest request that was served, until a limit is found" (
+  seed: Int,
+) {
+  var rng = random.new(seed)
+  site = site_for(edit rng, has_one_period: false)
+  var bench = Bench(site.values, unsafe: site.unsafe), longest = 0
+  for _ in 0..6 {
+    end = bench.now + rng.below(12 * second)
+    while bench.now < end {
+      made = bench.poll(end)
+      if made is some(request) and request.outcome is :ok { longest = max(longest, request.size) }
+
+      map = bench.device.map()
+      if map.longest_accepted == longest { continue }
+
+      expect made?.outcome is some(:refused | :too_long)
+      expect map.shortest_too_long is some(limit)
+        and map.longest_accepted < limit
+        and was_refused_inside(bench.log, longest, at_least: limit)
+      longest = map.longest_accepted
+    }
+
+    bench.forced = List.filled_by(rng.below(4), _ => Outcome.all[1 + rng.below(4)])
+    bench.equipment = equipment_for(edit rng, 100)
+  }
+}
+
+// Whether a request of this size was served, and a long enough part of it was later refused.
+fn was_refused_inside(log: [Request], size: Int, at_least: Int) -> Bool {
+  log.filter(one => one.outcome is :ok and one.size == size).any(served => {
+    log.any(part => {
+      part.at > served.at
+        and part.outcome is :refused | :too_long
+        and part.size >= at_least
+        and served.touches(part.address)
+        and served.touches(part.address + part.size - 1)
+    })
+  })
+}
+
 // Polls other equipment that also answers at random, and then the site's own for long enough to
 // have retried everything and learned it.
 fn settled_bench(edit rng: random.Rng, site: Site) -> Bench {

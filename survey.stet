@@ -49,6 +49,10 @@ pub type Survey {
 
 pub spec fn Survey.accepts(self, address: Int) -> Bool { @accepted.has(address) }
 
+pub spec fn Survey.longest_size(self) -> Int {
+  if @refusals.longest is some(request) { request.end - request.start } else { 0 }
+}
+
 // Whether a map's list has just the accepted addresses, in order and merged.
 pub spec fn Survey.is_listed_by(self, accepted: [Range]) -> Bool {
   (every address: Int {
@@ -116,6 +120,8 @@ pub fn Survey.note_refused(
   now: Micros,
 ) {
   claim @refusals.keep_retry_times(old @refusals, span, waits, now)
+  claim @refusals.longest == (old @refusals).longest
+    or @refusals.have_found_lower_limit(old @refusals)
   claim every trouble in @refusals.items {
     trouble.span == span or (old @refusals).has(trouble.span)
   }

@@ -1,4 +1,4 @@
-import ./bench { Bench, Equipment, NarrowPart, Stray, row, second, value }
+import ./bench { Bench, Equipment, NarrowPart, Stray, row, second, slow_line, value }
 
 test "a length limit is learned, whatever error the device gives for it" {
   limit = each(2, 7, 16, 100)
@@ -97,6 +97,19 @@ test "the map shows each kind of refusal" {
     Refusal { range: range(300, 312), finding: :too_long },
   ]
   expect map.longest_accepted == 12 and map.shortest_too_long == 13
+}
+
+test "the longest accepted request stays on the map all through the search for a hole" {
+  var bench = Bench(row(100), line: slow_line)
+  for (holes, end) in [(List<Int>(), 60 * second), ([50], 1800 * second)] {
+    bench.equipment.holes = holes
+    while bench.now < end {
+      _ = bench.poll(end)
+      expect bench.device.map().longest_accepted == 100
+    }
+  }
+
+  expect bench.device.map().shortest_too_long is none
 }
 
 test "one refusal isn't yet a finding" {

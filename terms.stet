@@ -159,6 +159,15 @@ spec fn rules_out(address: Int, request: Span, outcome: Outcome, layout: Layout)
     and layout.is_indivisible(request)
 }
 
+spec fn keeps_longest(after: Survey, before: Survey, request: Span, outcome: Outcome) -> Bool {
+  if outcome is :ok and request.end - request.start >= before.longest_size() {
+    return after.refusals.longest == request
+  }
+
+  after.refusals.longest == before.refusals.longest
+    or (outcome is :refused | :too_long and after.refusals.have_found_lower_limit(before.refusals))
+}
+
 spec fn has_logged(after: Survey, before: Survey, request: Span, outcome: Outcome) -> Bool {
   match outcome {
     :ok => after.served == before.served + [request] and after.refused == before.refused

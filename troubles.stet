@@ -119,6 +119,23 @@ pub spec fn Troubles.keep_as_longest(self, request: Span) -> Bool {
   @longest == request or any trouble in @items { trouble.longest_since == request }
 }
 
+// Whether there's now a length limit that explains a failure inside the longest request, and the
+// longest has started again from the search of that failure.
+pub spec fn Troubles.have_found_lower_limit(self, before: Troubles) -> Bool {
+  before.longest is some(request) and any inside in before.items {
+    request.contains(inside.span)
+      and not inside.cuts.is_empty()
+      and @longest == inside.longest_since
+      and @show_limit_of(inside.span.size())
+  }
+}
+
+spec fn Troubles.show_limit_of(self, at_most: Int) -> Bool {
+  any example in @items {
+    example.span.size() <= at_most and example.shows_length_limit(@longest_accepted())
+  }
+}
+
 // Whether the span can be cut in two so that each part was within one of the requests.
 pub spec fn was_served_in_parts(span: Span, served: [Span]) -> Bool {
   any cut in span.start + 1..span.end {
@@ -141,6 +158,7 @@ pub fn Troubles.note_failure(
   claim if (old self).fit(layout) and layout.permits(span) { @fit(layout) }
   claim @has(span)
   claim @keep_retry_times(old self, span, waits, now)
+  claim @longest == old @longest or @have_found_lower_limit(old self)
   claim if (old self).were_queued_by(now) { @were_queued_by(now) }
   claim every trouble in @items { trouble.span == span or (old self).has(trouble.span) }
   claim every trouble in old @items { @has(trouble.span) or trouble.span.contains(span) }
@@ -178,6 +196,12 @@ pub fn Troubles.drop_containing(edit self, span: Span) {
 }
 
 pub fn Troubles.note_success(edit self, span: Span) {
+  claim if span.size() >= (old self).longest_accepted() {
+    @longest == span
+  } else {
+    @longest == old @longest
+  }
+
   claim every trouble in @items {
     any one in old @items {
       one.span == trouble.span and one.retry_at == trouble.retry_at
@@ -235,6 +259,10 @@ pub fn Troubles.rechecked_too_long(self) -> Int? {
 pub fn Troubles.drop_explained_by_length(edit self) {
   claim every trouble in old @items {
     if trouble.cuts.is_empty() { @items.has(trouble) }
+  }
+
+  claim every limit: Int {
+    if (old self).show_limit_of(limit) { @show_limit_of(limit) }
   }
 
   size = @shortest_too_long() else return
