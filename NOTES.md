@@ -1,12 +1,7 @@
 # Notes
 
 ## Open questions about the spec
-The times are from simulations with a timeout of 200 ms, and retry waits of 5 s and 600 s.
-
-1. How long may a good value wait during a search? Rule 4 sets no time. The rule of turns can mean 21 s when a block goes bad on a device with a length limit, and 200 s for one value between two ignored blocks of 190. If the device seems to be off meanwhile, five good values among 200 can wait half an hour. Shortening these needs other rules for turns and checks, so they stay as they are.
-2. May parts of a device have different length limits? Each is kept to if the longer requests were accepted first. But if a part that takes 100 addresses is fitted after a limit of 4 was learned elsewhere, it's read four at a time until the device is set up again. The alternative is to try a longer request elsewhere at each retry, which costs every device with a limit another failure.
-3. Should a lower limit be believed at once? If it drops while the longest accepted request isn't due, or has gone bad, each request that's too long is learned by itself. The values are read, but 200 of them cost some 700 refusals, and then 86 retries every max_retry_wait. Believing it would risk the slow reads of question 2.
-4. Should a bad checksum or a busy device count toward being offline? They count as timeouts. A line that loses three replies in ten is then paused most of the time, and a value has waited 45 minutes (with a timeout of 50 ms). At one in ten it was 24 s. The alternative is to pause only for real timeouts, or only after more of them.
+1. Should rounds keep an item whole once a fallback has shown it? The one rule only brings its values back. If an ordinary round cuts the item again, as when its values have different periods, they're read about once in each min_retry_wait, and cost a short search each time. Declaring them as one value avoids that, so nothing is remembered.
 
 ## Rules that must always hold
 1. An address that I declared unsafe is never in a request, whether to read a value, to bridge a gap, to investigate or to retry.
@@ -29,16 +24,19 @@ The times are from simulations with a timeout of 200 ms, and retry waits of 5 s 
 - A value that has failed by itself doesn't wait for an older search. Once it and its retry are due, it may take the search's turn, though never two of those running, and not from a part that has failed less. The one that has failed least goes first, and then the one that fell due last.
 - The parts of a failed request take turns. The part that has failed least goes first, but those at an end of the table, or beside a value that's being read, go before the rest.
 - The values of a failed request are asked for apart from other due values, until they have been read.
+- A good value's wait during a search is bounded by the rules of turns and checks, and not in seconds.
 - The search of a block still finishes on a line that's never idle.
 - A value that's partly unsafe, or longer than the protocol allows, doesn't stop the device from being set up. It's never requested, and its status says why.
 - A request that includes a failed one is assumed to fail too, and isn't made, unless it's a fallback.
 - While a value stands refused by itself, the request that last delivered it, if that was longer, is its fallback, and is retried whole. One retry serves all the values that it last delivered. It's a turn of the search, and isn't made while the device is offline.
 - A fallback keeps the waits of any other failure, and counts as having first failed when the first of its values was refused alone. It may go ahead of an older search as that value may, but by its own count of failures.
 - A fallback that's served refreshes its values and clears the refusals inside it. One that's refused or unanswered changes nothing on the map and starts no search, and its good values go on being read. A timeout is still followed by checks.
-- Probes stay inside a request that failed. They stop at the first hole in a gap, and find a length limit only as exactly as the values need, so the map isn't a full scan.
+- Probes, apart from fallbacks, stay inside a request that failed. They stop at the first hole in a gap, and find a length limit only as exactly as the values need, so the map isn't a full scan.
 - A refusal becomes a finding once it's as short as it can be made, and has been repeated.
 - A refused value of several addresses is mapped as a whole, since finding its bad address would split it. It's never taken for a length limit, even if the device calls it too long.
 - A length limit is inferred only above the longest request that was accepted, or inside that very request. A hole or a stray failure there doesn't lower that bound. Refusals and timeouts each have their own bound, and the map shows that of refusals. A limit never stops a value from being asked for by itself.
+- A limit that has been learned also holds for a part that's fitted later.
+- A lower limit isn't believed until it's found inside the longest accepted request.
 - The map's longest_accepted is the longest request that was served, until a limit is found inside that request. Of several that are as long, it's the latest.
 - If a part of the request that showed a length limit goes bad, the limit leaves the map. If it had outlasted a retry, requests for values keep to it until the search is over, and then one that's only just too long tries it again. If that fails without showing the limit, and a fallback is then served, the limit is forgotten.
 - Every failure is tried again after as long as it has been failing, between min_retry_wait and max_retry_wait, and is forgotten once it succeeds. Until then a value that failed by itself isn't read at its period.
@@ -46,4 +44,5 @@ The times are from simulations with a timeout of 200 ms, and retry waits of 5 s 
 - A refusal leaves the map if a part of it keeps timing out while the device answers other requests, since it can no longer be checked.
 - A timeout is followed by checks, each of one value, until one is answered. The first, and every other one after it, is of the value that was read last, or of one whose check has been refused since. The second is at least a third of the table away, and the rest are spread over the table.
 - After three timeouts running, a device is offline. Its readable values have the status no_answer, and it gets one request for a single value every min_retry_wait until it answers.
+- `failed` counts as a timeout, and so toward being offline, since a lost connection must be paced too.
 - What has been learned isn't saved, and a device's tables can't be changed. Set up a new device to change them.

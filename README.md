@@ -61,7 +61,7 @@ int main(void) {
 
 - Return only those five outcomes. Any other number, such as -1, aborts the process.
 - If the device needs a pause between requests, make it in your read function.
-- The device is taken to have one length limit, unless it has already accepted a longer request elsewhere.
+- On a noisy line, or with a busy device, have your read function repeat a request before it reports a failure. `failed` counts toward being offline as a timeout does, since a lost connection must be paced too. In simulations with a timeout of 50 ms, a line that lost three replies in ten was paused most of the time, and a value waited 45 minutes. At one in ten it was 24 s.
 - `poller_Device_reading` gives a value's latest words, their age and its status. A failed read leaves the old words, so check the age before you rely on them.
 - `poller_Device_map` gives the addresses that were accepted, the requests that were refused and why, and the bounds on the length limit. Free it with `poller_drop_DeviceMap`.
 - An address holds one 16-bit word. Values may have exactly the same addresses, and any other overlap is rejected at set-up.
@@ -69,25 +69,40 @@ int main(void) {
 - A poll's work grows with the device's values and holes. Six devices of 1,000 values, one with a hole in every gap, took about 0.1 ms of processor time for each request.
 - Running out of memory aborts the process, unless you make the call inside `poller_TRY`.
 
+The times below are from simulations with a timeout of 200 ms, and retry waits of 5 s and 600 s.
+
+## Length limits
+
+The device is taken to have one length limit, unless it has already accepted a longer request elsewhere.
+
+- A limit that has been learned also holds for a part that's fitted later. After a limit of 4 was learned elsewhere, a part that takes 100 addresses is read four at a time, until you set the device up again.
+- A lower limit isn't believed until it's found inside the longest accepted request. If it drops while that request isn't due, or has gone bad, each request that's too long is learned by itself. The values are read, but 200 of them cost some 700 refusals, and then 86 retries every `max_retry_wait`.
+
 ## Values that are only served together
 
 Some devices hold several of the manual's values as one item, and refuse a request that splits it. One lost reply then leads to a search in which those values are refused and mapped as `forbidden`. So while a value stands refused by itself, the longer request that last delivered it is retried whole. That request is its *fallback*. It's first tried after `min_retry_wait`, and then keeps the waits of any other failure. If it's served, its values are back and their refusals leave the map. Real holes cost one more failure in each wait for each such request.
 
-Values that were never delivered together, or that are ignored when they're asked for apart, have to be declared as one value.
+Values that were never delivered together, or that are ignored when they're asked for apart, have to be declared as one value. It's best to declare any item that you know of, since the library doesn't learn where they lie:
+
+- After one lost reply, in tables of up to 370 values, none went unread for more than 12 s. A request that cuts an item can pass for a boundary, though, and in one run of 1,500 the rounds took 110 s to settle.
+- If ordinary rounds cut an item, because its values have different periods or a length limit falls inside it, only its fallback reads it. That's about every 6 s.
+- A fallback is only tried whole, so an item that's been refused stays unread while a real hole or a lower limit spoils that request.
 
 ## When a block of values goes bad
 
+A good value's wait during a search is bounded by the rules of turns and checks, and not in seconds.
+
 A dead device can't be told from one that ignores most of its values without asking for each. So a timeout is followed by checks, each of one value. The first two are far apart in the table, and if both go unanswered the device counts as offline: its values have the status `no_answer`, and it gets one check every `min_retry_wait`.
 
-If a quarter of the values that may be requested, consecutive in address order, can be delivered, one of them is asked for within the first ten checks. That's about eight times `min_retry_wait`. A smaller good part is found in the end, but that can take two checks for each value in the table.
+If a quarter of the values that may be requested, consecutive in address order, can be delivered, one of them is asked for within the first ten checks. That's about eight times `min_retry_wait`. A smaller good part is found in the end, but that can take two checks for each value in the table. Five good values among 200 have waited half an hour.
 
-While bad values are being singled out, the values that haven't failed get at least every other request. A round of several requests can then take one timeout longer for each of them. When a block first goes silent, each request that it used to take can cost two timeouts before the round goes on. With a length limit of 8 and a timeout of 200 ms, that has held good values up for 17 s. Good values on either side of a bad block are found after a few halvings, but a small good part between two bad blocks may wait for most of the search.
+While bad values are being singled out, the values that haven't failed get at least every other request. A round of several requests can then take one timeout longer for each of them. When a block first goes silent, each request that it used to take can cost two timeouts before the round goes on. With a length limit of 8 and a timeout of 200 ms, that has held good values up for 17 s. Good values on either side of a bad block are found after a few halvings, but a small good part between two bad blocks may wait for most of the search. That was 200 s for one value between two ignored blocks of 190.
 
 It's slower if a block goes bad while a length limit is still being learned. A good value that was in many of those probes goes last, and in simulations with a timeout of 200 ms has waited 21 s. Rarely, the new hole is also taken for a very short limit, until its next retry.
 
 ## What's proved
 
-These hold whatever the read function answers. A *sound* value is one that's safe, fits the protocol, and hasn't failed by itself since it was last read. One lost reply can be such a failure, and when that value is asked for again is only tested.
+These hold whatever the read function answers. A *sound* value is one that's safe, fits the protocol, and hasn't failed by itself since it was last read. One lost reply can be such a failure.
 
 **Requests and readings**
 
@@ -99,9 +114,15 @@ These hold whatever the read function answers. A *sound* value is one that's saf
 
 - A value is due at once, stays due until it's read, and is then due at the next multiple of its period. Values with the same addresses go by the shortest of their periods.
 - Unless the device is offline, a poll makes a request whenever a sound value is due, and never tells you to sleep past the time when one will be.
-- Each request that isn't a check is a turn. It holds a value that's due, or it's a probe inside a request that failed.
+- Each request that isn't a check is a turn. It holds a value that's due, or it's a probe inside a request that failed, or it's a fallback.
 - While a sound value is due that hasn't been in a failed request since it was read, at least every other turn holds the one of those that has been due the longest. While any sound value is due, no two turns running go by without a due value. These count turns: the seconds are only tested.
 - The request after a timeout is for one value. After three timeouts running, the requests start at least `min_retry_wait` apart, and you aren't told to wait longer than that while a sound value is due. Any answer ends this.
+
+**Retries**
+
+- You're never told to sleep past the retry of any failure or fallback, except to pace a device that's offline. A refusal that includes an unanswered request may wait for that one's retry instead.
+- A retry is put off only when that very request fails, and then by between `min_retry_wait` and `max_retry_wait`. A new fallback's first wait is in that range too. That a retry gets its turn on a busy line, and that it's not made early, are only tested.
+- A value has a fallback just while it stands refused by itself, if the request that last delivered it was longer, and it's that request. A fallback that fails changes nothing on the map, and starts no search.
 
 **The map**
 
@@ -109,7 +130,8 @@ These hold whatever the read function answers. A *sound* value is one that's saf
 - The accepted list has just the addresses that the device has served, and hasn't since refused alone or as a value. It's in order and merged.
 - Each refusal is a request that the device refused, and hasn't served since. They're in order, and any finding but `investigating` was refused at least twice.
 - `forbidden` is one address, and `unreadable_value` is one value of several. The device has at some time served both parts of a `not_together` or a `too_long`.
-- `longest_accepted` is 0 or the size of a request that was served. `shortest_too_long` is above that, and is the size of the shortest `too_long`.
+- `longest_accepted` starts at 0, and rises to the size of any longer request that's served. It changes otherwise only at a refusal, when the map has a limit that explains a refusal inside that longest request. It then starts again from 0 or the size of a request that was served.
+- `shortest_too_long` is above `longest_accepted`, and is the size of the shortest `too_long`.
 
 **Crashes**
 
@@ -126,8 +148,10 @@ These are tested on generated equipment that changes, loses replies, answers at 
 - A good value that loses up to three replies is retried within a few turns of its time, while a block elsewhere is searched. Beside many bad values that are each asked for alone, that's tested for one loss.
 - The search finishes, even on a line that's never idle, so that nothing is left as `investigating`. Each finding then matches the equipment as it is now, even if it has changed, and a `too_long` really is above its limit.
 - A fault that passes leaves a round as quick as it was, even if one part of the device takes only short requests.
+- A value that has been delivered, and is refused only when it's asked for apart, is read again once a fault has passed.
+- A hole, a boundary or a limit, whether it's refused or ignored, is tried within each `max_retry_wait`, and is forgotten once it has gone.
 - A length limit that rises or drops is learned again, whether it's refused or ignored, if the longest request is still being made.
 - Gaps are bridged only when that saves time. Once a device has been learned, a round is as quick as the best plan of someone who knew its holes and limits.
 - The checks after a timeout are spread as described above, and a device that's off keeps being checked.
 
-The timing of other retries is tested on examples.
+The timing of other retries is tested on examples. So is that a real hole costs just one fallback in each wait.

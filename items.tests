@@ -163,3 +163,10 @@ test "a block that's only served whole doesn't wait for the search of another" {
   expect bench.strays.is_empty()
   for one in block { expect bench.longest_wait(one.address) <= 15 * second }
 }
+
+test "values of one item that aren't due together are read once in each wait" {
+  equipment = Equipment { items: [Item { address: 0, size: 2 }] }
+  var bench = Bench([value(0), value(1, period: 60 * second)], equipment, line: slow_line)
+  _ = bench.run(600 * second)
+  expect bench.longest_wait(0) / second == 6
+}

@@ -56,6 +56,16 @@ test "one stray refusal doesn't give the whole device the limit of one part" {
   expect bench.device.map().shortest_too_long is none
 }
 
+test "a limit that has been learned also holds for a part that's fitted later" {
+  narrow_part = NarrowPart { start: 1000, max_size: 4, outcome: :refused }
+  equipment = Equipment { narrow_part, holes: List.filled_by(100, address => address) }
+  var bench = Bench(row(100) + row(8).map(one => value(one.address + 1000)), equipment)
+  _ = bench.run(30 * second)
+  bench.equipment.holes = []
+  _ = bench.run(120 * second)
+  expect bench.run(second).map(request => request.1) == List.filled(27, 4)
+}
+
 test "a boundary between two values isn't taken for a length limit" {
   var bench =
     Bench([value(0, 4), value(4, 4), value(99), value(104)], Equipment { bank_starts: [4] })
