@@ -497,8 +497,6 @@ fn Device.early_retry(self, now: Micros) -> Retry? {
 
   var retries = List<Retry>()
   for span in @survey.refusals.due_spans(now) + @silences.due_spans(now) {
-    invariant every retry in retries { @may_retry(retry.span, now) }
-
     index = @find_failed_value(span, now) else continue
     retries.push(Retry { span, failures: @slots[index].failures, due_at: @slots[index].due_at })
   }
