@@ -1,7 +1,7 @@
 // No failure is given up on, whatever its size, its kind or its age.
 
 import random
-import ./bench { Bench, Equipment, second, settings, slow_line, value }
+import ./bench { Bench, Equipment, Item, row, second, settings, slow_line, value }
 
 test "a long value that has failed for a minute is read again" {
   bad = List.filled_by(8, address => address)
@@ -54,4 +54,20 @@ test "any fault is tried within each max_retry_wait, and is forgotten once it's 
   bench.equipment = Equipment {}
   _ = bench.run(settings.max_retry_wait + 2 * second - bench.now % second)
   expect bench.run(second) == [(0, end), (1000, 1)] and bench.device.map().refused == []
+}
+
+test "on a line that's never idle, retries and fallbacks still get their turns" {
+  (sound, fault) = each(
+    (Equipment {}, Equipment { silent_holes: [2] }),
+    (Equipment {}, Equipment { bank_starts: [2] }),
+    (Equipment { items: [Item { address: 0, size: 4 }] }, Equipment { holes: [0, 1, 2, 3] }),
+  )
+
+  var bench = Bench(row(4) + [value(1000, period: 1)], sound, line: slow_line)
+  for equipment in [sound, fault, sound] {
+    bench.equipment = equipment
+    _ = bench.run(30 * second)
+  }
+
+  expect bench.run(2 * second).has((0, 4)) and bench.device.map().refused == []
 }
