@@ -1,7 +1,7 @@
 # Notes
 
 ## Open questions about the spec
-1. Should rounds keep an item whole once a fallback has shown it? The one rule only brings its values back. If an ordinary round cuts the item again, as when its values have different periods, they're read about once in each min_retry_wait, and cost a short search each time. Declaring them as one value avoids that, so nothing is remembered.
+None.
 
 ## Rules that must always hold
 1. An address that I declared unsafe is never in a request, whether to read a value, to bridge a gap, to investigate or to retry.
@@ -14,6 +14,9 @@
 8. A device that's off doesn't hog a shared line.
 9. A value that my device has delivered, and refuses only when it's asked for apart, is read again once a passing fault is over.
 10. No failure is given up on for good. Each is tried again, within max_retry_wait if the line has time.
+11. Whatever saved bytes hold, no request touches an address that's unsafe now, splits a value, or is too long for the protocol, and my gateway doesn't crash.
+12. Saving and restoring never invents a reading, an accepted address or a refusal.
+13. Restarts never make my gateway give up on a failure, if it saves before each.
 
 ## Other rules
 - Values may have exactly the same addresses, as the bits of one status word do. Any other overlap is rejected when the device is set up, with both ids.
@@ -31,6 +34,7 @@
 - While a value stands refused by itself, the request that last delivered it, if that was longer, is its fallback, and is retried whole. One retry serves all the values that it last delivered. It's a turn of the search, and isn't made while the device is offline.
 - A fallback keeps the waits of any other failure, and counts as having first failed when the first of its values was refused alone. It may go ahead of an older search as that value may, but by its own count of failures.
 - A fallback that's served refreshes its values and clears the refusals inside it. One that's refused or unanswered changes nothing on the map and starts no search, and its good values go on being read. A timeout is still followed by checks.
+- Rounds don't keep an item whole, even once a fallback has shown it. It should be declared as one value.
 - Probes, apart from fallbacks, stay inside a request that failed. They stop at the first hole in a gap, and find a length limit only as exactly as the values need, so the map isn't a full scan.
 - A refusal becomes a finding once it's as short as it can be made, and has been repeated.
 - A refused value of several addresses is mapped as a whole, since finding its bad address would split it. It's never taken for a length limit, even if the device calls it too long.
@@ -45,4 +49,12 @@
 - A timeout is followed by checks, each of one value, until one is answered. The first, and every other one after it, is of the value that was read last, or of one whose check has been refused since. The second is at least a third of the table away, and the rest are spread over the table.
 - After three timeouts running, a device is offline. Its readable values have the status no_answer, and it gets one request for a single value every min_retry_wait until it answers.
 - `failed` counts as a timeout, and so toward being offline, since a lost connection must be paced too.
-- What has been learned isn't saved, and a device's tables can't be changed. Set up a new device to change them.
+- A device's tables can't be changed. Save it, and restore a new one with the new tables.
+- Saving makes no request and changes nothing. It keeps the accepted addresses, the longest accepted request, each failure whose search is over, the request that last delivered each value, and the times of failures and fallbacks. Readings, unfinished searches and being offline aren't saved, and nor is a limit that has left the map.
+- A restored value has no words and no age. One whose own failure is kept has that status, keeps its count of failures, and waits for its retry. The rest start as on a new device.
+- A restored retry comes after what was left of its wait, or after the new max_retry_wait if that's sooner. Time between saving and restoring doesn't count, and later waits go on growing. Parts that were still to be tried again after a retry still are.
+- Of the retries that were overdue when they were saved, the oldest goes before the first round, and the rest follow that round in their old order.
+- Until a restored device has had a value read, the first value that's on the map as accepted, and has no kept failure, counts as the one that was read last.
+- A saved request, whether it failed or delivered a value, is kept just if it's safe, fits the protocol, lies within the range from the first to the last value that may be requested, and is overlapped by values with the same addresses as before. Ids, periods and order don't matter.
+- If a refused value's fallback is forgotten, so is that refusal. A length limit is forgotten with the request that showed it. The accepted addresses and longest_accepted are always kept.
+- Bytes that are empty, cut short, lengthened, damaged or of an unknown version give bad_bytes. Bad settings and tables come first, and then a bad time.
