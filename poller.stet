@@ -242,17 +242,18 @@ export fn Device.poll(edit self, now: Int, read_block: fn(u32, edit [u16]) -> Ou
 
   // A reading changes only to words that this call's request returned, and is dated by it.
   claim every index, place in @layout.places {
-    @slots[index].sample == (old @slots)[index].sample or any send(span, _) returned reply {
-      reply.outcome is :ok
-        and is_sample_from(@slots[index].sample, place.span, span, reply.words, now)
-    }
+    (@slots[index].sample == (old @slots)[index].sample
+        and @slots[index].delivered_by == (old @slots)[index].delivered_by)
+      or any send(span, _) returned reply {
+        reply.outcome is :ok and is_filled_from(@slots[index], place.span, span, reply.words, now)
+      }
   }
 
   // A successful request refreshes every value in it.
   claim every send(span, _) returned reply {
     every index, place in @layout.places {
       if reply.outcome is :ok and span.contains(place.span) {
-        is_sample_from(@slots[index].sample, place.span, span, reply.words, now)
+        is_filled_from(@slots[index], place.span, span, reply.words, now)
       }
     }
   }
@@ -750,8 +751,8 @@ fn Device.note_refusal(edit self, span: Span, was_called_too_long: Bool, now: Mi
 
   @survey.note_refused(span, was_called_too_long, @layout, @waits, now)
   @silences.drop_containing(span)
-  if @layout.find_span(span) is some(index) and @slots[index].sample is some(sample) {
-    @fallbacks.add(span, sample.request, @waits, now)
+  if @layout.find_span(span) is some(index) and @slots[index].delivered_by is some(request) {
+    @fallbacks.add(span, request, @waits, now)
   }
 }
 
@@ -790,7 +791,7 @@ fn Device.store(edit self, span: Span, words: [u16], now: Micros) {
   proved require every trouble in @survey.refusals.items { not span.contains(trouble.span) }
   claim every index, place in @layout.places {
     if span.contains(place.span) {
-      is_sample_from(@slots[index].sample, place.span, span, words, now)
+      is_filled_from(@slots[index], place.span, span, words, now)
         and is_next_multiple(@slots[index].due_at, place.period, now)
         and @slots[index].failures == 0
     } else {

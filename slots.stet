@@ -4,12 +4,14 @@ import ./layout { Place }
 import ./setup { Micros, Period }
 import ./spans { Span }
 
-// The words of one value, the request that returned them, and when that request began.
-pub data Sample { words: List<u16>, request: Span, read_at: Micros }
+// The words of one value, and when the request that returned them began.
+pub data Sample { words: List<u16>, read_at: Micros }
 
 pub data Slot {
   due_at: Int = 0,
   sample: Sample? = none,
+  // The request that last delivered it. Unlike the sample, this outlasts a restart.
+  delivered_by: Span? = none,
   // How many failed requests it has been in since it was last read.
   failures: Size = 0,
   // The latest of those that was a request for values, and not a probe or a check.
@@ -18,7 +20,8 @@ pub data Slot {
 
 // Keeps the words that a request has just returned for this place.
 pub fn Slot.store(edit self, place: Place, words: [u16], request: Span, now: Micros) {
-  @sample = Sample { words, request, read_at: now }
+  @sample = Sample { words, read_at: now }
+  @delivered_by = request
   @due_at = next_multiple(now, place.period)
   (@failures, @missed_by) = (0, none)
 }

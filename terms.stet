@@ -66,11 +66,11 @@ spec fn Device.is_probe(self, request: Span) -> Bool {
     or @fallbacks.has(request)
 }
 
-// Whether each sample is from a request that's permitted, and holds its value.
+// Whether the request that last delivered each value is permitted, and holds that value.
 spec fn have_permitted_requests(slots: [Slot], layout: Layout) -> Bool {
   slots.size == layout.places.size and every index, place in layout.places {
-    if slots[index].sample is some(sample) {
-      layout.permits(sample.request) and sample.request.contains(place.span)
+    if slots[index].delivered_by is some(request) {
+      layout.permits(request) and request.contains(place.span)
     }
   }
 }
@@ -83,10 +83,10 @@ spec fn has_right_fallback(
   refusals: Troubles,
   fallbacks: Fallbacks,
 ) -> Bool {
-  if refusals.has(place.span) and slot.sample is some(sample) and sample.request != place.span {
+  if refusals.has(place.span) and slot.delivered_by is some(request) and request != place.span {
     (any fallback in fallbacks.items { fallback.value == place.span })
       and every fallback in fallbacks.items {
-        if fallback.value == place.span { fallback.request == sample.request }
+        if fallback.value == place.span { fallback.request == request }
       }
   } else {
     every fallback in fallbacks.items { fallback.value != place.span }
@@ -130,19 +130,13 @@ spec fn Device.true_status(self, place: Place, slot: Slot) -> Status {
   if slot.sample is none { :waiting } else { :ok }
 }
 
-// Whether a sample is a value's whole share of a request's words, and has that request's time.
-spec fn is_sample_from(
-  sample: Sample?,
-  value: Span,
-  request: Span,
-  words: [u16],
-  now: Int,
-) -> Bool {
+// Whether a slot has a value's whole share of a request's words, that request, and its time.
+spec fn is_filled_from(slot: Slot, value: Span, request: Span, words: [u16], now: Int) -> Bool {
   request.start <= value.start
     and value.end <= request.end
     and words.size == request.end - request.start
-    and sample is some(kept)
-    and kept.request == request
+    and slot.delivered_by == request
+    and slot.sample is some(kept)
     and kept.read_at == now
     and kept.words == words[value.start - request.start..value.end - request.start]
 }
