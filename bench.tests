@@ -109,6 +109,9 @@ pub data Stray { address: Int, outcome: Outcome }
 
 pub data Bench {
   device: Device,
+  // A change to the tables, or to the line's settings, takes effect at the next restart.
+  values: List<Value>,
+  unsafe: List<Range>,
   equipment: Equipment,
   line: Line,
   // The next requests end like this, last first, whatever the equipment would have said.
@@ -125,7 +128,13 @@ pub fn Bench.new(
   unsafe: [Range] = [],
   line: Line = fast_line,
 ) -> Bench {
-  Bench { device: Device.new(line.settings, values, unsafe), equipment, line }
+  Bench { device: Device.new(line.settings, values, unsafe), values, unsafe, equipment, line }
+}
+
+// Saves the device and restores it, with the clock at this time and an empty log.
+pub fn Bench.restart(edit self, clock: Int = 0) {
+  @device = Device.restore(@line.settings, @values, @unsafe, @device.save(@now), clock)
+  (@now, @log) = (clock, [])
 }
 
 // Polls for this long, and returns the address and the size of each request.
@@ -169,6 +178,10 @@ pub fn Bench.poll(edit self, end: Int) -> Request? {
 
 pub fn Bench.status(self, id: Int) -> Status { @device.reading(u32(id), @now).status }
 
+pub fn Bench.all_have(self, status: Status) -> Bool {
+  @values.all(one => @status(one.id) == status)
+}
+
 pub fn Bench.age(self, id: Int) -> Int? { @device.reading(u32(id), @now).age }
 
 // Counts the requests that have failed since a time.
@@ -195,3 +208,5 @@ pub fn Bench.longest_wait(self, address: Int, since: Int = 0) -> Int {
 pub fn row(count: Size, step: Int = 1) -> List<Value> {
   List.filled_by(count, i => value(i * step))
 }
+
+pub fn odd_addresses(count: Size) -> List<Int> { List.filled_by(count, i => 2 * i + 1) }

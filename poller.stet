@@ -4,7 +4,7 @@
 // A panic would end the gateway, so each index and sum has to be proved safe.
 must only panic explicitly
 
-part terms
+part restarts, terms
 
 import ./barriers { Barriers }
 import ./contact { Contact }
@@ -13,6 +13,7 @@ import ./layout { Layout, Place }
 import ./planner { Costs, Wanted }
 import ./setup { Cost, Micros, Period, Problem, Range, Settings, Value }
 import ./slots { Sample, Slot, is_next_multiple }
+import ./snapshot { Snapshot }
 import ./spans { Edge, Span }
 import ./survey { DeviceMap, Survey }
 import ./troubles { Probe, Troubles, Waits }

@@ -88,4 +88,5 @@ test describe {
   :overlap(setup.Pair { one: 1, other: 2 }) => "values 1 and 2 share only some of their addresses"
   :unknown_id(7)                            => "no value has the id 7"
   :bad_time                                 => "the time is out of range, or has gone back"
+  :bad_bytes                                => "the saved bytes are damaged, or of an unknown version"
 }

@@ -55,8 +55,10 @@ pub type Problem =
   // Two values share some of their addresses, but not all.
   | overlap(Pair)
   | unknown_id(u32)
-  // The time is negative, above max_time, or earlier than one that `poll` was given.
+  // The time is negative, above max_time, or earlier than one that `poll` or `restore` was given.
   | bad_time
+  // The saved bytes are empty, cut short, lengthened, damaged or of an unknown version.
+  | bad_bytes
 
 Problem is Shown {
   fn text(self) -> Text {
@@ -68,6 +70,7 @@ Problem is Shown {
       :overlap(pair) => "values {pair.one} and {pair.other} share only some of their addresses"
       :unknown_id(id) => "no value has the id {id}"
       :bad_time => "the time is out of range, or has gone back"
+      :bad_bytes => "the saved bytes are damaged, or of an unknown version"
     }
   }
 }

@@ -16,6 +16,19 @@ pub fn Span.overlaps(self, other: Span) -> Bool { @start < other.end and other.s
 pub type SpanSet { pub readonly spans: List<Span> = [] }
   claim are_apart(@spans)
 
+// It's saved as its spans. A reader would otherwise test the claim above on every pair of them.
+pub SpanSet is StandIn {
+  fn stand_in(self) -> List<Span> { copy @spans }
+
+  fn from_stand_in(take spans: List<Span>) -> SpanSet? {
+    for later in 1..spans.size {
+      if spans[later - 1].end >= spans[later].start { return none }
+    }
+
+    SpanSet { spans }
+  }
+}
+
 // Whether they're in order, with a gap between each and the next.
 spec fn are_apart(spans: [Span]) -> Bool {
   every later in 0..spans.size {

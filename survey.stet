@@ -2,6 +2,7 @@
 
 import ./layout { Layout }
 import ./setup { Micros, Range, range_of }
+import ./snapshot { SavedTroubles }
 import ./spans { Span, SpanSet }
 import ./troubles { Trouble, Troubles, Waits, was_served_in_parts }
 
@@ -36,7 +37,7 @@ pub data DeviceMap {
 }
 
 pub type Survey {
-  accepted: SpanSet,
+  pub readonly accepted: SpanSet,
   pub readonly refusals: Troubles = Troubles { repeats_first: false },
   // Every request that the device has served, and every one that it has refused.
   pub readonly served: ProofOnly<List<Span>> = proof_only([]),
@@ -104,6 +105,11 @@ pub spec fn Survey.has_same_map_as(self, other: Survey) -> Bool {
 }
 
 pub fn Survey.new() -> Survey { Survey { accepted: SpanSet.new() } }
+
+pub fn Survey.restore(edit self, accepted: SpanSet, refusals: SavedTroubles) {
+  @accepted = accepted
+  @refusals.restore(refusals)
+}
 
 pub fn Survey.note_accepted(edit self, span: Span) {
   @accepted.add(span)

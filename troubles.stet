@@ -8,6 +8,7 @@
 import ./barriers { Barriers }
 import ./layout { Layout, are_rising }
 import ./setup { Micros, Period }
+import ./snapshot { SavedTroubles }
 import ./spans { Edge, Span }
 
 pub data Waits { shortest: Period, longest: Period } where shortest <= longest
@@ -313,6 +314,10 @@ pub fn Troubles.next_probe(self, barriers: Barriers) -> Probe? {
 
   Probe { span: trouble.probe(@repeats_first), due_at: trouble.due_at() }
 }
+
+pub fn Troubles.saved(self) -> SavedTroubles { SavedTroubles { longest: @longest } }
+
+pub fn Troubles.restore(edit self, saved: SavedTroubles) { @longest = saved.longest }
 
 fn Trouble.new(span: Span, layout: Layout, now: Micros) -> Trouble {
   claim result.span == span
