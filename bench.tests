@@ -2,6 +2,7 @@
 
 import ./poller { Device, Outcome, Status }
 import ./setup { Range, Settings, Value }
+import ./survey { Refusal }
 
 pub const second = 1_000_000
 
@@ -210,3 +211,7 @@ pub fn row(count: Size, step: Int = 1) -> List<Value> {
 }
 
 pub fn odd_addresses(count: Size) -> List<Int> { List.filled_by(count, i => 2 * i + 1) }
+
+pub fn forbidden(address: Int) -> Refusal {
+  Refusal { range: Range { first: u32(address), last: u32(address) }, finding: :forbidden }
+}

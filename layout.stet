@@ -131,6 +131,24 @@ pub fn Layout.find_span(self, span: Span) -> Size? {
   if index < @places.size and @places[index].span == span { index } else { none }
 }
 
+pub fn Layout.is_permitted(self, request: Span) -> Bool {
+  request.end <= safe_reach(request.start, @unsafe, @max_size)
+    and not @splits_value(request.start)
+    and not @splits_value(request.end)
+}
+
+fn Layout.splits_value(self, edge: Edge) -> Bool {
+  index = @places.partition_point(place => place.span.end <= edge)
+  index < @places.size and @places[index].span.start < edge
+}
+
+// Whether a request lies within the range from the first to the last value that may be requested.
+pub fn Layout.is_in_range(self, request: Span) -> Bool {
+  first = @places.first_where(place => place.is_allowed()) else return false
+  last = @places.last_where(place => place.is_allowed()) else return false
+  first.span.start <= request.start and request.end <= last.span.end
+}
+
 // Returns the index of each value's place, in order of address.
 pub fn Layout.place_of_each_value(self) -> List<Size> { @index_by_id.values() }
 

@@ -7,13 +7,14 @@ must only panic explicitly
 part restarts, terms
 
 import ./barriers { Barriers }
+import ./changes
 import ./contact { Contact }
 import ./fallbacks { Fallbacks }
 import ./layout { Layout, Place }
 import ./planner { Costs, Wanted }
 import ./setup { Cost, Micros, Period, Problem, Range, Settings, Value }
 import ./slots { Sample, Slot, is_next_multiple }
-import ./snapshot { Snapshot }
+import ./snapshot { SavedValue, Snapshot }
 import ./spans { Edge, Span }
 import ./survey { DeviceMap, Survey }
 import ./troubles { Probe, Troubles, Waits }

@@ -5,8 +5,7 @@ part of poller
 // Returns what has been learned, as bytes that `restore` takes on any processor. They hold no
 // readings. It makes no request, and changes nothing.
 export fn Device.save(self, now: Int) -> List<u8> fails Problem {
-  _ = @checked_time(now)
-  @snapshot().encode()
+  @snapshot(@checked_time(now)).encode()
 }
 
 // Sets up a device as `new` does, and gives it what was saved, as far as that holds for these
@@ -21,20 +20,33 @@ export fn Device.restore(
   var device = Device.new(settings, values, unsafe)
   time = device.checked_time(now)
   saved = Snapshot.decode(stored) else fail :bad_bytes
-  device.resume(saved, time)
+  device.resume(changes.kept_of(saved, device.layout), time)
   device
 }
 
-fn Device.snapshot(self) -> Snapshot {
+fn Device.snapshot(self, now: Micros) -> Snapshot {
+  var values = Map<Span, SavedValue>()
+  for index, place in @layout.places { values[place.span] = @slots[index].saved() }
+
   Snapshot {
+    values,
     accepted: @survey.accepted,
-    refusals: @survey.refusals.saved(),
-    silences: @silences.saved(),
+    refusals: @survey.refusals.saved(now),
+    silences: @silences.saved(now),
   }
 }
 
 fn Device.resume(edit self, saved: Snapshot, now: Micros) {
   @polled_at = now
-  @survey.restore(saved.accepted, saved.refusals)
-  @silences.restore(saved.silences)
+  @survey.restore(saved.accepted, saved.refusals, @layout, @waits, now)
+  @silences.restore(saved.silences, @layout, @waits, now)
+
+  for index, place in @layout.places {
+    @slots[index].due_at = now
+    value = saved.values.get(place.span) else continue
+    if @survey.refusals.has(place.span) or @silences.has(place.span) {
+      @slots[index].failures = value.failures
+      @slots[index].missed_by = place.span
+    }
+  }
 }

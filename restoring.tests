@@ -1,7 +1,7 @@
 // Saving a device and restoring it, with the same tables.
 
-import ./bench { Bench, row, second, slow_line, value }
-import ./poller { Reading }
+import ./bench { Bench, Equipment, forbidden, odd_addresses, row, second, slow_line, value }
+import ./poller { Reading, Status }
 import ./setup { Range }
 
 test "the accepted addresses and the longest request outlast a restart, and readings don't" {
@@ -26,4 +26,151 @@ test "a device that was offline is asked for everything at once" {
   expect bench.all_have(:waiting)
   _ = bench.poll(second)
   expect bench.all_have(:ok)
+}
+
+const hour = 3600 * second
+
+fn restored_after_two_hours(take bench: Bench) -> Bench {
+  _ = bench.run(2 * hour)
+  map = bench.device.map()
+  bench.restart()
+  expect bench.device.map() == map
+  bench
+}
+
+// It has a hundred values, and ignores or refuses each gap between them.
+fn meter(ignores_gaps: Bool) -> Bench {
+  gaps = odd_addresses(99)
+  equipment = if ignores_gaps {
+    Equipment { silent_holes: gaps }
+  } else {
+    Equipment { holes: gaps }
+  }
+
+  Bench(List.filled_by(100, i => value(2 * i, period: 10 * second)), equipment, line: slow_line)
+}
+
+test "a meter's gaps aren't learned again after a restart" {
+  ignores_gaps = each(true, false)
+  var bench = restored_after_two_hours(meter(ignores_gaps))
+  expect bench.all_have(:waiting)
+  expect bench.values.all(one => bench.device.reading(one.id, 0).words.is_empty())
+  expect bench.device.map().refused == bench.equipment.holes.map(forbidden)
+
+  _ = bench.run(3 * second)
+  expect bench.all_have(:ok)
+  _ = bench.run(hour - bench.now)
+  expect bench.failures() == 594
+}
+
+test "a length limit isn't learned again after a restart" {
+  (equipment, limit) = each<(Equipment, Int?)>(
+    (Equipment { max_size: 32 }, 33),
+    (Equipment { silent_above: 32 }, none),
+  )
+  var bench = restored_after_two_hours(Bench(row(100), equipment, line: slow_line))
+  map = bench.device.map()
+  expect map.longest_accepted == 32 and map.shortest_too_long == limit
+  expect map.refused.is_empty() == (limit is none)
+
+  expect bench.run(second).size == 4 and bench.failures() == 0 and bench.all_have(:ok)
+  _ = bench.run(hour - bench.now)
+  expect bench.failures() == 6
+}
+
+// Returns a bench whose value at 1 was retried 100 s ago, and the status of that value.
+fn bench_in_mid_wait() -> (Bench, Status) {
+  (equipment, status) = each(
+    (Equipment { holes: [1] }, Status.refused),
+    (Equipment { silent_holes: [1] }, Status.no_answer),
+  )
+
+  var bench = Bench(row(3), equipment, line: slow_line)
+  _ = bench.run(hour)
+  while bench.poll(2 * hour)?.address != 1 {}
+  _ = bench.run(bench.log[bench.log.size - 1].at + 100 * second - bench.now)
+  (bench, status)
+}
+
+// Returns when address 1 was asked for, to the nearest second after a time.
+fn retry_times(bench: Bench, since: Int = 0) -> List<Int> {
+  bench.log
+    .filter(request => request.touches(1))
+    .map(request => (request.at - since + second / 2) / second)
+}
+
+test "a failed value keeps its status, and is retried after what was left of its wait" {
+  var (bench, status) = bench_in_mid_wait()
+  clock = each(0, 1_000_000 * second)
+  bench.restart(clock)
+  expect [0, 1, 2].map(id => bench.status(id)) == [Status.waiting, status, :waiting]
+  _ = bench.run(1200 * second)
+  expect retry_times(bench, since: clock) == [500, 1100]
+}
+
+test "a shorter max_retry_wait cuts what was left of a wait" {
+  var bench = bench_in_mid_wait().0
+  bench.line.settings.max_retry_wait = 60 * second
+  bench.restart()
+  _ = bench.run(150 * second)
+  expect retry_times(bench) == [60, 120]
+}
+
+test "restarts that come more often than a retry don't put it off" {
+  var bench = bench_in_mid_wait().0, times = List<Int>()
+  for restarts in 0..27 {
+    bench.restart()
+    _ = bench.run(45 * second)
+    times += retry_times(bench, since: -restarts * 45 * second)
+  }
+
+  expect times == [500, 1100]
+}
+
+test "waits go on growing from where they were" {
+  var bench = Bench(row(3), Equipment { holes: [1] }, line: slow_line)
+  _ = bench.run(30 * second)
+  var unbroken = copy bench
+  unbroken.log = []
+  _ = unbroken.run(300 * second)
+  expect retry_times(unbroken, since: 30 * second) == [10, 51, 131, 292]
+
+  bench.restart()
+  _ = bench.run(300 * second)
+  expect retry_times(bench) == [10, 51, 131, 292]
+}
+
+test "another device's bytes pass for a device that has changed" {
+  var bench = restored_after_two_hours(meter(ignores_gaps: each(true, false)))
+  bench.equipment = Equipment { holes: [100] }
+  _ = bench.run(3 * second)
+  expect bench.values.all(one => (bench.status(one.id) is :ok) == (one.id != 100))
+
+  _ = bench.run(700 * second - bench.now)
+  while bench.now < hour {
+    expect bench.device.map().refused == [forbidden(100)]
+    expect bench.run(10 * second).filter(request => request != (100, 1)) == [(0, 99), (102, 97)]
+  }
+}
+
+test "a search that was under way starts again, and finds the same holes" {
+  var bench = meter(ignores_gaps: false)
+  _ = bench.run(5 * second)
+  expect bench.device.map().refused.any(refusal => refusal.finding is :investigating)
+  bench.restart()
+  expect bench.device.map().refused.all(refusal => refusal.finding is :forbidden)
+  _ = bench.run(60 * second)
+  expect bench.device.map().refused == odd_addresses(99).map(forbidden)
+}
+
+test "saving after every poll changes no request" {
+  goes_off = each(true, false)
+  var plain = if goes_off { Bench(row(100), line: slow_line) } else { meter(ignores_gaps: false) }
+  var saving = copy plain
+  while plain.now < 120 * second {
+    plain.equipment.is_off = goes_off and plain.now >= 60 * second
+    saving.equipment = plain.equipment
+    expect saving.poll(120 * second) == plain.poll(120 * second)
+    _ = saving.device.save(saving.now)
+  }
 }

@@ -10,6 +10,9 @@ export const max_time = 1 << 60
 export const max_cost = 600_000_000
 
 pub type Micros = Int where 0 <= it <= max_time
+
+// What happened before a restart may be earlier than the start of the new clock.
+pub type SignedMicros = Int where -max_time <= it <= max_time
 pub type Period = Int where 1 <= it <= max_time
 pub type Cost = Int where 0 <= it <= max_cost
 

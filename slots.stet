@@ -2,6 +2,7 @@
 
 import ./layout { Place }
 import ./setup { Micros, Period }
+import ./snapshot { SavedValue, saved_count }
 import ./spans { Span }
 
 // The words of one value, and when the request that returned them began.
@@ -25,6 +26,8 @@ pub fn Slot.store(edit self, place: Place, words: [u16], request: Span, now: Mic
   @due_at = next_multiple(now, place.period)
   (@failures, @missed_by) = (0, none)
 }
+
+pub fn Slot.saved(self) -> SavedValue { SavedValue { failures: saved_count(@failures) } }
 
 // Values are due at multiples of their periods, and not a period after each read. Otherwise two
 // that were once read apart would never be due together again.

@@ -1,15 +1,53 @@
 // What's saved of a device, and the bytes that the gateway stores for it.
 //
-// The bytes are a version, a Snapshot in Stet's binary format, and the CRC-32 of both.
+// The bytes are a version, a Snapshot in Stet's binary format, and the CRC-32 of both. No time in
+// them is on the gateway's clock, which may start again.
 
 import bytes { Bytes }
 import crc
+import ./setup { Micros, SignedMicros, max_time }
 import ./spans { Span, SpanSet }
 
-pub data Snapshot { accepted: SpanSet, refusals: SavedTroubles, silences: SavedTroubles }
+pub data Snapshot {
+  // This has every value in the table, so that a change of tables can be seen.
+  values: Map<Span, SavedValue>,
+  accepted: SpanSet,
+  refusals: SavedTroubles,
+  silences: SavedTroubles,
+}
+
 Snapshot is Bytes
 
-pub data SavedTroubles { longest: Span? }
+pub data SavedValue { failures: u32 }
+
+pub data SavedTroubles { items: List<SavedTrouble>, longest: Span? }
+
+pub data SavedTrouble {
+  span: Span,
+  retry: SavedRetry,
+  longest_since: Span?,
+  was_called_too_long: Bool,
+  parts_to_recheck: List<Span>,
+  queued_for: Micros,
+  has_passed_recheck: Bool,
+}
+
+// What's left of the wait is negative if the retry is overdue.
+pub data SavedRetry { failing_for: Micros, wait_left: SignedMicros }
+
+pub fn SavedRetry.new(first_failed_at: SignedMicros, retry_at: Int, now: Micros) -> SavedRetry {
+  SavedRetry {
+    failing_for: time_since(first_failed_at, now),
+    wait_left: retry_at.clamp(now - max_time, now + max_time) - now,
+  }
+}
+
+// Over several clocks this can add up to more than max_time, which is as long as any wait can be.
+pub fn time_since(time: SignedMicros, now: Micros) -> Micros { (now - time).clamp(0, max_time) }
+
+// A count only decides who goes first. It's saved in 32 bits, so that no bytes can bring it close
+// to overflowing.
+pub fn saved_count(failures: Size) -> u32 { u32(min(failures, u32.max_value())) }
 
 const version: u8 = 1
 const checksum_size = 4

@@ -106,9 +106,16 @@ pub spec fn Survey.has_same_map_as(self, other: Survey) -> Bool {
 
 pub fn Survey.new() -> Survey { Survey { accepted: SpanSet.new() } }
 
-pub fn Survey.restore(edit self, accepted: SpanSet, refusals: SavedTroubles) {
+pub fn Survey.restore(
+  edit self,
+  accepted: SpanSet,
+  refusals: SavedTroubles,
+  layout: Layout,
+  waits: Waits,
+  now: Micros,
+) {
   @accepted = accepted
-  @refusals.restore(refusals)
+  @refusals.restore(refusals, layout, waits, now)
 }
 
 pub fn Survey.note_accepted(edit self, span: Span) {

@@ -7,15 +7,19 @@
 
 import ./barriers { Barriers }
 import ./layout { Layout, are_rising }
-import ./setup { Micros, Period }
-import ./snapshot { SavedTroubles }
+import ./setup { Micros, Period, SignedMicros }
+import ./snapshot { SavedRetry, SavedTrouble, SavedTroubles, time_since }
 import ./spans { Edge, Span }
 
 pub data Waits { shortest: Period, longest: Period } where shortest <= longest
 
 // A request that has just failed is tried again after as long as it has been failing.
-pub fn Waits.next_try(self, first_failed_at: Micros, now: Micros) -> Int {
+pub fn Waits.next_try(self, first_failed_at: SignedMicros, now: Micros) -> Int {
   now + (now - first_failed_at).clamp(@shortest, @longest)
+}
+
+pub fn Waits.resumed_try(self, saved: SavedRetry, now: Micros) -> Int {
+  now + min(saved.wait_left, @longest)
 }
 
 pub spec fn Waits.allow(self, wait: Int) -> Bool { @shortest <= wait <= @longest }
@@ -35,8 +39,8 @@ pub data Trouble {
   // get the good ones through.
   fences: List<Span>,
   // When the search began, which is its place in the queue.
-  queued_at: Micros,
-  first_failed_at: Micros,
+  queued_at: SignedMicros,
+  first_failed_at: SignedMicros,
   was_called_too_long: Bool = false,
   // This is set once the very same request has failed twice.
   retry_at: Int? = none,
@@ -315,9 +319,60 @@ pub fn Troubles.next_probe(self, barriers: Barriers) -> Probe? {
   Probe { span: trouble.probe(@repeats_first), due_at: trouble.due_at() }
 }
 
-pub fn Troubles.saved(self) -> SavedTroubles { SavedTroubles { longest: @longest } }
+pub fn Troubles.saved(self, now: Micros) -> SavedTroubles {
+  SavedTroubles { items: @items.filter_map(trouble => trouble.saved(now)), longest: @longest }
+}
 
-pub fn Troubles.restore(edit self, saved: SavedTroubles) { @longest = saved.longest }
+pub fn Troubles.restore(
+  edit self,
+  saved: SavedTroubles,
+  layout: Layout,
+  waits: Waits,
+  now: Micros,
+) {
+  @items = saved.items.map(one => Trouble.restored(one, layout, waits, now))
+  @longest = saved.longest
+}
+
+// Returns none if its search isn't over.
+fn Trouble.saved(self, now: Micros) -> SavedTrouble? {
+  if not @is_settled() { return none }
+
+  SavedTrouble {
+    span: @span,
+    retry: SavedRetry.new(@first_failed_at, try @retry_at, now),
+    longest_since: @longest_since,
+    was_called_too_long: @was_called_too_long,
+    parts_to_recheck: @parts_to_recheck,
+    queued_for: time_since(@queued_at, now),
+    has_passed_recheck: @has_passed_recheck,
+  }
+}
+
+// Once a search is over, only the first and the last cut matter. Keeping the rest would let a few
+// bytes take half a megabyte.
+fn Trouble.restored(saved: SavedTrouble, layout: Layout, waits: Waits, now: Micros) -> Trouble {
+  span = saved.span
+  var cuts = layout.cuts_in(span)
+  if cuts.size > 2 { cuts = [cuts[0], cuts[cuts.size - 1]] }
+
+  Trouble {
+    span,
+    good_until: cuts.last() else span.start,
+    good_from: cuts.first() else span.end,
+    cuts,
+    longest_since: saved.longest_since,
+    fences: [],
+    queued_at: now - saved.queued_for,
+    first_failed_at: now - saved.retry.failing_for,
+    was_called_too_long: saved.was_called_too_long,
+    retry_at: waits.resumed_try(saved.retry, now),
+    parts_to_recheck: saved.parts_to_recheck.filter(
+      part => span.contains(part) and layout.is_permitted(part)
+    ),
+    has_passed_recheck: saved.has_passed_recheck,
+  }
+}
 
 fn Trouble.new(span: Span, layout: Layout, now: Micros) -> Trouble {
   claim result.span == span
