@@ -7,8 +7,22 @@ import ./spans { Span }
 // Returns the snapshot without the requests that these tables don't keep.
 pub fn kept_of(take saved: Snapshot, layout: Layout) -> Snapshot {
   changed = changed_values(saved, layout)
-  saved.refusals.items.retain(one => is_kept(one.span, changed, layout))
+
+  // Without its fallback, a value that's only served with others would stay refused for good.
+  saved.refusals.items.retain(one => {
+    is_kept(one.span, changed, layout)
+      and not (saved.values.get(one.span)?.delivered_by is some(request)
+        and not is_kept(request, changed, layout))
+  })
+
   saved.silences.items.retain(one => is_kept(one.span, changed, layout))
+  for span, edit value in saved.values {
+    if value.delivered_by is some(request)
+        and not (request.contains(span) and is_kept(request, changed, layout)) {
+      value.delivered_by = none
+    }
+  }
+
   saved
 }
 

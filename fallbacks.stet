@@ -5,7 +5,8 @@
 // items lie, so the request that's known to have worked is tried again now and then.
 
 import ./layout { Layout }
-import ./setup { Micros }
+import ./setup { Micros, SignedMicros }
+import ./snapshot { SavedFallback, SavedRetry, saved_count }
 import ./spans { Span }
 import ./troubles { Probe, Waits }
 
@@ -13,7 +14,7 @@ pub data Fallback {
   value: Span,
   request: Span,
   // The request counts as having failed once when the first of its values is refused.
-  first_failed_at: Micros,
+  first_failed_at: SignedMicros,
   failures: Size = 1,
   retry_at: Int,
 }
@@ -85,4 +86,27 @@ pub fn Fallbacks.note_failure(edit self, request: Span, waits: Waits, now: Micro
 pub fn Fallbacks.next_probe(self) -> Probe? {
   first = try @items.min_by(each => each.retry_at)
   Probe { span: first.request, due_at: first.retry_at }
+}
+
+pub fn Fallbacks.saved(self, now: Micros) -> Map<Span, SavedFallback> {
+  var saved = Map<Span, SavedFallback>()
+  for fallback in @items {
+    saved[fallback.request] = SavedFallback {
+      retry: SavedRetry.new(fallback.first_failed_at, fallback.retry_at, now),
+      failures: saved_count(fallback.failures),
+    }
+  }
+
+  saved
+}
+
+// Gives each fallback the times and the count that were saved for its request.
+pub fn Fallbacks.resume(edit self, saved: Map<Span, SavedFallback>, waits: Waits, now: Micros) {
+  for edit fallback in @items {
+    if saved.get(fallback.request) is some(one) {
+      fallback.first_failed_at = now - one.retry.failing_for
+      fallback.failures = one.failures
+      fallback.retry_at = waits.resumed_try(one.retry, now)
+    }
+  }
 }

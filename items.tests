@@ -170,3 +170,48 @@ test "values of one item that aren't due together are read once in each wait" {
   _ = bench.run(600 * second)
   expect bench.longest_wait(0) / second == 6
 }
+
+test "values that are only served in pairs aren't lost if the first reply after a restart is" {
+  var bench = meter()
+  _ = bench.run(4 * half_hour - bench.now)
+  for _ in 0..each(1, 2) { bench.restart() }
+  bench.forced = [:timed_out]
+  _ = bench.run(15 * second)
+  expect bench.all_have(:ok)
+}
+
+fn meter_with_refusals() -> Bench {
+  var bench = meter()
+  bench.forced = [:timed_out]
+  _ = bench.run(3 * second)
+  expect row(20).any(one => bench.status(one.id) is :refused)
+  bench
+}
+
+test "values that stood refused when they were saved come back by their fallback" {
+  var bench = meter_with_refusals()
+  bench.restart()
+  expect row(20).any(one => bench.status(one.id) is :refused)
+  _ = bench.run(15 * second)
+  expect bench.all_have(:ok)
+}
+
+test "a refusal is forgotten with its fallback" {
+  var bench = meter_with_refusals()
+  (bench.values, bench.unsafe) = (row(18), [Range { first: 18, last: 19 }])
+  bench.restart()
+  expect bench.device.map().refused == []
+  expect bench.run(second) == [(0, 18)]
+}
+
+test "a fallback keeps its waits through restarts" {
+  var bench = sound_bench(row(10), []), times = List<Int>()
+  bench.equipment.holes = [3]
+  for restarts in 0..450 {
+    bench.restart()
+    _ = bench.run(3 * second)
+    times += bench.log.filter(one => one.size == 10).map(one => 3 * restarts + one.at / second)
+  }
+
+  expect times == [0, 5, 10, 20, 40, 80, 160, 320, 640, 1240]
+}

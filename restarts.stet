@@ -33,6 +33,7 @@ fn Device.snapshot(self, now: Micros) -> Snapshot {
     accepted: @survey.accepted,
     refusals: @survey.refusals.saved(now),
     silences: @silences.saved(now),
+    fallbacks: @fallbacks.saved(now),
   }
 }
 
@@ -44,9 +45,16 @@ fn Device.resume(edit self, saved: Snapshot, now: Micros) {
   for index, place in @layout.places {
     @slots[index].due_at = now
     value = saved.values.get(place.span) else continue
+    @slots[index].delivered_by = value.delivered_by
     if @survey.refusals.has(place.span) or @silences.has(place.span) {
       @slots[index].failures = value.failures
       @slots[index].missed_by = place.span
     }
+
+    if @survey.refusals.has(place.span) and value.delivered_by is some(request) {
+      @fallbacks.add(place.span, request, @waits, now)
+    }
   }
+
+  @fallbacks.resume(saved.fallbacks, @waits, now)
 }

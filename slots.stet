@@ -27,7 +27,9 @@ pub fn Slot.store(edit self, place: Place, words: [u16], request: Span, now: Mic
   (@failures, @missed_by) = (0, none)
 }
 
-pub fn Slot.saved(self) -> SavedValue { SavedValue { failures: saved_count(@failures) } }
+pub fn Slot.saved(self) -> SavedValue {
+  SavedValue { delivered_by: @delivered_by, failures: saved_count(@failures) }
+}
 
 // Values are due at multiples of their periods, and not a period after each read. Otherwise two
 // that were once read apart would never be due together again.

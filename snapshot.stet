@@ -14,11 +14,13 @@ pub data Snapshot {
   accepted: SpanSet,
   refusals: SavedTroubles,
   silences: SavedTroubles,
+  // These go by request.
+  fallbacks: Map<Span, SavedFallback>,
 }
 
 Snapshot is Bytes
 
-pub data SavedValue { failures: u32 }
+pub data SavedValue { delivered_by: Span?, failures: u32 }
 
 pub data SavedTroubles { items: List<SavedTrouble>, longest: Span? }
 
@@ -31,6 +33,8 @@ pub data SavedTrouble {
   queued_for: Micros,
   has_passed_recheck: Bool,
 }
+
+pub data SavedFallback { retry: SavedRetry, failures: u32 }
 
 // What's left of the wait is negative if the retry is overdue.
 pub data SavedRetry { failing_for: Micros, wait_left: SignedMicros }
