@@ -1,7 +1,7 @@
 # Notes
 
 ## Open questions about the spec
-None.
+1. Should something stand in for a delivering request that a change of tables forgets? The ticket forgets it, and it may now be unsafe, so its values count as never delivered, and rule 9 covers them again from their next read. If they're only served together, one lost reply before then loses them, as on a new device. So, rarely, can a refusal that was kept from a passing fault. A stand-in would be a request that never worked, and would cost each real hole there another failure in every wait.
 
 ## Rules that must always hold
 1. An address that I declared unsafe is never in a request, whether to read a value, to bridge a gap, to investigate or to retry.

@@ -215,3 +215,12 @@ test "a fallback keeps its waits through restarts" {
 
   expect times == [0, 5, 10, 20, 40, 80, 160, 320, 640, 1240]
 }
+
+test "values whose last request was forgotten fare as on a new device until they're read" {
+  var bench = meter()
+  bench.values = row(18)
+  bench.restart()
+  var fresh = Bench(row(18), bench.equipment, line: slow_line)
+  (bench.forced, fresh.forced) = ([:timed_out], [:timed_out])
+  expect bench.run(half_hour) == fresh.run(half_hour)
+}
