@@ -43,7 +43,6 @@ fn Device.resume(edit self, saved: Snapshot, now: Micros) {
   @silences.restore(saved.silences, @layout, @waits, now)
 
   for index, place in @layout.places {
-    @slots[index].due_at = now
     value = saved.values.get(place.span) else continue
     @slots[index].delivered_by = value.delivered_by
     if @survey.refusals.has(place.span) or @silences.has(place.span) {
@@ -57,4 +56,14 @@ fn Device.resume(edit self, saved: Snapshot, now: Micros) {
   }
 
   @fallbacks.resume(saved.fallbacks, @waits, now)
+
+  // If every value went first, a gateway that never finished a round would never make a retry. So
+  // the one that's most overdue goes ahead of them, and the others wait for the round.
+  due_at = if @next_probe() is some(oldest) and oldest.due_at < now {
+    oldest.due_at + 1
+  } else {
+    now
+  }
+
+  for edit slot in @slots { slot.due_at = due_at }
 }

@@ -174,3 +174,39 @@ test "saving after every poll changes no request" {
     _ = saving.device.save(saving.now)
   }
 }
+
+test "restarts that come more often than a round takes starve no retry" {
+  var bench = restored_after_two_hours(meter(ignores_gaps: each(true, false)))
+  bench.line.settings.max_retry_wait = 5 * second
+  (clock, polls) = each((0, 1), (hour, 1), (hour, 20))
+  var retried = Set<Int>()
+  for _ in 0..400 {
+    bench.restart(clock)
+    for _ in 0..polls { _ = bench.poll(clock + second) }
+    retried.extend(bench.log.map(request => request.address))
+  }
+
+  expect odd_addresses(99).all(address => retried.has(address))
+}
+
+test "retries that fell due during an outage don't hold up the first round" {
+  var bench = restored_after_two_hours(meter(ignores_gaps: true))
+  bench.equipment.is_off = true
+  _ = bench.run(hour)
+  bench.restart()
+  bench.equipment.is_off = false
+  _ = bench.run(3 * second)
+  expect bench.all_have(:ok)
+  _ = bench.run(60 * second)
+  expect bench.failures() == 99
+}
+
+test "a restart just after the retry of a boundary doesn't save its parts from being tried" {
+  var bench = Bench([value(0), value(10)], Equipment { bank_starts: [1] })
+  _ = bench.run(2 * second)
+  bench.equipment = Equipment { holes: [5] }
+  while bench.poll(hour)?.outcome != :refused {}
+  bench.restart()
+  _ = bench.run(second)
+  expect bench.device.map().refused == [forbidden(5)]
+}
