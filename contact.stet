@@ -17,11 +17,12 @@ pub type Contact {
   pub readonly timeouts: Size = 0,
   pub readonly timed_out_at: Micros = 0,
   // A check that was refused, if nothing has been read since. A refusal is an answer too, and the
-  // value that was read last may have gone silent.
-  refused_check: Span? = none,
+  // value that was read last may have gone silent. After a restart, it's a value that was being
+  // read.
+  last_answered: Span? = none,
 }
 
-pub fn Contact.new() -> Contact { Contact {} }
+pub fn Contact.new(last_answered: Span? = none) -> Contact { Contact { last_answered } }
 
 pub fn Contact.is_answering(self) -> Bool { @timeouts == 0 }
 
@@ -47,7 +48,7 @@ pub fn Contact.choose_check(self, layout: Layout, slots: [Slot]) -> Span? {
   values = candidates(layout, slots)
   if values.is_empty() { return none }
 
-  likeliest = values.find_where(value => value.span == @refused_check) else latest_read(values)
+  likeliest = values.find_where(value => value.span == @last_answered) else latest_read(values)
   first = likeliest else 0
   position = if @timeouts <= 1 or (@timeouts % 2 == 1 and likeliest is not none) {
     first
@@ -61,10 +62,10 @@ pub fn Contact.choose_check(self, layout: Layout, slots: [Slot]) -> Span? {
   values[position].span
 }
 
-pub fn Contact.note_success(edit self) { (@timeouts, @refused_check) = (0, none) }
+pub fn Contact.note_success(edit self) { (@timeouts, @last_answered) = (0, none) }
 
 pub fn Contact.note_refusal(edit self, span: Span) {
-  if not @is_answering() { @refused_check = span }
+  if not @is_answering() { @last_answered = span }
   @timeouts = 0
 }
 

@@ -56,6 +56,7 @@ fn Device.resume(edit self, saved: Snapshot, now: Micros) {
   }
 
   @fallbacks.resume(saved.fallbacks, @waits, now)
+  @contact = Contact.new(@first_accepted_value())
 
   // If every value went first, a gateway that never finished a round would never make a retry. So
   // the one that's most overdue goes ahead of them, and the others wait for the round.
@@ -66,4 +67,15 @@ fn Device.resume(edit self, saved: Snapshot, now: Micros) {
   }
 
   for edit slot in @slots { slot.due_at = due_at }
+}
+
+// With no reading to go by, the checks after a timeout could all fall on values that are known to
+// be silent, and one lost reply would take the device offline.
+fn Device.first_accepted_value(self) -> Span? {
+  for index, place in @layout.places {
+    if not place.is_allowed() or @slots[index].failures > 0 { continue }
+    if @survey.accepted.spans.any(span => span.contains(place.span)) { return place.span }
+  }
+
+  none
 }

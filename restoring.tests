@@ -210,3 +210,11 @@ test "a restart just after the retry of a boundary doesn't save its parts from b
   _ = bench.run(second)
   expect bench.device.map().refused == [forbidden(5)]
 }
+
+test "a lost reply after a restart isn't checked by values that are known to be silent" {
+  silent_holes = List.filled_by(60, address => address).filter(address => address != 10)
+  var bench = restored_after_two_hours(Bench(row(60), Equipment { silent_holes }, line: slow_line))
+  bench.forced = [:timed_out]
+  _ = bench.run(second)
+  expect bench.status(10) == :ok
+}
