@@ -9,13 +9,13 @@ import ./poller { Outcome }
 import ./setup { Range, Value }
 import ./survey { DeviceMap, Refusal }
 
-data Site { values: List<Value>, unsafe: List<Range>, equipment: Equipment }
+pub data Site { values: List<Value>, unsafe: List<Range>, equipment: Equipment }
 
-fn addresses(edit rng: random.Rng, most: Int, end: Int) -> List<Int> {
+pub fn addresses(edit rng: random.Rng, most: Int, end: Int) -> List<Int> {
   List.filled_by(rng.below(most + 1), _ => rng.below(end))
 }
 
-fn equipment_for(edit rng: random.Rng, end: Int) -> Equipment {
+pub fn equipment_for(edit rng: random.Rng, end: Int) -> Equipment {
   Equipment {
     holes: addresses(edit rng, 5, end),
     bank_starts: addresses(edit rng, 2, end),
@@ -27,7 +27,7 @@ fn equipment_for(edit rng: random.Rng, end: Int) -> Equipment {
 }
 
 // The values are in order of address.
-fn site_for(edit rng: random.Rng, has_one_period: Bool) -> Site {
+pub fn site_for(edit rng: random.Rng, has_one_period: Bool) -> Site {
   var values = List<Value>(), end = 0
   for _ in 0..=rng.below(16) {
     address = end + [0, 0, 0, 1, 3, 12, 30][rng.below(7)]
@@ -41,7 +41,7 @@ fn site_for(edit rng: random.Rng, has_one_period: Bool) -> Site {
   Site { values, unsafe, equipment: equipment_for(edit rng, end) }
 }
 
-fn is_safe(site: Site, address: Int, size: Int) -> Bool {
+pub fn is_safe(site: Site, address: Int, size: Int) -> Bool {
   site.unsafe.all(range => range.last < address or address + size <= range.first)
 }
 
@@ -49,7 +49,7 @@ fn can_deliver(site: Site, address: Int, size: Int) -> Bool {
   is_safe(site, address, size) and site.equipment.answer(address, size) is :ok
 }
 
-fn expect_allowed_requests(site: Site, log: [Request]) {
+pub fn expect_allowed_requests(site: Site, log: [Request]) {
   for request in log {
     expect 1 <= request.size <= settings.max_request_size
     expect is_safe(site, request.address, request.size)
@@ -61,7 +61,7 @@ fn expect_allowed_requests(site: Site, log: [Request]) {
   }
 }
 
-fn expect_true_readings(site: Site, bench: Bench) {
+pub fn expect_true_readings(site: Site, bench: Bench) {
   for one in site.values {
     reading = bench.device.reading(one.id, bench.now)
     latest = bench.log.find_last_where(request => {
@@ -77,7 +77,7 @@ fn expect_true_readings(site: Site, bench: Bench) {
   }
 }
 
-fn expect_true_map(bench: Bench) {
+pub fn expect_true_map(bench: Bench) {
   map = bench.device.map()
   for range in map.accepted {
     for address in Int(range.first)..=range.last {
@@ -178,7 +178,7 @@ fn was_refused_inside(log: [Request], size: Int, at_least: Int) -> Bool {
 
 // Polls other equipment that also answers at random, and then the site's own for long enough to
 // have retried everything and learned it.
-fn settled_bench(edit rng: random.Rng, site: Site) -> Bench {
+pub fn settled_bench(edit rng: random.Rng, site: Site) -> Bench {
   var bench = Bench(site.values, equipment_for(edit rng, 100), site.unsafe)
   bench.forced = List.filled_by(rng.below(30), _ => Outcome.all[rng.below(Outcome.all.size)])
   _ = bench.run(rng.below(2) * 6 * second)
@@ -343,7 +343,7 @@ test "once any fault has passed, a round is as quick as it was before" (seed: In
 }
 
 // Returns items that each join a run of the values, with the gaps between them.
-fn items_for(edit rng: random.Rng, values: [Value]) -> List<Item> {
+pub fn items_for(edit rng: random.Rng, values: [Value]) -> List<Item> {
   most = [2, 4, values.size][rng.below(3)]
   var items = List<Item>(), first = 0
   while first < values.size {
@@ -357,7 +357,7 @@ fn items_for(edit rng: random.Rng, values: [Value]) -> List<Item> {
 }
 
 // Polls through some faults of any kind, and then puts the equipment back as it was.
-fn poll_through_faults(edit rng: random.Rng, edit bench: Bench) {
+pub fn poll_through_faults(edit rng: random.Rng, edit bench: Bench) {
   sound = copy bench.equipment
   for _ in 0..=rng.below(3) {
     bench.equipment = sound
