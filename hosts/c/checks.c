@@ -28,6 +28,19 @@ static poller_Outcome accept_all(void *context, uint32_t address, poller_Mutable
   return poller_Outcome_ok;
 }
 
+static void restart(poller_Device *device, const poller_Settings *with, poller_ValueSlice values,
+                    poller_RangeSlice unsafe, int64_t saved_at, int64_t restored_at) {
+  poller_U8ListOrProblem saved = poller_Device_save(device, saved_at);
+  EXPECT(saved.kind == poller_U8ListOrProblem_ok);
+  poller_drop_Device(device);
+
+  poller_DeviceOrProblem made =
+    poller_Device_restore(with, values, unsafe, (poller_Bytes){saved.ok.data, saved.ok.size}, restored_at);
+  EXPECT(made.kind == poller_DeviceOrProblem_ok);
+  poller_drop_U8List(&saved.ok);
+  *device = made.ok;
+}
+
 static void mistakes_are_returned(void) {
   poller_Value values[] = {
     {.id = 1, .address = 0, .size = 2, .period = SECOND},
@@ -41,6 +54,9 @@ static void mistakes_are_returned(void) {
   made = poller_Device_new(&settings, both, nothing_unsafe);
   EXPECT(made.kind == poller_DeviceOrProblem_failed && made.failed.kind == poller_Problem_overlap);
   EXPECT(made.failed.overlap.one == 1 && made.failed.overlap.other == 2);
+
+  made = poller_Device_restore(&settings, first, nothing_unsafe, (poller_Bytes){NULL, 0}, 0);
+  EXPECT(made.kind == poller_DeviceOrProblem_failed && made.failed.kind == poller_Problem_bad_bytes);
 
   made = poller_Device_new(&settings, first, nothing_unsafe);
   EXPECT(made.kind == poller_DeviceOrProblem_ok);
@@ -62,6 +78,7 @@ static void the_largest_numbers_work(void) {
   poller_Reading reading = poller_Device_reading(&made.ok, UINT32_MAX, poller_max_time).ok;
   EXPECT(reading.words.size == UINT16_MAX && reading.words.data[UINT16_MAX - 1] == UINT16_MAX);
 
+  restart(&made.ok, &largest, (poller_ValueSlice){&value, 1}, nothing_unsafe, poller_max_time, poller_max_time);
   poller_DeviceMap map = poller_Device_map(&made.ok);
   EXPECT(map.accepted.size == 1 && map.accepted.data[0].last == UINT32_MAX);
   poller_drop_DeviceMap(&map);
@@ -143,6 +160,26 @@ static void expect_map(const Equipment *equipment) {
   poller_drop_DeviceMap(&map);
 }
 
+typedef struct {
+  poller_ValueSlice values;
+  poller_RangeSlice unsafe;
+} Tables;
+
+static Tables tables_for(uint32_t count, int64_t period) {
+  size_t ranges = count * STRIDE / UNSAFE_EVERY;
+  poller_Value *values = malloc(count * sizeof *values);
+  poller_Range *unsafe = malloc(ranges * sizeof *unsafe);
+  EXPECT(values && unsafe);
+  for (uint32_t id = 0; id < count; id++) values[id] = (poller_Value){id, id * STRIDE, 2, period};
+  for (uint32_t i = 0; i < ranges; i++) unsafe[i].first = unsafe[i].last = (i + 1) * UNSAFE_EVERY - 1;
+  return (Tables){{values, count}, {unsafe, ranges}};
+}
+
+static void free_tables(Tables tables) {
+  free((void *)tables.values.data);
+  free((void *)tables.unsafe.data);
+}
+
 static void devices_share_a_line(uint32_t count) {
   Equipment line[] = {
     {.name = "sound", .max_size = 125},
@@ -152,22 +189,16 @@ static void devices_share_a_line(uint32_t count) {
     {.name = "silent addresses", .max_size = 125, .silent_every = 211},
     {.name = "switched off", .max_size = 125, .is_off = true},
   };
-  size_t devices = sizeof line / sizeof *line, ranges = count * STRIDE / UNSAFE_EVERY;
+  size_t devices = sizeof line / sizeof *line;
   int64_t period = (1 + count / 1000) * SECOND;
 
-  poller_Value *values = malloc(count * sizeof *values);
-  poller_Range *unsafe = malloc(ranges * sizeof *unsafe);
-  EXPECT(values && unsafe);
-  for (uint32_t id = 0; id < count; id++) values[id] = (poller_Value){id, id * STRIDE, 2, period};
-  for (uint32_t i = 0; i < ranges; i++) unsafe[i].first = unsafe[i].last = (i + 1) * UNSAFE_EVERY - 1;
+  Tables tables = tables_for(count, period);
   for (size_t i = 0; i < devices; i++) {
-    poller_DeviceOrProblem made =
-      poller_Device_new(&settings, (poller_ValueSlice){values, count}, (poller_RangeSlice){unsafe, ranges});
+    poller_DeviceOrProblem made = poller_Device_new(&settings, tables.values, tables.unsafe);
     EXPECT(made.kind == poller_DeviceOrProblem_ok);
     line[i].device = made.ok;
   }
-  free(values);
-  free(unsafe);
+  free_tables(tables);
 
   share_line(line, devices, 30 * period);
   for (size_t i = 0; i < devices; i++) {
@@ -179,8 +210,42 @@ static void devices_share_a_line(uint32_t count) {
   }
 }
 
+static size_t count_holes(const poller_Device *device) {
+  poller_DeviceMap map = poller_Device_map(device);
+  size_t holes = 0;
+  for (size_t i = 0; i < map.refused.size; i++) holes += map.refused.data[i].finding == poller_Finding_forbidden;
+  poller_drop_DeviceMap(&map);
+  return holes;
+}
+
+static void every_hole_outlasts_a_restart(uint32_t count) {
+  Equipment meter = {.max_size = 125, .hole_every = STRIDE};
+  int64_t period = (1 + count / 1000) * SECOND;
+  Tables tables = tables_for(count, period);
+  poller_DeviceOrProblem made = poller_Device_new(&settings, tables.values, tables.unsafe);
+  EXPECT(made.kind == poller_DeviceOrProblem_ok);
+  meter.device = made.ok;
+
+  now = 0;
+  share_line(&meter, 1, 10 * period);
+  size_t safe_gaps = count - 1 - (count - 1) * STRIDE / UNSAFE_EVERY;
+  EXPECT(count_holes(&meter.device) == safe_gaps);
+
+  restart(&meter.device, &settings, tables.values, tables.unsafe, now, 0);
+  EXPECT(count_holes(&meter.device) == safe_gaps);
+  free_tables(tables);
+
+  now = 0;
+  share_line(&meter, 1, period / 2);
+  expect_readings(&meter, count, period);
+  expect_map(&meter);
+  poller_drop_Device(&meter.device);
+}
+
 int main(int argc, char **argv) {
   mistakes_are_returned();
   the_largest_numbers_work();
-  devices_share_a_line(argc > 1 ? (uint32_t)atoi(argv[1]) : 1000);
+  uint32_t count = argc > 1 ? (uint32_t)atoi(argv[1]) : 1000;
+  devices_share_a_line(count);
+  every_hole_outlasts_a_restart(count);
 }

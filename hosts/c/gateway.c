@@ -1,4 +1,5 @@
 // A small gateway. It polls a simulated power meter for a simulated minute, and prints what it has.
+// It then restarts, and keeps what it has learned.
 // A real one would replace `read_meter` with its wire protocol, and `now` with a monotonic clock.
 #include <inttypes.h>
 #include <stdio.h>
@@ -34,10 +35,13 @@ static const poller_Value values[] = {
 // Reading this address would clear the meter's alarms.
 static const poller_Range unsafe[] = {{.first = 30, .last = 30}};
 
+static const poller_ValueSlice value_table = {values, COUNT(values)};
+static const poller_RangeSlice unsafe_table = {unsafe, COUNT(unsafe)};
+
 static int64_t now;
 
 typedef struct {
-  int requests;
+  int requests, failures;
 } Meter;
 
 static poller_Outcome read_meter(void *context, uint32_t address, poller_MutableU16Slice words) {
@@ -49,10 +53,12 @@ static poller_Outcome read_meter(void *context, uint32_t address, poller_Mutable
   // error for two others as for a long request.
   uint64_t end = address + words.size;
   if (address <= 200 && 200 < end) {
+    meter->failures++;
     now += TIMEOUT;
     return poller_Outcome_timed_out;
   }
   if (words.size > 40 || (address <= 15 && 15 < end) || (address <= 21 && 21 < end)) {
+    meter->failures++;
     return poller_Outcome_refused;
   }
 
@@ -122,9 +128,29 @@ static void print_map(const poller_Device *device) {
   poller_drop_DeviceMap(&map);
 }
 
+// A real gateway would write the bytes to a file, and read them back when it next starts.
+static int restart(poller_Device *device) {
+  poller_U8ListOrProblem saved = poller_Device_save(device, now);
+  if (saved.kind == poller_U8ListOrProblem_failed) return report(&saved.failed);
+
+  now = 0;
+  poller_Bytes stored = {saved.ok.data, saved.ok.size};
+  poller_DeviceOrProblem made = poller_Device_restore(&settings, value_table, unsafe_table, stored, now);
+  poller_drop_U8List(&saved.ok);
+  if (made.kind == poller_DeviceOrProblem_failed && made.failed.kind == poller_Problem_bad_bytes) {
+    made = poller_Device_new(&settings, value_table, unsafe_table);
+  }
+  if (made.kind == poller_DeviceOrProblem_failed) return report(&made.failed);
+
+  poller_drop_Device(device);
+  *device = made.ok;
+  printf("\nafter a restart, before any request:\n");
+  print_map(device);
+  return print_readings(device);
+}
+
 int main(void) {
-  poller_DeviceOrProblem made = poller_Device_new(
-    &settings, (poller_ValueSlice){values, COUNT(values)}, (poller_RangeSlice){unsafe, COUNT(unsafe)});
+  poller_DeviceOrProblem made = poller_Device_new(&settings, value_table, unsafe_table);
   if (made.kind == poller_DeviceOrProblem_failed) return report(&made.failed);
 
   Meter meter = {0};
@@ -132,6 +158,12 @@ int main(void) {
   printf("%d requests in a minute\n", meter.requests);
   if (status == 0) status = print_readings(&made.ok);
   print_map(&made.ok);
+
+  int first_failures = meter.failures;
+  if (status == 0) status = restart(&made.ok);
+  if (status == 0) status = poll_until(&made.ok, &meter, 60 * SECOND);
+  printf("%d requests failed in the first minute, and %d in the minute after the restart\n", first_failures,
+         meter.failures - first_failures);
 
   poller_drop_Device(&made.ok);
   return status;

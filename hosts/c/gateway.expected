@@ -21,3 +21,28 @@ refuses 21-21: forbidden
 refuses 104-144: too long
 longest request accepted: 34
 too long from: 41
+
+after a restart, before any request:
+accepts 0-14
+accepts 20-20
+accepts 22-23
+accepts 32-32
+accepts 100-148
+refuses 15-15: forbidden
+refuses 21-21: forbidden
+refuses 104-144: too long
+longest request accepted: 34
+too long from: 41
+value 1: waiting
+value 2: waiting
+value 3: waiting
+value 4: waiting
+value 5: refused
+value 6: waiting
+value 7: waiting
+value 8: waiting
+value 9: waiting
+value 10: waiting
+value 11: waiting
+value 12: no answer
+34 requests failed in the first minute, and 4 in the minute after the restart
