@@ -1,33 +1,87 @@
 // What's kept of a snapshot, once the tables may have changed.
 
 import ./layout { Layout }
-import ./snapshot { Snapshot }
+import ./snapshot { SavedTrouble, SavedValue, Snapshot }
 import ./spans { Span }
 
+// Whether a saved request still means what it did.
+pub spec fn keeps(request: Span, saved: Snapshot, layout: Layout) -> Bool {
+  layout.permits(request)
+    and layout.has_in_range(request)
+    and (every place in layout.places {
+      saved.values.has(place.span) or not place.span.overlaps(request)
+    })
+    and every span, _ in saved.values { layout.is_one_value(span) or not span.overlaps(request) }
+}
+
+pub spec fn keeps_refusal(request: Span, saved: Snapshot, layout: Layout) -> Bool {
+  keeps(request, saved, layout) and match saved.values.get(request)?.delivered_by {
+    some(fallback) => keeps(fallback, saved, layout)
+    none => true
+  }
+}
+
+// Returns the request that last delivered a value, if that's kept.
+pub spec fn kept_delivery(value: Span, saved: Snapshot, layout: Layout) -> Span? {
+  request = try saved.values.get(value)?.delivered_by
+  if request.contains(value) and keeps(request, saved, layout) { request } else { none }
+}
+
 // Returns the snapshot without the requests that these tables don't keep.
-pub fn kept_of(take saved: Snapshot, layout: Layout) -> Snapshot {
+pub fn kept_of(saved: Snapshot, layout: Layout) -> Snapshot {
+  claim every one: SavedTrouble {
+    result.refusals.items.has(one)
+      == (saved.refusals.items.has(one) and keeps_refusal(one.span, saved, layout))
+  }
+
+  claim every one: SavedTrouble {
+    result.silences.items.has(one)
+      == (saved.silences.items.has(one) and keeps(one.span, saved, layout))
+  }
+
+  claim every value: Span {
+    result.values.get(value)?.delivered_by == kept_delivery(value, saved, layout)
+  }
+
   changed = changed_values(saved, layout)
+  prove every request: Span {
+    is_kept(request, changed, layout) == keeps(request, saved, layout)
+  }
+
+  var kept = copy saved
 
   // Without its fallback, a value that's only served with others would stay refused for good.
-  saved.refusals.items.retain(one => {
-    is_kept(one.span, changed, layout)
-      and not (saved.values.get(one.span)?.delivered_by is some(request)
-        and not is_kept(request, changed, layout))
+  kept.refusals.items.retain(one => {
+    delivered_by = saved.values.get(one.span)?.delivered_by
+    is_kept(one.span, changed, layout) and is_kept(delivered_by else one.span, changed, layout)
   })
 
-  saved.silences.items.retain(one => is_kept(one.span, changed, layout))
-  for span, edit value in saved.values {
-    if value.delivered_by is some(request)
-        and not (request.contains(span) and is_kept(request, changed, layout)) {
-      value.delivered_by = none
+  kept.silences.items.retain(one => is_kept(one.span, changed, layout))
+  for span, value in saved.values {
+    invariant every each: Span {
+      kept.values.get(each)?.delivered_by
+        == if _rest.has(each) {
+          saved.values.get(each)?.delivered_by
+        } else {
+          kept_delivery(each, saved, layout)
+        }
+    }
+
+    request = value.delivered_by else continue
+    if not (request.contains(span) and is_kept(request, changed, layout)) {
+      kept.values[span] = SavedValue { ..value, delivered_by: none }
     }
   }
 
-  saved
+  kept
 }
 
 // Returns the addresses of each value that has been added, or has gone.
 fn changed_values(saved: Snapshot, layout: Layout) -> List<Span> {
+  claim every span: Span {
+    result.has(span) == (saved.values.has(span) != layout.is_one_value(span))
+  }
+
   added = layout.places.map(place => place.span).filter(span => not saved.values.has(span))
   gone = saved.values.keys().filter(span => layout.find_span(span) is none)
   added + gone

@@ -102,6 +102,10 @@ pub fn Fallbacks.saved(self, now: Micros) -> Map<Span, SavedFallback> {
 
 // Gives each fallback the times and the count that were saved for its request.
 pub fn Fallbacks.resume(edit self, saved: Map<Span, SavedFallback>, waits: Waits, now: Micros) {
+  claim @items.size == (old @items).size and every index, fallback in @items {
+    fallback.value == (old @items)[index].value and fallback.request == (old @items)[index].request
+  }
+
   for edit fallback in @items {
     if saved.get(fallback.request) is some(one) {
       fallback.first_failed_at = now - one.retry.failing_for

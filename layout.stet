@@ -57,6 +57,12 @@ pub spec fn Layout.permits(self, request: Span) -> Bool {
     and @is_between_values(request.end)
 }
 
+// Whether a request lies within the range from the first to the last value that may be requested.
+pub spec fn Layout.has_in_range(self, request: Span) -> Bool {
+  (any place in @places { place.is_allowed() and place.span.start <= request.start })
+    and any place in @places { place.is_allowed() and request.end <= place.span.end }
+}
+
 // Whether these are exactly the addresses of some value.
 pub spec fn Layout.is_one_value(self, span: Span) -> Bool {
   any place in @places { place.span == span }
@@ -132,18 +138,23 @@ pub fn Layout.find_span(self, span: Span) -> Size? {
 }
 
 pub fn Layout.is_permitted(self, request: Span) -> Bool {
+  claim result == @permits(request)
+
   request.end <= safe_reach(request.start, @unsafe, @max_size)
     and not @splits_value(request.start)
     and not @splits_value(request.end)
 }
 
 fn Layout.splits_value(self, edge: Edge) -> Bool {
+  claim result == not @is_between_values(edge)
+
   index = @places.partition_point(place => place.span.end <= edge)
   index < @places.size and @places[index].span.start < edge
 }
 
-// Whether a request lies within the range from the first to the last value that may be requested.
 pub fn Layout.is_in_range(self, request: Span) -> Bool {
+  claim result == @has_in_range(request)
+
   first = @places.first_where(place => place.is_allowed()) else return false
   last = @places.last_where(place => place.is_allowed()) else return false
   first.span.start <= request.start and request.end <= last.span.end

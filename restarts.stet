@@ -38,11 +38,26 @@ fn Device.snapshot(self, now: Micros) -> Snapshot {
 }
 
 fn Device.resume(edit self, saved: Snapshot, now: Micros) {
+  proved require @fallbacks.items.is_empty() and every slot in @slots { slot.delivered_by is none }
+  proved require every one in saved.refusals.items { @layout.permits(one.span) }
+  proved require every one in saved.silences.items { @layout.permits(one.span) }
+  proved require every value: Span {
+    if saved.values.get(value)?.delivered_by is some(request) {
+      @layout.permits(request) and request.contains(value)
+    }
+  }
+
   @polled_at = now
   @survey.restore(saved.accepted, saved.refusals, @layout, @waits, now)
   @silences.restore(saved.silences, @layout, @waits, now)
 
   for index, place in @layout.places {
+    invariant have_permitted_requests(@slots, @layout) and @fallbacks.fit(@layout)
+    invariant every later in index..@slots.size { @slots[later].delivered_by is none }
+    invariant every at, each in @layout.places {
+      has_right_fallback(each, @slots[at], @survey.refusals, @fallbacks)
+    }
+
     value = saved.values.get(place.span) else continue
     @slots[index].delivered_by = value.delivered_by
     if @survey.refusals.has(place.span) or @silences.has(place.span) {

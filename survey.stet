@@ -39,7 +39,8 @@ pub data DeviceMap {
 pub type Survey {
   pub readonly accepted: SpanSet,
   pub readonly refusals: Troubles = Troubles { repeats_first: false },
-  // Every request that the device has served, and every one that it has refused.
+  // Every request that the device has served, and every one that it has refused. After a restart,
+  // they begin with those that the saved findings imply.
   pub readonly served: ProofOnly<List<Span>> = proof_only([]),
   pub readonly refused: ProofOnly<List<Span>> = proof_only([]),
 }
@@ -116,6 +117,8 @@ pub fn Survey.restore(
 ) {
   @accepted = accepted
   @refusals.restore(refusals, layout, waits, now)
+  @served = proof_only(@refusals.implied_successes())
+  @refused = proof_only(@refusals.implied_failures())
 }
 
 pub fn Survey.note_accepted(edit self, span: Span) {

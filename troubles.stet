@@ -91,6 +91,23 @@ spec fn Trouble.rests_on(self, served: [Span], failed: [Span]) -> Bool {
     and (@good_from >= @span.end or was_served(@good_from, @span.end, served))
 }
 
+// The requests that must have been served for these to be true.
+pub spec fn Troubles.implied_successes(self) -> [Span] {
+  @items.filter_map(trouble => span_between(trouble.span.start, trouble.good_until))
+    + @items.filter_map(trouble => span_between(trouble.good_from, trouble.span.end))
+    + @items.filter_map(trouble => trouble.longest_since)
+    + if @longest is some(request) { [request] } else { [] }
+}
+
+// Each has failed twice, if its search is over.
+pub spec fn Troubles.implied_failures(self) -> [Span] {
+  @items.map(trouble => trouble.span) + @items.map(trouble => trouble.span)
+}
+
+spec fn span_between(start: Edge, end: Edge) -> Span? {
+  if start < end { Span { start, end } } else { none }
+}
+
 // Whether it says no more than earlier troubles did, apart from one more failure of its own.
 spec fn Trouble.follows_from(self, earlier: [Trouble]) -> Bool {
   (@retry_at is none or any one in earlier { one.span == @span })
@@ -352,6 +369,9 @@ fn Trouble.saved(self, now: Micros) -> SavedTrouble? {
 // Once a search is over, only the first and the last cut matter. Keeping the rest would let a few
 // bytes take half a megabyte.
 fn Trouble.restored(saved: SavedTrouble, layout: Layout, waits: Waits, now: Micros) -> Trouble {
+  claim if layout.permits(saved.span) { result.fits(layout) }
+  claim result.is_settled()
+
   span = saved.span
   var cuts = layout.cuts_in(span)
   if cuts.size > 2 { cuts = [cuts[0], cuts[cuts.size - 1]] }
