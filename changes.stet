@@ -1,7 +1,7 @@
 // What's kept of a snapshot, once the tables may have changed.
 
 import ./layout { Layout }
-import ./snapshot { SavedTrouble, SavedValue, Snapshot }
+import ./snapshot { Snapshot }
 import ./spans { Span }
 
 // Whether a saved request still means what it did.
@@ -28,52 +28,61 @@ pub spec fn kept_delivery(value: Span, saved: Snapshot, layout: Layout) -> Span?
 }
 
 // Returns the snapshot without the requests that these tables don't keep.
-pub fn kept_of(saved: Snapshot, layout: Layout) -> Snapshot {
-  claim every one: SavedTrouble {
-    result.refusals.items.has(one)
-      == (saved.refusals.items.has(one) and keeps_refusal(one.span, saved, layout))
+pub fn kept_of(take saved: Snapshot, layout: Layout) -> Snapshot {
+  claim every one in result.refusals.items {
+    (old saved).refusals.items.has(one) and keeps_refusal(one.span, old saved, layout)
   }
 
-  claim every one: SavedTrouble {
-    result.silences.items.has(one)
-      == (saved.silences.items.has(one) and keeps(one.span, saved, layout))
+  claim every one in (old saved).refusals.items {
+    result.refusals.items.has(one) or not keeps_refusal(one.span, old saved, layout)
   }
+
+  claim every one in result.silences.items {
+    (old saved).silences.items.has(one) and keeps(one.span, old saved, layout)
+  }
+
+  claim every one in (old saved).silences.items {
+    result.silences.items.has(one) or not keeps(one.span, old saved, layout)
+  }
+
+  claim result.accepted.spans == (old saved).accepted.spans
+    and identical(result.fallbacks, (old saved).fallbacks)
+  claim result.refusals.longest == (old saved).refusals.longest
+    and result.silences.longest == (old saved).silences.longest
 
   claim every value: Span {
-    result.values.get(value)?.delivered_by == kept_delivery(value, saved, layout)
+    result.values.get(value)?.delivered_by == kept_delivery(value, old saved, layout)
   }
 
   changed = changed_values(saved, layout)
   prove every request: Span {
-    is_kept(request, changed, layout) == keeps(request, saved, layout)
+    is_kept(request, changed, layout) == keeps(request, old saved, layout)
   }
 
-  var kept = copy saved
-
   // Without its fallback, a value that's only served with others would stay refused for good.
-  kept.refusals.items.retain(one => {
+  saved.refusals.items.retain(one => {
     delivered_by = saved.values.get(one.span)?.delivered_by
     is_kept(one.span, changed, layout) and is_kept(delivered_by else one.span, changed, layout)
   })
 
-  kept.silences.items.retain(one => is_kept(one.span, changed, layout))
-  for span, value in saved.values {
+  saved.silences.items.retain(one => is_kept(one.span, changed, layout))
+  for span, edit value in saved.values {
     invariant every each: Span {
-      kept.values.get(each)?.delivered_by
+      saved.values.get(each)?.delivered_by
         == if _rest.has(each) {
-          saved.values.get(each)?.delivered_by
+          (old saved).values.get(each)?.delivered_by
         } else {
-          kept_delivery(each, saved, layout)
+          kept_delivery(each, old saved, layout)
         }
     }
 
     request = value.delivered_by else continue
     if not (request.contains(span) and is_kept(request, changed, layout)) {
-      kept.values[span] = SavedValue { ..value, delivered_by: none }
+      value.delivered_by = none
     }
   }
 
-  kept
+  saved
 }
 
 // Returns the addresses of each value that has been added, or has gone.

@@ -50,6 +50,31 @@ pub spec fn Fallbacks.keep_retry_times(
   }
 }
 
+pub spec fn Fallbacks.are_saved_as(self, saved: Map<Span, SavedFallback>, now: Int) -> Bool {
+  every request: Span {
+    match saved.get(request) {
+      some(one) => any fallback in @items {
+        fallback.request == request
+          and one.retry.describes(fallback.first_failed_at, fallback.retry_at, now)
+      }
+      none => not @has(request)
+    }
+  }
+}
+
+pub spec fn Fallbacks.have_resumed(
+  self,
+  saved: Map<Span, SavedFallback>,
+  waits: Waits,
+  now: Int,
+) -> Bool {
+  every fallback in @items {
+    if saved.get(fallback.request) is some(one) {
+      waits.have_resumed(one.retry, fallback.first_failed_at, fallback.retry_at, now)
+    }
+  }
+}
+
 // Notes that a value was refused by itself, and which request last delivered it.
 pub fn Fallbacks.add(edit self, value: Span, request: Span, waits: Waits, now: Micros) {
   claim @keep_retry_times(old self, value, waits, now)
@@ -89,6 +114,8 @@ pub fn Fallbacks.next_probe(self) -> Probe? {
 }
 
 pub fn Fallbacks.saved(self, now: Micros) -> Map<Span, SavedFallback> {
+  claim @are_saved_as(result, now)
+
   var saved = Map<Span, SavedFallback>()
   for fallback in @items {
     saved[fallback.request] = SavedFallback {
@@ -102,6 +129,7 @@ pub fn Fallbacks.saved(self, now: Micros) -> Map<Span, SavedFallback> {
 
 // Gives each fallback the times and the count that were saved for its request.
 pub fn Fallbacks.resume(edit self, saved: Map<Span, SavedFallback>, waits: Waits, now: Micros) {
+  claim @have_resumed(saved, waits, now)
   claim @items.size == (old @items).size and every index, fallback in @items {
     fallback.value == (old @items)[index].value and fallback.request == (old @items)[index].request
   }

@@ -5,6 +5,11 @@ part of poller
 // Returns what has been learned, as bytes that `restore` takes on any processor. They hold no
 // readings. It makes no request, and changes nothing.
 export fn Device.save(self, now: Int) -> List<u8> fails Problem {
+  claim succeeds == (@polled_at <= now <= setup.max_time)
+  claim if succeeds {
+    Snapshot.decode(result) is some(saved) and @is_saved_as(saved, now)
+  }
+
   @snapshot(@checked_time(now)).encode()
 }
 
@@ -17,14 +22,34 @@ export fn Device.restore(
   stored: [u8],
   now: Int,
 ) -> Device fails Problem {
+  claim if succeeds { result.is_set_up_with(settings, values, unsafe) }
+  claim if succeeds { result.polled_at == now and result.contact.timeouts == 0 }
+  claim if succeeds {
+    every slot in result.slots { slot.sample is none and slot.due_at <= now }
+  }
+
+  claim if succeeds {
+    Snapshot.decode(stored) is some(found) and result.is_restored_from(found, now)
+  }
+
+  claim if fails :bad_bytes { Snapshot.decode(stored) is none }
+
   var device = Device.new(settings, values, unsafe)
   time = device.checked_time(now)
   saved = Snapshot.decode(stored) else fail :bad_bytes
+  spec whole = saved
   device.resume(changes.kept_of(saved, device.layout), time)
+  prove device.survey.accepted.spans == whole.accepted.spans
+  prove device.survey.refusals.longest == whole.refusals.longest
+    and device.silences.longest == whole.silences.longest
+  prove device.fallbacks.have_resumed(whole.fallbacks, device.waits, now)
+  prove device.is_restored_from(whole, now)
   device
 }
 
 fn Device.snapshot(self, now: Micros) -> Snapshot {
+  claim @is_saved_as(result, now)
+
   var values = Map<Span, SavedValue>()
   for index, place in @layout.places { values[place.span] = @slots[index].saved() }
 
@@ -47,12 +72,29 @@ fn Device.resume(edit self, saved: Snapshot, now: Micros) {
     }
   }
 
+  claim @polled_at == now and @contact.timeouts == 0
+  claim every index, slot in @slots {
+    slot.sample == (old @slots)[index].sample and slot.due_at <= now
+  }
+
+  claim @survey.accepted.spans == saved.accepted.spans
+  claim @survey.refusals.are_restored_from(saved.refusals, @waits, now)
+  claim @silences.are_restored_from(saved.silences, @waits, now)
+  claim @fallbacks.have_resumed(saved.fallbacks, @waits, now)
+  claim every index, place in @layout.places {
+    @slots[index].delivered_by == saved.values.get(place.span)?.delivered_by
+  }
+
   @polled_at = now
   @survey.restore(saved.accepted, saved.refusals, @layout, @waits, now)
   @silences.restore(saved.silences, @layout, @waits, now)
 
   for index, place in @layout.places {
     invariant have_permitted_requests(@slots, @layout) and @fallbacks.fit(@layout)
+    invariant every at in 0..index {
+      @slots[at].delivered_by == saved.values.get(@layout.places[at].span)?.delivered_by
+    }
+
     invariant every later in index..@slots.size { @slots[later].delivered_by is none }
     invariant every at, each in @layout.places {
       has_right_fallback(each, @slots[at], @survey.refusals, @fallbacks)

@@ -39,6 +39,11 @@ pub data SavedFallback { retry: SavedRetry, failures: u32 }
 // What's left of the wait is negative if the retry is overdue.
 pub data SavedRetry { failing_for: Micros, wait_left: SignedMicros }
 
+pub spec fn SavedRetry.describes(self, first_failed_at: Int, retry_at: Int, now: Int) -> Bool {
+  @failing_for == max(0, min(now - first_failed_at, max_time))
+    and @wait_left == max(-max_time, min(retry_at - now, max_time))
+}
+
 pub fn SavedRetry.new(first_failed_at: SignedMicros, retry_at: Int, now: Micros) -> SavedRetry {
   SavedRetry {
     failing_for: time_since(first_failed_at, now),
@@ -56,7 +61,17 @@ pub fn saved_count(failures: Size) -> u32 { u32(min(failures, u32.max_value())) 
 const version: u8 = 1
 const checksum_size = 4
 
+spec fn Snapshot.is_stored_as(self, stored: [u8]) -> Bool {
+  end = stored.size - checksum_size
+  end >= 1
+    and stored[0] == version
+    and bytes.spells(stored[1..end], self)
+    and stored.le32(end) == crc.crc32_of(0, stored[..end])
+}
+
 pub fn Snapshot.encode(self) -> List<u8> {
+  claim @is_stored_as(result)
+
   var stored: List<u8> = [version]
   stored.extend(bytes.encode(self))
   stored.put_le32(crc.crc32(0, stored))
@@ -65,6 +80,10 @@ pub fn Snapshot.encode(self) -> List<u8> {
 
 // Returns none if the bytes are damaged, or are of another version.
 pub fn Snapshot.decode(stored: [u8]) -> Snapshot? {
+  claim every saved: Snapshot {
+    if saved.is_stored_as(stored) { result == saved }
+  }
+
   end = stored.size - checksum_size
   if end < 1 or stored[0] != version { return none }
   if stored.le32(end) != crc.crc32(0, stored[..end]) { return none }

@@ -170,3 +170,48 @@ spec fn has_logged(after: Survey, before: Survey, request: Span, outcome: Outcom
     :timed_out | :failed => after.served == before.served and after.refused == before.refused
   }
 }
+
+spec fn Device.is_set_up_with(self, settings: Settings, values: [Value], unsafe: [Range]) -> Bool {
+  @layout.describes(values, unsafe)
+    and @layout.max_size == settings.max_request_size
+    and @costs.request == settings.request_time
+    and @costs.address == settings.address_time
+    and @waits.shortest == settings.min_retry_wait
+    and @waits.longest == settings.max_retry_wait
+}
+
+spec fn Device.is_saved_as(self, saved: Snapshot, now: Int) -> Bool {
+  saved.accepted.spans == @survey.accepted.spans
+    and @survey.refusals.are_saved_as(saved.refusals, now)
+    and @silences.are_saved_as(saved.silences, now)
+    and @fallbacks.are_saved_as(saved.fallbacks, now)
+    and (every span: Span { saved.values.has(span) == @layout.is_one_value(span) })
+    and every index, place in @layout.places {
+      saved.values.get(place.span)?.delivered_by == @slots[index].delivered_by
+    }
+}
+
+// Whether it has all that its tables keep of a snapshot, and nothing else.
+spec fn Device.is_restored_from(self, saved: Snapshot, now: Int) -> Bool {
+  @survey.accepted.spans == saved.accepted.spans
+    and @survey.refusals.longest == saved.refusals.longest
+    and @silences.longest == saved.silences.longest
+    and (every trouble in @survey.refusals.items {
+      changes.keeps_refusal(trouble.span, saved, @layout)
+        and any one in saved.refusals.items { trouble.is_restored_from(one, @waits, now) }
+    })
+    and (every one in saved.refusals.items {
+      if changes.keeps_refusal(one.span, saved, @layout) { @survey.refusals.has(one.span) }
+    })
+    and (every trouble in @silences.items {
+      changes.keeps(trouble.span, saved, @layout)
+        and any one in saved.silences.items { trouble.is_restored_from(one, @waits, now) }
+    })
+    and (every one in saved.silences.items {
+      if changes.keeps(one.span, saved, @layout) { @silences.has(one.span) }
+    })
+    and (every index, place in @layout.places {
+      @slots[index].delivered_by == changes.kept_delivery(place.span, saved, @layout)
+    })
+    and @fallbacks.have_resumed(saved.fallbacks, @waits, now)
+}

@@ -24,6 +24,17 @@ pub fn Waits.resumed_try(self, saved: SavedRetry, now: Micros) -> Int {
 
 pub spec fn Waits.allow(self, wait: Int) -> Bool { @shortest <= wait <= @longest }
 
+// Whether a retry has what was left of its wait, and has been failing for as long as it had.
+pub spec fn Waits.have_resumed(
+  self,
+  saved: SavedRetry,
+  first_failed_at: Int,
+  retry_at: Int,
+  now: Int,
+) -> Bool {
+  now - first_failed_at == saved.failing_for and retry_at - now == min(saved.wait_left, @longest)
+}
+
 pub data Trouble {
   span: Span,
   // The edges inside the span where a probe may start or end, in order.
@@ -134,6 +145,39 @@ pub spec fn Troubles.keep_retry_times(
         or any one in before.items { one.span == trouble.span and one.retry_at == time }
     }
   }
+}
+
+// Whether what's saved is just those whose search is over, with their times.
+pub spec fn Troubles.are_saved_as(self, saved: SavedTroubles, now: Int) -> Bool {
+  saved.longest == @longest
+    and (every one in saved.items {
+      any trouble in @items { trouble.is_saved_as(one, now) }
+    })
+    and every trouble in @items {
+      not trouble.is_settled() or any one in saved.items { trouble.is_saved_as(one, now) }
+    }
+}
+
+spec fn Trouble.is_saved_as(self, saved: SavedTrouble, now: Int) -> Bool {
+  @is_settled()
+    and saved.span == @span
+    and @retry_at is some(time)
+    and saved.retry.describes(@first_failed_at, time, now)
+}
+
+pub spec fn Troubles.are_restored_from(self, saved: SavedTroubles, waits: Waits, now: Int) -> Bool {
+  @longest == saved.longest
+    and (every one in saved.items { @has(one.span) })
+    and every trouble in @items {
+      any one in saved.items { trouble.is_restored_from(one, waits, now) }
+    }
+}
+
+pub spec fn Trouble.is_restored_from(self, saved: SavedTrouble, waits: Waits, now: Int) -> Bool {
+  @is_settled()
+    and @span == saved.span
+    and @retry_at is some(time)
+    and waits.have_resumed(saved.retry, @first_failed_at, time, now)
 }
 
 // Whether a request is kept as the longest that was accepted, ever or during some search.
@@ -337,6 +381,8 @@ pub fn Troubles.next_probe(self, barriers: Barriers) -> Probe? {
 }
 
 pub fn Troubles.saved(self, now: Micros) -> SavedTroubles {
+  claim @are_saved_as(result, now)
+
   SavedTroubles { items: @items.filter_map(trouble => trouble.saved(now)), longest: @longest }
 }
 
@@ -370,7 +416,7 @@ fn Trouble.saved(self, now: Micros) -> SavedTrouble? {
 // bytes take half a megabyte.
 fn Trouble.restored(saved: SavedTrouble, layout: Layout, waits: Waits, now: Micros) -> Trouble {
   claim if layout.permits(saved.span) { result.fits(layout) }
-  claim result.is_settled()
+  claim result.is_restored_from(saved, waits, now)
 
   span = saved.span
   var cuts = layout.cuts_in(span)
