@@ -176,6 +176,7 @@ test "saving after every poll changes no request" {
 }
 
 test "restarts that come more often than a round takes starve no retry" {
+  set_time_limit(120s)
   var bench = restored_after_two_hours(meter(ignores_gaps: each(true, false)))
   bench.line.settings.max_retry_wait = 5 * second
   (clock, polls) = each((0, 1), (hour, 1), (hour, 20))

@@ -215,3 +215,11 @@ spec fn Device.is_restored_from(self, saved: Snapshot, now: Int) -> Bool {
     })
     and @fallbacks.have_resumed(saved.fallbacks, @waits, now)
 }
+
+// Whether each of its refusals is a finding, and was one on the earlier device's map.
+pub spec fn Device.has_only_findings_of(self, earlier: Device) -> Bool {
+  every trouble in @survey.refusals.items {
+    trouble.is_settled()
+      and any one in earlier.survey.refusals.items { one.is_settled() and one.span == trouble.span }
+  }
+}
