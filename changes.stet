@@ -7,7 +7,6 @@ import ./spans { Span }
 // Whether a saved request still means what it did.
 pub spec fn keeps(request: Span, saved: Snapshot, layout: Layout) -> Bool {
   layout.permits(request)
-    and layout.has_in_range(request)
     and (every place in layout.places {
       saved.values.has(place.span) or not place.span.overlaps(request)
     })
@@ -98,7 +97,5 @@ fn changed_values(saved: Snapshot, layout: Layout) -> List<Span> {
 
 // The bytes may be wrong about the old tables, so the layout alone says that no value is split.
 fn is_kept(request: Span, changed: [Span], layout: Layout) -> Bool {
-  layout.is_permitted(request)
-    and layout.is_in_range(request)
-    and not changed.any(value => value.overlaps(request))
+  layout.is_permitted(request) and not changed.any(value => value.overlaps(request))
 }

@@ -41,9 +41,9 @@ pub fn Contact.paused_until(self, wait: Period) -> Int {
 // in blocks, so the second is far from the first, and the rest are spread over the table.
 pub fn Contact.choose_check(self, layout: Layout, slots: [Slot]) -> Span? {
   require slots.size == layout.places.size
-  claim if result is some(span) {
-    any place in layout.places { place.span == span and place.is_allowed() }
-  }
+  proved require any place in layout.places { place.is_allowed() }
+  claim result is some(span)
+    and any place in layout.places { place.span == span and place.is_allowed() }
 
   values = candidates(layout, slots)
   if values.is_empty() { return none }
@@ -80,9 +80,14 @@ data Candidate { span: Span, read_at: Micros?, failures: Int }
 // count, since one status word may be much of the table.
 fn candidates(layout: Layout, slots: [Slot]) -> List<Candidate> {
   require slots.size == layout.places.size
+  claim if any place in layout.places { place.is_allowed() } { not result.is_empty() }
 
   var values = List<Candidate>()
-  for index in layout.place_of_each_value() {
+  indexes = layout.place_of_each_value()
+  for at, index in indexes {
+    invariant not values.is_empty()
+      or every earlier in 0..at { not layout.places[indexes[earlier]].is_allowed() }
+
     place = layout.places[index]
     slot = slots[index]
     if place.is_allowed() {

@@ -30,6 +30,9 @@ pub type Layout {
     is_farthest(place.span.start, place.reach, @unsafe, @max_size)
   }
   claim every _, index in @index_by_id { index < @places.size }
+  claim every at in 0..@places.size {
+    any _, index in @index_by_id { index == at }
+  }
 
 spec fn are_in_order(places: [Place]) -> Bool {
   every later in 0..places.size {
@@ -50,15 +53,17 @@ pub spec fn Layout.is_between_values(self, edge: Int) -> Bool {
   every place in @places { edge <= place.span.start or place.span.end <= edge }
 }
 
-// Whether a request is safe, fits the protocol, and splits no value.
+// Whether a request is safe, fits the protocol, splits no value, and is in the table's range.
 pub spec fn Layout.permits(self, request: Span) -> Bool {
   is_safe_to(request.start, request.end, @unsafe, @max_size)
     and @is_between_values(request.start)
     and @is_between_values(request.end)
+    and @has_in_range(request)
 }
 
 // Whether a request lies within the range from the first to the last value that may be requested.
 pub spec fn Layout.has_in_range(self, request: Span) -> Bool {
+  opaque
   (any place in @places { place.is_allowed() and place.span.start <= request.start })
     and any place in @places { place.is_allowed() and request.end <= place.span.end }
 }
@@ -143,6 +148,7 @@ pub fn Layout.is_permitted(self, request: Span) -> Bool {
   request.end <= safe_reach(request.start, @unsafe, @max_size)
     and not @splits_value(request.start)
     and not @splits_value(request.end)
+    and @is_in_range(request)
 }
 
 fn Layout.splits_value(self, edge: Edge) -> Bool {
@@ -152,7 +158,7 @@ fn Layout.splits_value(self, edge: Edge) -> Bool {
   index < @places.size and @places[index].span.start < edge
 }
 
-pub fn Layout.is_in_range(self, request: Span) -> Bool {
+fn Layout.is_in_range(self, request: Span) -> Bool {
   claim result == @has_in_range(request)
 
   first = @places.first_where(place => place.is_allowed()) else return false
@@ -161,7 +167,13 @@ pub fn Layout.is_in_range(self, request: Span) -> Bool {
 }
 
 // Returns the index of each value's place, in order of address.
-pub fn Layout.place_of_each_value(self) -> List<Size> { @index_by_id.values() }
+pub fn Layout.place_of_each_value(self) -> List<Size> {
+  claim every at in 0..@places.size {
+    any index in result { index == at }
+  }
+
+  @index_by_id.values()
+}
 
 // Returns the edges inside a request where it could be cut without splitting a value, in order.
 // A gap is only cut once it has been singled out, since it may hold values that nobody declared.

@@ -95,6 +95,7 @@ pub type Device {
   claim every index, place in @layout.places {
     has_right_fallback(place, @slots[index], @survey.refusals, @fallbacks)
   }
+  claim @contact.timeouts == 0 or any place in @layout.places { place.is_allowed() }
   claim identical(@layout, @layout_as_set_up)
 
 // Sets up a device. The tables are copied, and may be in any order.
@@ -350,7 +351,7 @@ export fn Device.poll(edit self, now: Int, read_block: fn(u32, edit [u16]) -> Ou
   span = match step {
     :wait_until(later) => return later
     :take_turn(_, request) => request
-    :check => @contact.choose_check(@layout, @slots) else panic("a value was requested before")
+    :check => @contact.choose_check(@layout, @slots) else never
   }
 
   if step is :take_turn(turn, _) { @turns.note(turn) }
@@ -779,10 +780,20 @@ fn Device.note_silence(edit self, span: Span, now: Micros) {
   @silences.note_failure(span, false, @layout, @waits, now)
   @silences.drop_explained_by_length()
 
+  prove every place in @layout.places {
+    @silences.has(place.span) == (place.span == span or (old @silences).has(place.span))
+  }
+
+  prove @silences.keep_retry_times(old @silences, span, @waits, now)
+
   is_explained = not @silences.has(span)
   if is_repeat or is_explained {
     @survey.forget_refusals_around(span)
     @fallbacks.drop(span)
+    prove every place in @layout.places {
+      @survey.refusals.has(place.span)
+        == (place.span != span and (old @survey).refusals.has(place.span))
+    }
   }
 }
 

@@ -422,6 +422,7 @@ fn Trouble.restored(saved: SavedTrouble, layout: Layout, waits: Waits, now: Micr
   var cuts = layout.cuts_in(span)
   if cuts.size > 2 { cuts = [cuts[0], cuts[cuts.size - 1]] }
 
+  // allow(slow-guard): there are at most two cuts.
   Trouble {
     span,
     good_until: cuts.last() else span.start,
