@@ -81,6 +81,9 @@ data Candidate { span: Span, read_at: Micros?, failures: Int }
 fn candidates(layout: Layout, slots: [Slot]) -> List<Candidate> {
   require slots.size == layout.places.size
   claim if any place in layout.places { place.is_allowed() } { not result.is_empty() }
+  claim every value in result {
+    any place in layout.places { place.span == value.span and place.is_allowed() }
+  }
 
   var values = List<Candidate>()
   indexes = layout.place_of_each_value()
@@ -111,6 +114,7 @@ fn latest_read(values: [Candidate]) -> Size? {
 // least. Always taking the very end would waste the check where that value is known to be bad.
 fn far_from(first: Size, values: [Candidate]) -> Size? {
   require first < values.size
+  claim result is some(found) and found < values.size
 
   positions = List.filled_by(values.size, position => Size(position))
   positions.min_by(position => {
