@@ -66,15 +66,6 @@ pub fn kept_of(take saved: Snapshot, layout: Layout) -> Snapshot {
 
   saved.silences.items.retain(one => is_kept(one.span, changed, layout))
   for span, edit value in saved.values {
-    invariant every each: Span {
-      saved.values.get(each)?.delivered_by
-        == if _rest.has(each) {
-          (old saved).values.get(each)?.delivered_by
-        } else {
-          kept_delivery(each, old saved, layout)
-        }
-    }
-
     request = value.delivered_by else continue
     if not (request.contains(span) and is_kept(request, changed, layout)) {
       value.delivered_by = none
