@@ -8,7 +8,7 @@ A library for C gateways that read hundreds of values from equipment with unreli
     cc -O2 -iquote out hosts/c/gateway.c out/poller_rt.c out/libpoller.a -pthread -o out/gateway
     out/gateway
 
-The demo, hosts/c/gateway.c, polls a simulated meter that has two holes, a length limit and an address that it never answers. It prints the readings and the map. out/poller.h documents every type and call.
+The demo, hosts/c/gateway.c, polls a simulated meter that has two holes, a length limit and an address that it never answers. It prints the readings and the map, and then shows a restart. out/poller.h documents every type and call.
 
 ## Use it
 
@@ -71,22 +71,62 @@ int main(void) {
 
 The times below are from simulations with a timeout of 200 ms, and retry waits of 5 s and 600 s.
 
+## Saving and restoring
+
+To keep what has been learned through a restart or a change of tables, save the device between polls, and set it up again from those bytes. A meter of 100 values that ignores its gaps is then read in 3 s, where a new device takes 34 s.
+
+```c
+// Saving makes no request, and changes nothing.
+poller_U8ListOrProblem saved = poller_Device_save(&device, now);
+if (saved.kind == poller_U8ListOrProblem_ok) {
+  write_file(saved.ok.data, saved.ok.size);
+  poller_drop_U8List(&saved.ok);
+}
+
+// At the next start. The clock may have started again, and the bytes needn't outlive the call.
+poller_DeviceOrProblem made =
+  poller_Device_restore(&settings, values, unsafe, (poller_Bytes){data, size}, now);
+if (made.kind == poller_DeviceOrProblem_failed && made.failed.kind == poller_Problem_bad_bytes) {
+  made = poller_Device_new(&settings, values, unsafe);
+}
+```
+
+- The bytes hold the accepted addresses, the longest accepted request, each failure whose search is over, the request that last delivered each value, and the times of retries. They carry a version and a checksum, and don't depend on the processor.
+- Readings, unfinished searches and being offline aren't saved. A value whose own failure is kept is `refused` or `no_answer` until a retry reads it. The rest start as on a new device.
+- Each retry comes after what was left of its wait, or after the new `max_retry_wait` if that's sooner. Time between saving and restoring doesn't count. Of those that were overdue, one goes before the first round.
+- Bytes that are empty, cut short, lengthened, damaged or of an unknown version give `bad_bytes`. Bad settings, tables and times are reported first.
+- A device of 1,000 values took 28 to 66 KB, under 1 ms to save and under 3 ms to restore. One of 8,000 that were all refused took 0.13 s to restore.
+
+The new settings and tables always win, and ids, periods and order don't matter. A saved request, whether it failed or delivered a value, is kept just if all of these hold:
+
+- It has no unsafe address, and the protocol allows its length.
+- It lies within the range from the first to the last value that may now be requested.
+- The values that overlap it have the same addresses as before, with none added or gone.
+
+Anything else is forgotten, and learned again if it matters. If a refused value's fallback (below) is forgotten, so is that refusal. The accepted addresses and `longest_accepted` are always kept.
+
+There are two limits:
+
+- Another device's bytes pass for a device that has changed. Its failures are avoided until their retries, which can take `max_retry_wait`, and its accepted addresses stay on the map.
+- Restoring the same old bytes again starts the same waits again. So save before each restart, or a gateway that keeps restarting may never reach a retry.
+
 ## Length limits
 
 The device is taken to have one length limit, unless it has already accepted a longer request elsewhere.
 
-- A limit that has been learned also holds for a part that's fitted later. After a limit of 4 was learned elsewhere, a part that takes 100 addresses is read four at a time, until you set the device up again.
-- A lower limit isn't believed until it's found inside the longest accepted request. If it drops while that request isn't due, or has gone bad, each request that's too long is learned by itself. The values are read, but 200 of them cost some 700 refusals, and then 86 retries every `max_retry_wait`.
+- A limit that has been learned also holds for a part that's fitted later. After a limit of 4 was learned elsewhere, a part that takes 100 addresses is read four at a time, until you set the device up again without its saved bytes.
+- A lower limit isn't believed until it's found inside the longest accepted request. If it drops while that request isn't due, has gone bad, or is no longer in your tables, each request that's too long is learned by itself. The values are read, but 200 of them cost some 700 refusals, and then 86 retries every `max_retry_wait`.
 
 ## Values that are only served together
 
 Some devices hold several of the manual's values as one item, and refuse a request that splits it. One lost reply then leads to a search in which those values are refused and mapped as `forbidden`. So while a value stands refused by itself, the longer request that last delivered it is retried whole. That request is its *fallback*. It's first tried after `min_retry_wait`, and then keeps the waits of any other failure. If it's served, its values are back and their refusals leave the map. Real holes cost one more failure in each wait for each such request.
 
-Values that were never delivered together, or that are ignored when they're asked for apart, have to be declared as one value. It's best to declare any item that you know of, since the library doesn't learn where they lie:
+Values that were never delivered together, or that are ignored when they're asked for apart, have to be declared as one value. Any other item that you know of should be too, since the library doesn't learn where they lie, and rounds don't keep one whole:
 
 - After one lost reply, in tables of up to 370 values, none went unread for more than 12 s. A request that cuts an item can pass for a boundary, though, and in one run of 1,500 the rounds took 110 s to settle.
 - If ordinary rounds cut an item, because its values have different periods or a length limit falls inside it, only its fallback reads it. That's about every 6 s.
 - A fallback is only tried whole, so an item that's been refused stays unread while a real hole or a lower limit spoils that request.
+- If a change of tables forgets the request that last delivered an item, its values count as never delivered. Until they're next read, one lost reply can lose them, as on a new device. So, rarely, can a refusal that was kept from a passing fault. Setting the device up without its bytes brings them back.
 
 ## When a block of values goes bad
 
@@ -102,13 +142,13 @@ It's slower if a block goes bad while a length limit is still being learned. A g
 
 ## What's proved
 
-These hold whatever the read function answers. A *sound* value is one that's safe, fits the protocol, and hasn't failed by itself since it was last read. One lost reply can be such a failure.
+These hold whatever the read function answers, and whatever bytes a device was restored from. For a restored device, what the bytes say was served or refused counts as its own answer. A *sound* value is one that's safe, fits the protocol, and hasn't failed by itself since it was last read. One lost reply can be such a failure.
 
 **Requests and readings**
 
-- The tables and settings stay as they were set up. No request has an address that was declared unsafe, takes part of a value, or is longer than `max_request_size`.
+- The tables and settings stay as they were set up. No request has an address that was declared unsafe, takes part of a value, is longer than `max_request_size`, or goes outside the range from the first to the last value that may be requested.
 - A reading changes only to the value's own words from one successful request, and its age counts from the time of that poll. A successful request refreshes every value in it.
-- A value is `unsafe` or `oversized` just when its addresses make it so. Any other is `waiting` until it's read, and then `ok`. When it fails by itself, it's `refused` or `no_answer` until it's read again, though a check that goes unanswered isn't held against it. The only other cause of `no_answer` is a device that's offline.
+- A value is `unsafe` or `oversized` just when its addresses make it so. Any other is `waiting` until it's read, and then `ok`. When it fails by itself, or such a failure is restored, it's `refused` or `no_answer` until it's read again, though a check that goes unanswered isn't held against it. The only other cause of `no_answer` is a device that's offline.
 
 **Timing and turns**
 
@@ -133,9 +173,20 @@ These hold whatever the read function answers. A *sound* value is one that's saf
 - `longest_accepted` starts at 0, and rises to the size of any longer request that's served. It changes otherwise only at a refusal, when the map has a limit that explains a refusal inside that longest request. It then starts again from 0 or the size of a request that was served.
 - `shortest_too_long` is above `longest_accepted`, and is the size of the shortest `too_long`.
 
+**Saving and restoring**
+
+- Saving fails just if the time is bad, and its bytes are never `bad_bytes`.
+- What's saved has the accepted addresses, the longest accepted request, just the failures whose search is over, and the request that last delivered each value. It says how long each failure and fallback has been failing, and what's left of its wait.
+- A restored device has the new tables and settings, and no reading. It isn't offline, and every value is due.
+- Its accepted addresses and `longest_accepted` are those that were saved. Each of its refusals was a finding on the saved map, and none is `investigating`.
+- It has just the failures and delivering requests that the rule for changed tables keeps.
+- Each of its failures and fallbacks has been failing for as long as it had, and has what was left of its wait, up to the new `max_retry_wait`.
+
+That each refusal keeps the same finding, and so a length limit, is only tested. So is that retries get their turns however often you restart, that damaged bytes are rejected, and which problem comes first.
+
 **Crashes**
 
-- No index or sum is out of range, apart from counts of failed requests, which go up to 2^56. One assumption is checked at run time: a device that has timed out has a value that may be read.
+- No index or sum is out of range, apart from counts of failed requests, which go up to 2^56. Saved counts have 32 bits, so no bytes bring that close. A device that has timed out always has a value to check. That Stet's own decoder never crashes on bad bytes is only tested here.
 
 The proofs describe requests as they reach the three-line function that calls yours. That last step, and the C bindings, are only tested. So is which tables and settings are accepted at set-up.
 
@@ -153,5 +204,7 @@ These are tested on generated equipment that changes, loses replies, answers at 
 - A length limit that rises or drops is learned again, whether it's refused or ignored, if the longest request is still being made.
 - Gaps are bridged only when that saves time. Once a device has been learned, a round is as quick as the best plan of someone who knew its holes and limits.
 - The checks after a timeout are spread as described above, and a device that's off keeps being checked.
+- A device that has been learned, and is restored between rounds, makes the same requests in each second as one that went on running.
+- Restarts with the same tables lose no value that's only served with others, if there's time for a search between them.
 
 The timing of other retries is tested on examples. So is that a real hole costs just one fallback in each wait.
