@@ -170,7 +170,7 @@ These hold whatever the read function answers, and whatever bytes a device was r
 - The accepted list has just the addresses that the device has served, and hasn't since refused alone or as a value. It's in order and merged.
 - Each refusal is a request that the device refused, and hasn't served since. They're in order, and any finding but `investigating` was refused at least twice.
 - `forbidden` is one address, and `unreadable_value` is one value of several. The device has at some time served both parts of a `not_together` or a `too_long`.
-- `longest_accepted` starts at 0, and rises to the size of any longer request that's served. It changes otherwise only at a refusal, when the map has a limit that explains a refusal inside that longest request. It then starts again from 0 or the size of a request that was served.
+- `longest_accepted` starts at 0, or as it was saved, and rises to the size of any longer request that's served. It changes otherwise only at a refusal, when the map has a limit that explains a refusal inside that longest request. It then starts again from 0 or the size of a request that was served.
 - `shortest_too_long` is above `longest_accepted`, and is the size of the shortest `too_long`.
 
 **Saving and restoring**

@@ -113,7 +113,7 @@ export fn Device.new(settings: Settings, values: [Value], unsafe: [Range]) -> De
 
   claim if succeeds {
     every slot in result.slots {
-      slot.sample is none and slot.due_at == 0 and slot.failures == 0
+      slot.sample is none and slot.delivered_by is none and slot.due_at == 0 and slot.failures == 0
     }
   }
 
