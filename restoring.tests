@@ -219,3 +219,24 @@ test "a lost reply after a restart isn't checked by values that are known to be 
   _ = bench.run(second)
   expect bench.status(10) == :ok
 }
+
+test "a restart doesn't turn the limit of one part into a limit for the whole device" {
+  var bench = Bench(row(60) + row(50).map(one => value(one.address + 1000)))
+  _ = bench.run(second)
+  bench.equipment = Equipment { bank_starts: [30], blames_length_for_banks: true }
+  _ = bench.run(3 * second)
+  bench.restart()
+  _ = bench.run(100 * second)
+  expect bench.device.map().shortest_too_long is none and bench.run(second).size == 3
+}
+
+test "the retry of a restored value doesn't wait for an older search" {
+  var bench =
+    Bench(row(200) + [value(1000), value(2000)], Equipment { holes: [1000] }, line: slow_line)
+  _ = bench.run(30 * second)
+  bench.restart()
+  _ = bench.run(second)
+  bench.equipment = Equipment { silent_holes: List.filled_by(200, address => address) }
+  _ = bench.run(20 * second)
+  expect bench.status(1000) == :ok
+}
