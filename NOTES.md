@@ -1,7 +1,8 @@
 # Notes
 
 ## Open questions about the spec
-1. Should something stand in for a delivering request that a change of tables forgets? The ticket forgets it, and it may now be unsafe, so its values count as never delivered, and rule 9 covers them again from their next read. If they're only served together, one lost reply before then loses them, as on a new device. So, rarely, can a refusal that was kept from a passing fault. A stand-in would be a request that never worked, and would cost each real hole there another failure in every wait.
+1. Should an ask go ahead of the checks after a timeout? The ticket has the very next poll request the value, but here the ask waits until a check is answered. In place of the checks, asks for ignored values would take a working device offline and keep it there (rule 4), and in addition to them they'd let a device that's off hog the line (rule 8). It costs at most two requests, unless the device is offline.
+2. How long may a gateway that never stops asking hold up everything else? The ticket puts every ask first, so asking before each poll would stop all other values, retries and fallbacks for good (rules 4, 9 and 10). Here it may do so for the device's shortest period, or min_retry_wait if that's less, and its later asks get every other request.
 
 ## Rules that must always hold
 1. An address that I declared unsafe is never in a request, whether to read a value, to bridge a gap, to investigate or to retry.
@@ -17,12 +18,14 @@
 11. Whatever saved bytes hold, no request touches an address that's unsafe now, splits a value, or is too long for the protocol, and my gateway doesn't crash.
 12. Saving and restoring never invents a reading, an accepted address or a refusal.
 13. Restarts never make my gateway give up on a failure, if it saves before each.
+14. Only a request made after I asked meets my ask.
+15. A gateway that never asks gets just the requests that it got before there were asks.
 
 ## Other rules
 - Values may have exactly the same addresses, as the bits of one status word do. Any other overlap is rejected when the device is set up, with both ids.
 - An address holds one 16-bit word, and addresses go up to 2^32 - 1. A device with several address spaces needs a handle for each.
 - A value is due at once, and then at each multiple of its period on the gateway's clock. Missed periods aren't made up. Values with the same addresses are read together, at the shortest of their periods.
-- While a value is due that hasn't been in a failed request since it was last read, probes and requests for values that have failed never take two turns running. A check after a timeout isn't a turn.
+- While a value is due that hasn't been in a failed request since it was last read, probes and requests for values that have failed never take two turns running. Neither a check after a timeout nor a request that's made for an ask is a turn.
 - Apart from that, whatever has been due the longest goes first, but probes never take two turns running from values that are due.
 - A value that has failed by itself doesn't wait for an older search. Once it and its retry are due, it may take the search's turn, though never two of those running, and not from a part that has failed less. The one that has failed least goes first, and then the one that fell due last.
 - The parts of a failed request take turns. The part that has failed least goes first, but those at an end of the table, or beside a value that's being read, go before the rest.
@@ -43,18 +46,25 @@
 - A lower limit isn't believed until it's found inside the longest accepted request.
 - The map's longest_accepted is the longest request that was served, until a limit is found inside that request. Of several that are as long, it's the latest.
 - If a part of the request that showed a length limit goes bad, the limit leaves the map. If it had outlasted a retry, requests for values keep to it until the search is over, and then one that's only just too long tries it again. If that fails without showing the limit, and a fallback is then served, the limit is forgotten.
-- Every failure is tried again after as long as it has been failing, between min_retry_wait and max_retry_wait, and is forgotten once it succeeds. Until then a value that failed by itself isn't read at its period.
+- Every failure is tried again after as long as it has been failing, between min_retry_wait and max_retry_wait, and is forgotten once it succeeds. Until then a value that failed by itself isn't read at its period, but only if the gateway asks for it.
 - When the retry of a boundary or a length limit fails, its parts are tried again too.
 - A refusal leaves the map if a part of it keeps timing out while the device answers other requests, since it can no longer be checked.
 - A timeout is followed by checks, each of one value, until one is answered. The first, and every other one after it, is of the value that was read last, or of one whose check has been refused since. The second is at least a third of the table away, and the rest are spread over the table.
 - After three timeouts running, a device is offline. Its readable values have the status no_answer, and it gets one request for a single value every min_retry_wait until it answers.
 - `failed` counts as a timeout, and so toward being offline, since a lost connection must be paced too.
+- The gateway may ask for a value by its id. That makes no request, and changes no reading or status. An unknown id gives unknown_id, and an ask for a value that's unsafe or oversized does nothing.
+- The next poll makes a request that holds the value of the oldest ask, ahead of other due values and any search. Asking again while an ask stands adds nothing, and values with the same addresses count as one.
+- An asked value counts as due from the latest poll, unless it already was, and is grouped with other due values as usual. One that has failed by itself is requested by itself, which counts as its retry and leaves its fallback's time alone.
+- An ask stands until any request that holds its value has been made, even a check, and whatever the answer. A failure is handled as any other, and the value stays due until it's read or fails by itself.
+- After a timeout, asks wait until a check is answered. They don't change which values are checked, or shorten the pause of a device that's offline.
+- A run of asks lasts until a poll that isn't a check or a pause finds none standing. Once its requests have gone on for the shortest period of any value that may be requested, or min_retry_wait if that's less, each new ask lets a turn go first if anything is due and the last request, apart from checks, was for an ask. Asks that were already made don't.
 - A device's tables can't be changed. Save it, and restore a new one with the new tables.
-- Saving makes no request and changes nothing. It keeps the accepted addresses, the longest accepted request, each failure whose search is over, the request that last delivered each value, and the times of failures and fallbacks. Readings, unfinished searches and being offline aren't saved, and nor is a limit that has left the map.
+- Saving makes no request and changes nothing. It keeps the accepted addresses, the longest accepted request, each failure whose search is over, the request that last delivered each value, and the times of failures and fallbacks. Readings, asks, unfinished searches and being offline aren't saved, and nor is a limit that has left the map.
 - A restored value has no words and no age. One whose own failure is kept has that status, keeps its count of failures, and waits for its retry. The rest start as on a new device.
 - A restored retry comes after what was left of its wait, or after the new max_retry_wait if that's sooner. Time between saving and restoring doesn't count, and later waits go on growing. Parts that were still to be tried again after a retry still are.
 - Of the retries that were overdue when they were saved, the oldest goes before the first round, and the rest follow that round in their old order.
 - Until a restored device has had a value read, the first value that's on the map as accepted, and has no kept failure, counts as the one that was read last.
 - A saved request, whether it failed or delivered a value, is kept just if it's safe, fits the protocol, lies within the range from the first to the last value that may be requested, and is overlapped by values with the same addresses as before. Ids, periods and order don't matter.
+- Nothing stands in for a delivering request that a change of tables forgets. Its values count as never delivered until they're next read, so rule 9 doesn't cover them until then.
 - If a refused value's fallback is forgotten, so is that refusal. A length limit is forgotten with the request that showed it. The accepted addresses and longest_accepted are always kept.
 - Bytes that are empty, cut short, lengthened, damaged or of an unknown version give bad_bytes. Bad settings and tables come first, and then a bad time.
