@@ -177,6 +177,10 @@ pub fn Bench.poll(edit self, end: Int) -> Request? {
   made
 }
 
+pub fn Bench.ask(edit self, ids: [Int]) {
+  for id in ids { @device.ask(u32(id)) }
+}
+
 pub fn Bench.status(self, id: Int) -> Status { @device.reading(u32(id), @now).status }
 
 pub fn Bench.all_have(self, status: Status) -> Bool {

@@ -6,6 +6,7 @@ must only panic explicitly
 
 part restarts, terms
 
+import ./asks { Asks }
 import ./barriers { Barriers }
 import ./changes
 import ./contact { Contact }
@@ -85,6 +86,7 @@ pub type Device {
   has_tried_former_limit: Bool = false,
   contact: Contact = Contact.new(),
   turns: Turns = Turns.new(),
+  asks: Asks = Asks {},
   polled_at: Micros = 0,
 }
   claim @slots.size == @layout.places.size
@@ -350,15 +352,27 @@ export fn Device.poll(edit self, now: Int, read_block: fn(u32, edit [u16]) -> Ou
   step = @next_step(time)
   span = match step {
     :wait_until(later) => return later
-    :take_turn(_, request) => request
+    :take_turn(_, request) | :meet_ask(request) => request
     :check => @contact.choose_check(@layout, @slots) else never
   }
 
   if step is :take_turn(turn, _) { @turns.note(turn) }
+  @asks.note_request(span)
   reply = send(span, read_block)
   if reply.outcome is not :ok { @count_failure(span, step) }
   @record(span, reply, time)
   now
+}
+
+// Asks for a value to be read now, without making a request. Poll next, whatever time you were
+// told. A value that's unsafe or oversized is still never requested.
+export fn Device.ask(edit self, id: u32) fails Problem {
+  index = @layout.find(id) else fail :unknown_id(id)
+  place = @layout.places[index]
+  if not place.is_allowed() { return }
+
+  @asks.add(place.span)
+  @slots[index].due_at = min(@slots[index].due_at, @polled_at)
 }
 
 // Returns a value's latest reading, without making a request.
@@ -428,7 +442,7 @@ fn Device.status(self, index: Size) -> Status {
   if @slots[index].sample is none { :waiting } else { :ok }
 }
 
-type Step = take_turn(Turn, Span) | check | wait_until(Int)
+type Step = take_turn(Turn, Span) | meet_ask(Span) | check | wait_until(Int)
 
 fn Device.next_step(self, now: Micros) -> Step {
   proved require @polled_at <= now
@@ -466,9 +480,13 @@ fn Device.next_step(self, now: Micros) -> Step {
   probe = @next_probe()
 
   work_at = min(due.oldest_at, probe?.due_at else never_due)
-  next_at = max(work_at, @contact.paused_until(@waits.shortest))
+  next_at =
+    max(if @asks.items.is_empty() { work_at } else { now }, @contact.paused_until(@waits.shortest))
   if next_at > now { return :wait_until(next_at) }
+
+  // Asks wait for the checks, or a few for ignored values would take a working device offline.
   if not @contact.is_answering() { return :check }
+  if @asks.items.first() is some(ask) { return :meet_ask(@request_for_ask(ask.value, due)) }
 
   if probe is some(first) and first.due_at <= now {
     if @turns.is_for_probe(due.standings, first.due_at) {
@@ -484,8 +502,23 @@ fn Device.next_step(self, now: Micros) -> Step {
   }
 
   turn: Turn = if standing.has_failed() { :read_after_failure } else { :routine_read }
+  :take_turn(turn, @request_for(due, chosen))
+}
+
+fn Device.request_for(self, due: Due, chosen: Size) -> Span {
+  require chosen < due.wanted.size
+  proved require planner.are_in_order(due.wanted)
+
   request = planner.request_for(due.wanted, chosen, @costs)
-  :take_turn(turn, planner.trimmed(request, due.wanted, chosen, @former_limit))
+  planner.trimmed(request, due.wanted, chosen, @former_limit)
+}
+
+// An asked value is among those that are due, unless it has failed by itself.
+fn Device.request_for_ask(self, value: Span, due: Due) -> Span {
+  proved require planner.are_in_order(due.wanted)
+
+  position = due.wanted.find_where(one => one.span == value) else return value
+  @request_for(due, position)
 }
 
 data Retry { span: Span, failures: Size, due_at: Int }
@@ -693,7 +726,8 @@ fn Device.update_former_limit(edit self, span: Span, outcome: Outcome) {
 }
 
 fn Device.count_failure(edit self, span: Span, step: Step) {
-  was_for_values = step is :take_turn(turn, _) and turn is not :probe and not @fallbacks.has(span)
+  was_for_values = step is :meet_ask(_)
+    or (step is :take_turn(turn, _) and turn is not :probe and not @fallbacks.has(span))
   for index, place in @layout.places {
     if span.contains(place.span) {
       @slots[index].failures += 1

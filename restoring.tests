@@ -79,7 +79,7 @@ test "a length limit isn't learned again after a restart" {
 }
 
 // Returns a bench whose value at 1 was retried 100 s ago, and the status of that value.
-fn bench_in_mid_wait() -> (Bench, Status) {
+pub fn bench_in_mid_wait() -> (Bench, Status) {
   (equipment, status) = each(
     (Equipment { holes: [1] }, Status.refused),
     (Equipment { silent_holes: [1] }, Status.no_answer),
@@ -93,7 +93,7 @@ fn bench_in_mid_wait() -> (Bench, Status) {
 }
 
 // Returns when address 1 was asked for, to the nearest second after a time.
-fn retry_times(bench: Bench, since: Int = 0) -> List<Int> {
+pub fn retry_times(bench: Bench, since: Int = 0) -> List<Int> {
   bench.log
     .filter(request => request.touches(1))
     .map(request => (request.at - since + second / 2) / second)
