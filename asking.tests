@@ -172,3 +172,61 @@ test "a value that's only served with others is read by its fallback after an as
   expect bench.run(6 * second) == [(1, 1), (1, 1), (0, 3)]
   expect bench.all_have(:ok) and bench.device.map().refused == []
 }
+
+fn keep_asking(edit bench: Bench, ids: [Int], duration: Int) {
+  end = bench.now + duration
+  while bench.now < end {
+    bench.ask(ids)
+    _ = bench.poll(end)
+  }
+}
+
+test "a gateway that never stops asking doesn't stop the other values" {
+  equipment = each(Equipment {}, Equipment { holes: [0] }, Equipment { silent_holes: [0] })
+  var bench = Bench(row(4, step: 200), equipment, line: slow_line)
+  _ = bench.run(10 * second)
+  keep_asking(edit bench, each<List<Int>>([0], [0, 200]), minute)
+
+  for id in [200, 400, 600] {
+    seconds = Set.of(bench.read_times(id).map(time => time / second))
+    for each_second in 12..70 { expect seconds.has(each_second) }
+  }
+}
+
+test "asking for an ignored value after each check doesn't stop the other values" {
+  var bench = Bench(row(3, step: 200), Equipment { silent_holes: [0] }, line: slow_line)
+  _ = bench.run(10 * second)
+  while bench.now < minute {
+    if bench.log.last()?.outcome == :ok { bench.ask([0]) }
+    _ = bench.poll(minute)
+  }
+
+  for id in [200, 400] { expect bench.longest_wait(id) < 3 * second }
+}
+
+test "asking until a refused value is read doesn't stop its fallback" {
+  var bench = bench_at_ten_seconds(once_a_minute([0, 1, 2]))
+  bench.equipment.items = [Item { address: 0, size: 3 }]
+  keep_asking(edit bench, [1], 6 * second)
+  expect bench.read_times(1, since: 10 * second).size == 1
+}
+
+test "asks share the line only from the shortest period on, and until they let up" {
+  var bench = bench_at_ten_seconds(row(100, step: 200))
+  for _ in 0..2 {
+    bench.log = []
+    keep_asking(edit bench, [19_800], 44 * 27_000)
+    expect bench.log.map(request => request.address == 19_800)
+      == List.filled(39, true) + [false, true, false, true, false]
+
+    // One poll meets the last ask, and the next finds none.
+    _ = bench.run(2 * 27_000)
+  }
+}
+
+test "asks that were made together all go first, however long they take" {
+  var bench = bench_at_ten_seconds([value(0, period: 1)] + row(101, step: 200)[1..])
+  asked = List.filled_by(100, i => 20_000 - 200 * i)
+  bench.ask(asked)
+  expect bench.run(100 * 27_000).map(request => request.0) == asked
+}

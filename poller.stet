@@ -350,6 +350,12 @@ export fn Device.poll(edit self, now: Int, read_block: fn(u32, edit [u16]) -> Ou
   @polled_at = time
 
   step = @next_step(time)
+  if step is :meet_ask(_) {
+    @asks.extend_run(@longest_run_of_asks(), time)
+  } else if @contact.is_answering() {
+    @asks.give_way()
+  }
+
   span = match step {
     :wait_until(later) => return later
     :take_turn(_, request) | :meet_ask(request) => request
@@ -486,7 +492,9 @@ fn Device.next_step(self, now: Micros) -> Step {
 
   // Asks wait for the checks, or a few for ignored values would take a working device offline.
   if not @contact.is_answering() { return :check }
-  if @asks.items.first() is some(ask) { return :meet_ask(@request_for_ask(ask.value, due)) }
+  if @asks.items.first() is some(ask) and not (@asks.owe_turn() and work_at <= now) {
+    return :meet_ask(@request_for_ask(ask.value, due))
+  }
 
   if probe is some(first) and first.due_at <= now {
     if @turns.is_for_probe(due.standings, first.due_at) {
@@ -519,6 +527,16 @@ fn Device.request_for_ask(self, value: Span, due: Due) -> Span {
 
   position = due.wanted.find_where(one => one.span == value) else return value
   @request_for(due, position)
+}
+
+// Any longer, and a run of asks could cost a value more than one period, or a retry its wait.
+fn Device.longest_run_of_asks(self) -> Int {
+  var longest: Int = @waits.shortest
+  for place in @layout.places {
+    if place.is_allowed() { longest = min(longest, place.period) }
+  }
+
+  longest
 }
 
 data Retry { span: Span, failures: Size, due_at: Int }
