@@ -57,7 +57,7 @@ pub type Status =
 pub data Reading {
   status: Status,
   // The latest words that were read, or no words if it has never been read. They're lent until the
-  // device is next polled or dropped.
+  // device is next polled, asked for a value or dropped.
   words: [u16],
   // Microseconds since the request that returned those words began.
   age: Int?,

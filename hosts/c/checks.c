@@ -64,6 +64,8 @@ static void mistakes_are_returned(void) {
   EXPECT(next.kind == poller_IntOrProblem_failed && next.failed.kind == poller_Problem_bad_time);
   poller_ReadingOrProblem found = poller_Device_reading(&made.ok, 9, 0);
   EXPECT(found.kind == poller_ReadingOrProblem_failed && found.failed.kind == poller_Problem_unknown_id);
+  poller_NothingOrProblem asked = poller_Device_ask(&made.ok, 9);
+  EXPECT(asked.kind == poller_NothingOrProblem_failed && asked.failed.kind == poller_Problem_unknown_id);
   poller_drop_Device(&made.ok);
 }
 
@@ -75,6 +77,8 @@ static void the_largest_numbers_work(void) {
 
   EXPECT(poller_Device_poll(&made.ok, poller_max_time, accept_all, NULL).ok == poller_max_time);
   EXPECT(poller_Device_poll(&made.ok, poller_max_time, accept_all, NULL).ok == 2 * poller_max_time);
+  EXPECT(poller_Device_ask(&made.ok, UINT32_MAX).kind == poller_NothingOrProblem_ok);
+  EXPECT(poller_Device_poll(&made.ok, poller_max_time, accept_all, NULL).ok == poller_max_time);
   poller_Reading reading = poller_Device_reading(&made.ok, UINT32_MAX, poller_max_time).ok;
   EXPECT(reading.words.size == UINT16_MAX && reading.words.data[UINT16_MAX - 1] == UINT16_MAX);
 
@@ -242,10 +246,33 @@ static void every_hole_outlasts_a_restart(uint32_t count) {
   poller_drop_Device(&meter.device);
 }
 
+static void every_value_can_be_asked_for_at_once(uint32_t count) {
+  Equipment meter = {.max_size = 125};
+  Tables tables = tables_for(count, 3600 * SECOND);
+  poller_DeviceOrProblem made = poller_Device_new(&settings, tables.values, tables.unsafe);
+  EXPECT(made.kind == poller_DeviceOrProblem_ok);
+  meter.device = made.ok;
+  free_tables(tables);
+
+  now = 0;
+  share_line(&meter, 1, 60 * SECOND);
+  int64_t round = meter.requests;
+  for (uint32_t id = count; id-- > 0;) {
+    EXPECT(poller_Device_ask(&meter.device, id).kind == poller_NothingOrProblem_ok);
+  }
+  EXPECT(meter.requests == round);
+
+  share_line(&meter, 1, 120 * SECOND);
+  EXPECT(meter.requests == 2 * round);
+  expect_readings(&meter, count, 60 * SECOND);
+  poller_drop_Device(&meter.device);
+}
+
 int main(int argc, char **argv) {
   mistakes_are_returned();
   the_largest_numbers_work();
   uint32_t count = argc > 1 ? (uint32_t)atoi(argv[1]) : 1000;
   devices_share_a_line(count);
   every_hole_outlasts_a_restart(count);
+  every_value_can_be_asked_for_at_once(count);
 }

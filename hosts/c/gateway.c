@@ -1,5 +1,5 @@
 // A small gateway. It polls a simulated power meter for a simulated minute, and prints what it has.
-// It then restarts, and keeps what it has learned.
+// It then restarts, keeps what it has learned, and asks for a value between its periods.
 // A real one would replace `read_meter` with its wire protocol, and `now` with a monotonic clock.
 #include <inttypes.h>
 #include <stdio.h>
@@ -149,6 +149,26 @@ static int restart(poller_Device *device) {
   return print_readings(device);
 }
 
+// A real gateway would do this after writing a setpoint.
+static int read_back(poller_Device *device, Meter *meter, uint32_t id) {
+  poller_NothingOrProblem asked = poller_Device_ask(device, id);
+  if (asked.kind == poller_NothingOrProblem_failed) return report(&asked.failed);
+
+  int64_t asked_at = now;
+  while (now < asked_at + SECOND) {
+    if (poll_until(device, meter, now + 1000) != 0) return 1;
+
+    poller_ReadingOrProblem found = poller_Device_reading(device, id, now);
+    if (found.kind == poller_ReadingOrProblem_failed) return report(&found.failed);
+    if (found.ok.age.is_some && found.ok.age.value <= now - asked_at) {
+      printf("value %" PRIu32 " came %" PRId64 " ms after it was asked for\n", id, (now - asked_at) / 1000);
+      return 0;
+    }
+  }
+  printf("value %" PRIu32 " didn't come within a second of being asked for\n", id);
+  return 0;
+}
+
 int main(void) {
   poller_DeviceOrProblem made = poller_Device_new(&settings, value_table, unsafe_table);
   if (made.kind == poller_DeviceOrProblem_failed) return report(&made.failed);
@@ -164,6 +184,10 @@ int main(void) {
   if (status == 0) status = poll_until(&made.ok, &meter, 60 * SECOND);
   printf("%d requests failed in the first minute, and %d in the minute after the restart\n", first_failures,
          meter.failures - first_failures);
+
+  if (status == 0) status = poll_until(&made.ok, &meter, 65 * SECOND);
+  if (status == 0) status = read_back(&made.ok, &meter, 8);
+  if (status == 0) status = read_back(&made.ok, &meter, 5);
 
   poller_drop_Device(&made.ok);
   return status;

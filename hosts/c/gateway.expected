@@ -46,3 +46,5 @@ value 10: waiting
 value 11: waiting
 value 12: no answer
 34 requests failed in the first minute, and 4 in the minute after the restart
+value 8 came 29 ms after it was asked for
+value 5 didn't come within a second of being asked for
