@@ -4,6 +4,7 @@
 // value, retry and fallback for good. Once a run of asks has gone on too long, those that are added
 // to it get only every other request.
 
+import ./layout { Layout }
 import ./setup { Micros }
 import ./spans { Span }
 
@@ -16,6 +17,13 @@ pub data Asks {
   // The oldest is first.
   items: List<Ask> = [],
   run: Run? = none,
+}
+
+// Whether each is for a value that may be requested.
+pub spec fn Asks.fit(self, layout: Layout) -> Bool {
+  every ask in @items {
+    any place in layout.places { place.span == ask.value and place.is_allowed() }
+  }
 }
 
 pub fn Asks.add(edit self, value: Span) {

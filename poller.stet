@@ -6,7 +6,7 @@ must only panic explicitly
 
 part restarts, terms
 
-import ./asks { Asks }
+import ./asks { Ask, Asks }
 import ./barriers { Barriers }
 import ./changes
 import ./contact { Contact }
@@ -97,6 +97,7 @@ pub type Device {
   claim every index, place in @layout.places {
     has_right_fallback(place, @slots[index], @survey.refusals, @fallbacks)
   }
+  claim @asks.fit(@layout)
   claim @contact.timeouts == 0 or any place in @layout.places { place.is_allowed() }
   claim identical(@layout, @layout_as_set_up)
 
@@ -130,6 +131,8 @@ export fn Device.new(settings: Settings, values: [Value], unsafe: [Range]) -> De
   claim if succeeds {
     result.contact.timeouts == 0 and result.silences.items.is_empty()
   }
+
+  claim if succeeds { result.asks == Asks {} }
 
   request = Cost.of(settings.request_time) else fail :bad_settings
   address = Cost.of(settings.address_time) else fail :bad_settings
@@ -209,12 +212,39 @@ export fn Device.poll(edit self, now: Int, read_block: fn(u32, edit [u16]) -> Ou
     }
   }
 
-  // Each request that isn't a check is a turn, and keeps the rule of turns.
+  // Each request that isn't a check is for the oldest ask, or is a turn and keeps the rule of
+  // turns.
   claim every send(span, _) returned _ {
-    if (old @contact).timeouts == 0 { (old self).is_fair_turn(span, now, @turns) }
+    if (old @contact).timeouts == 0 {
+      (old self).is_fair_turn(span, now, @turns)
+        or ((old self).may_go_ahead(span, now) and @turns == old @turns)
+    }
   }
 
   claim if send never called or (old @contact).timeouts > 0 { @turns == old @turns }
+
+  // While an ask stands, only the pause of a device that's offline goes without a request.
+  claim if succeeds and not (old @asks).items.is_empty() and send never called {
+    @contact.timeouts >= 3 and result == @contact.timed_out_at + @waits.shortest
+  }
+
+  // Each request that isn't a check holds the oldest ask, unless that lets one turn go first.
+  claim every send(span, _) returned _ {
+    if (old @contact).timeouts == 0 and (old @asks).items.first() is some(oldest) {
+      span.contains(oldest.value) or ((old @asks).owe_turn() and not @asks.owe_turn())
+    }
+  }
+
+  // An ask stands, in its place in the queue, just until a request has held its value.
+  claim if send never called { @asks.items == (old @asks).items }
+  claim every send(span, _) returned _ {
+    @asks.items == (old @asks).items.filter(ask => not span.contains(ask.value))
+  }
+
+  // A run of asks ends when a poll finds none, with the device answering.
+  claim if succeeds and (old @asks).items.is_empty() and (old @contact).timeouts == 0 {
+    @asks.run is none
+  }
 
   // A value counts as having failed from a failed request that it was in, until it's next read.
   claim every send(span, _) returned reply {
@@ -373,6 +403,31 @@ export fn Device.poll(edit self, now: Int, read_block: fn(u32, edit [u16]) -> Ou
 // Asks for a value to be read now, without making a request. Poll next, whatever time you were
 // told. A value that's unsafe or oversized is still never requested.
 export fn Device.ask(edit self, id: u32) fails Problem {
+  claim succeeds == (@layout.find(id) is not none)
+  claim if fails { identical(self, old self) }
+
+  // It makes the value due, and changes no reading or status.
+  claim identical(self, Device { ..old self, slots: @slots, asks: @asks })
+  claim every index, slot in @slots {
+    before = (old @slots)[index]
+    if @layout.find(id) == index and @layout.places[index].is_allowed() {
+      slot == Slot { ..before, due_at: min(before.due_at, @polled_at) }
+    } else {
+      slot == before
+    }
+  }
+
+  // It joins the end of the queue, unless an ask for the same addresses is there.
+  claim if @layout.find(id) is some(index) {
+    place = @layout.places[index]
+    if place.is_allowed() and every ask in (old @asks).items { ask.value != place.span } {
+      shares_line = (old @asks).run is some(run) and run.is_too_long
+      @asks.items == (old @asks).items + [Ask { value: place.span, shares_line }]
+    } else {
+      @asks.items == (old @asks).items
+    }
+  }
+
   index = @layout.find(id) else fail :unknown_id(id)
   place = @layout.places[index]
   if not place.is_allowed() { return }
@@ -453,6 +508,15 @@ type Step = take_turn(Turn, Span) | meet_ask(Span) | check | wait_until(Int)
 fn Device.next_step(self, now: Micros) -> Step {
   proved require @polled_at <= now
   claim if result is :take_turn(_, span) { @layout.permits(span) }
+  claim if result is :meet_ask(span) { @layout.permits(span) and @may_go_ahead(span, now) }
+  claim if not @asks.items.is_empty() {
+    match result {
+      :take_turn(_, _) => @asks.owe_turn()
+      :wait_until(later) => later == @contact.paused_until(@waits.shortest)
+      :meet_ask(_) | :check => true
+    }
+  }
+
   claim if @has_sound_value_due(now) and not @contact.is_offline() { result is not :wait_until(_) }
   claim if result is :wait_until(later) {
     later > now
@@ -579,6 +643,9 @@ fn Device.find_failed_value(self, span: Span, now: Micros) -> Size? {
 // out.
 fn Device.next_probe(self) -> Probe? {
   claim if result is some(probe) { @layout.permits(probe.span) and @is_probe(probe.span) }
+  claim every time: Int {
+    if @polled_at < time <= (result?.due_at else never_due) { @has_no_retry_before(time) }
+  }
 
   of_refusal = @survey.refusals.next_probe(Barriers.new(@silences.barriers()))
   of_silence = @silences.next_probe(Barriers.new([]))

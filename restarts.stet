@@ -24,6 +24,7 @@ export fn Device.restore(
 ) -> Device fails Problem {
   claim if succeeds { result.is_set_up_with(settings, values, unsafe) }
   claim if succeeds { result.polled_at == now and result.contact.timeouts == 0 }
+  claim if succeeds { result.asks == Asks {} }
   claim if succeeds {
     every slot in result.slots { slot.sample is none and slot.due_at <= now }
   }

@@ -22,6 +22,14 @@ spec fn Device.has_unfailed_value_due(self, now: Int) -> Bool {
   }
 }
 
+// Whether a request may go ahead of the turns. It has to hold the oldest ask, and if that owes a
+// turn, no sound value or retry may be due.
+spec fn Device.may_go_ahead(self, request: Span, now: Int) -> Bool {
+  @asks.items.first() is some(oldest)
+    and request.contains(oldest.value)
+    and (not @asks.owe_turn() or (not @has_sound_value_due(now) and @has_no_retry_before(now + 1)))
+}
+
 // The rule of turns. It judges a turn by what the request holds, and not by what the code calls it.
 // `after` is what's remembered for the next turn.
 spec fn Device.is_fair_turn(self, request: Span, now: Int, after: Turns) -> Bool {
