@@ -8,7 +8,7 @@ A library for C gateways that read hundreds of values from equipment with unreli
     cc -O2 -iquote out hosts/c/gateway.c out/poller_rt.c out/libpoller.a -pthread -o out/gateway
     out/gateway
 
-The demo, hosts/c/gateway.c, polls a simulated meter that has two holes, a length limit and an address that it never answers. It prints the readings and the map, and then shows a restart. out/poller.h documents every type and call.
+The demo, hosts/c/gateway.c, polls a simulated meter that has two holes, a length limit and an address that it never answers. It prints the readings and the map, and then shows a restart and two asks. out/poller.h documents every type and call.
 
 ## Use it
 
@@ -71,6 +71,36 @@ int main(void) {
 
 The times below are from simulations with a timeout of 200 ms, and retry waits of 5 s and 600 s.
 
+## Asking for a value now
+
+After you write a setpoint, or a sensor is repaired, ask for the value by its id. Then poll, without waiting for the time that you were told. The new reading has come once its age is no more than the time since you asked.
+
+```c
+// Asking makes no request, and changes no reading or status. It fails only with unknown_id.
+int64_t asked_at = clock_now();
+if (poller_Device_ask(&device, id).kind != poller_NothingOrProblem_ok) return 1;
+
+// Poll at once, and go on as usual. After each poll:
+int64_t now = clock_now();
+poller_ReadingOrProblem found = poller_Device_reading(&device, id, now);
+bool has_come = found.kind == poller_ReadingOrProblem_ok && found.ok.age.is_some &&
+                found.ok.age.value <= now - asked_at;
+```
+
+Don't go by the status, since the old reading is `ok` too. If your clock may not have ticked since the last poll, count it a microsecond on, both for `asked_at` and for the next poll, or that poll's reading would pass for the new one. A value that's `refused` or `no_answer` may never come, so give up after a while, as `read_back` in the demo does.
+
+- The next poll requests the value, ahead of other due values and any search. It's grouped with due values as usual, and once read is next due at the next multiple of its period.
+- A value that has failed by itself is requested by itself, and that counts as its retry.
+- The oldest ask goes first. Asking again while one stands adds nothing, and values with the same addresses count as one.
+- An ask stands until a request that holds its value has been made, whatever the answer. If that fails, the value stays due until it's read or fails by itself, so you needn't ask again.
+- Asks aren't saved.
+
+There are three exceptions:
+
+- An ask for a value that's `unsafe` or `oversized` does nothing.
+- After a timeout, asks wait until a check is answered. That's one or two requests, unless the device is offline, and then it's still checked only once every `min_retry_wait`.
+- If you ask without a break for the device's shortest period, or `min_retry_wait` if that's less, your further asks get only every other request while anything is due. That ends when a poll finds no ask standing and the device answering. Asks that were made before then all go first, so a hundred for ignored values hold the rest up for a hundred timeouts.
+
 ## Saving and restoring
 
 To keep what has been learned through a restart or a change of tables, save the device between polls, and set it up again from those bytes. A meter of 100 values that ignores its gaps is then read in 3 s, where a new device takes 34 s.
@@ -92,7 +122,7 @@ if (made.kind == poller_DeviceOrProblem_failed && made.failed.kind == poller_Pro
 ```
 
 - The bytes hold the accepted addresses, the longest accepted request, each failure whose search is over, the request that last delivered each value, and the times of retries. They carry a version and a checksum, and don't depend on the processor.
-- Readings, unfinished searches and being offline aren't saved. A value whose own failure is kept is `refused` or `no_answer` until a retry reads it. The rest start as on a new device.
+- Readings, asks, unfinished searches and being offline aren't saved. A value whose own failure is kept is `refused` or `no_answer` until a retry reads it. The rest start as on a new device.
 - Each retry comes after what was left of its wait, or after the new `max_retry_wait` if that's sooner. Time between saving and restoring doesn't count. Of those that were overdue, one goes before the first round.
 - Bytes that are empty, cut short, lengthened, damaged or of an unknown version give `bad_bytes`. Bad settings, tables and times are reported first.
 - A device of 1,000 values took 28 to 66 KB, under 1 ms to save and under 3 ms to restore. One of 8,000 that were all refused took 0.13 s to restore.
@@ -125,6 +155,7 @@ Values that were never delivered together, or that are ignored when they're aske
 
 - After one lost reply, in tables of up to 370 values, none went unread for more than 12 s. A request that cuts an item can pass for a boundary, though, and in one run of 1,500 the rounds took 110 s to settle.
 - If ordinary rounds cut an item, because its values have different periods or a length limit falls inside it, only its fallback reads it. That's about every 6 s.
+- An ask for a part of an item cuts it too. That value is then `refused` until its fallback reads it, after `min_retry_wait`.
 - A fallback is only tried whole, so an item that's been refused stays unread while a real hole or a lower limit spoils that request.
 - If a change of tables forgets the request that last delivered an item, its values count as never delivered. Until they're next read, one lost reply can lose them, as on a new device. So, rarely, can a refusal that was kept from a passing fault. Setting the device up without its bytes brings them back.
 
@@ -136,7 +167,7 @@ A dead device can't be told from one that ignores most of its values without ask
 
 If a quarter of the values that may be requested, consecutive in address order, can be delivered, one of them is asked for within the first ten checks. That's about eight times `min_retry_wait`. A smaller good part is found in the end, but that can take two checks for each value in the table. Five good values among 200 have waited half an hour.
 
-While bad values are being singled out, the values that haven't failed get at least every other request. A round of several requests can then take one timeout longer for each of them. When a block first goes silent, each request that it used to take can cost two timeouts before the round goes on. With a length limit of 8 and a timeout of 200 ms, that has held good values up for 17 s. Good values on either side of a bad block are found after a few halvings, but a small good part between two bad blocks may wait for most of the search. That was 200 s for one value between two ignored blocks of 190.
+While bad values are being singled out, the values that haven't failed get at least every other request, apart from those for asks. A round of several requests can then take one timeout longer for each of them. When a block first goes silent, each request that it used to take can cost two timeouts before the round goes on. With a length limit of 8 and a timeout of 200 ms, that has held good values up for 17 s. Good values on either side of a bad block are found after a few halvings, but a small good part between two bad blocks may wait for most of the search. That was 200 s for one value between two ignored blocks of 190.
 
 It's slower if a block goes bad while a length limit is still being learned. A good value that was in many of those probes goes last, and in simulations with a timeout of 200 ms has waited 21 s. Rarely, the new hole is also taken for a very short limit, until its next retry.
 
@@ -152,11 +183,20 @@ These hold whatever the read function answers, and whatever bytes a device was r
 
 **Timing and turns**
 
-- A value is due at once, stays due until it's read, and is then due at the next multiple of its period. Values with the same addresses go by the shortest of their periods.
+- A value is due at once, stays due until it's read, and is then due at the next multiple of its period, or when you ask for it. Values with the same addresses go by the shortest of their periods.
 - Unless the device is offline, a poll makes a request whenever a sound value is due, and never tells you to sleep past the time when one will be.
-- Each request that isn't a check is a turn. It holds a value that's due, or it's a probe inside a request that failed, or it's a fallback.
+- Each request that isn't a check, or made for the oldest ask, is a turn. It holds a value that's due, or it's a probe inside a request that failed, or it's a fallback.
 - While a sound value is due that hasn't been in a failed request since it was read, at least every other turn holds the one of those that has been due the longest. While any sound value is due, no two turns running go by without a due value. These count turns: the seconds are only tested.
 - The request after a timeout is for one value. After three timeouts running, the requests start at least `min_retry_wait` apart, and you aren't told to wait longer than that while a sound value is due. Any answer ends this.
+
+**Asks**
+
+- Asking fails just if the id is unknown. It changes no reading, status, retry or map. If the value may be requested, it becomes due and joins the end of the queue, unless an ask for the same addresses is there.
+- An ask keeps its place until a later request holds its value, and then it's gone, whatever the answer. A new or restored device has none.
+- While an ask stands, every poll makes a request, except in the pause of a device that's offline.
+- Each of those that isn't a check holds the oldest ask, unless that ask has to share the line. It then lets one turn go first if a sound value or a retry is due, and never two running. An ask doesn't have to share if the last poll found none standing and the device answering.
+
+When asks begin to share the line, and that they then leave it every other request, is only tested. So is how an asked value is grouped, and that one which has failed by itself is requested by itself.
 
 **Retries**
 
@@ -204,6 +244,7 @@ These are tested on generated equipment that changes, loses replies, answers at 
 - A length limit that rises or drops is learned again, whether it's refused or ignored, if the longest request is still being made.
 - Gaps are bridged only when that saves time. Once a device has been learned, a round is as quick as the best plan of someone who knew its holes and limits.
 - The checks after a timeout are spread as described above, and a device that's off keeps being checked.
+- A gateway that never stops asking doesn't stop other values from being read, and asks lose no value that's refused only when it's asked for apart.
 - A device that has been learned, and is restored between rounds, makes the same requests in each second as one that went on running.
 - Restarts with the same tables lose no value that's only served with others, if there's time for a search between them.
 
