@@ -241,7 +241,8 @@ export fn Device.poll(edit self, now: Int, read_block: fn(u32, edit [u16]) -> Ou
     @asks.items == (old @asks).items.filter(ask => not span.contains(ask.value))
   }
 
-  // A run of asks ends when a poll finds none, with the device answering.
+  // A run of asks ends when a poll finds none, with the device answering. Checks leave it alone.
+  claim if fails or (old @contact).timeouts > 0 { @asks.run == (old @asks).run }
   claim if succeeds and (old @asks).items.is_empty() and (old @contact).timeouts == 0 {
     @asks.run is none
   }
@@ -418,6 +419,7 @@ export fn Device.ask(edit self, id: u32) fails Problem {
   }
 
   // It joins the end of the queue, unless an ask for the same addresses is there.
+  claim @asks.run == (old @asks).run
   claim if @layout.find(id) is some(index) {
     place = @layout.places[index]
     if place.is_allowed() and every ask in (old @asks).items { ask.value != place.span } {
