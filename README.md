@@ -173,7 +173,7 @@ It's slower if a block goes bad while a length limit is still being learned. A g
 
 ## What's proved
 
-These hold whatever the read function answers, and whatever bytes a device was restored from. For a restored device, what the bytes say was served or refused counts as its own answer. A *sound* value is one that's safe, fits the protocol, and hasn't failed by itself since it was last read. One lost reply can be such a failure.
+These hold whichever of the five outcomes the read function returns, and whatever bytes a device was restored from. For a restored device, what the bytes say was served or refused counts as its own answer. A *sound* value is one that's safe, fits the protocol, and hasn't failed by itself since it was last read. One lost reply can be such a failure.
 
 **Requests and readings**
 
@@ -185,18 +185,18 @@ These hold whatever the read function answers, and whatever bytes a device was r
 
 - A value is due at once, stays due until it's read, and is then due at the next multiple of its period, or when you ask for it. Values with the same addresses go by the shortest of their periods.
 - Unless the device is offline, a poll makes a request whenever a sound value is due, and never tells you to sleep past the time when one will be.
-- Each request that isn't a check, or made for the oldest ask, is a turn. It holds a value that's due, or it's a probe inside a request that failed, or it's a fallback.
+- Each request is a check after a timeout, a request for the oldest ask, or a *turn*. A turn holds a value that's due, or is a probe inside a request that failed, or is a fallback.
 - While a sound value is due that hasn't been in a failed request since it was read, at least every other turn holds the one of those that has been due the longest. While any sound value is due, no two turns running go by without a due value. These count turns: the seconds are only tested.
 - The request after a timeout is for one value. After three timeouts running, the requests start at least `min_retry_wait` apart, and you aren't told to wait longer than that while a sound value is due. Any answer ends this.
 
 **Asks**
 
 - Asking fails just if the id is unknown. It changes no reading, status, retry or map. If the value may be requested, it becomes due and joins the end of the queue, unless an ask for the same addresses is there.
-- An ask keeps its place until a later request holds its value, and then it's gone, whatever the answer. A new or restored device has none.
+- An ask keeps its place until a later request holds its value, and then it's gone, even if that was a check that went unanswered. A new or restored device has none.
 - While an ask stands, every poll makes a request, except in the pause of a device that's offline.
-- Each of those that isn't a check holds the oldest ask, unless that ask has to share the line. It then lets one turn go first if a sound value or a retry is due, and never two running. An ask doesn't have to share if the last poll found none standing and the device answering.
+- Only checks, and at most one turn, go ahead of the oldest ask. No turn does if the last poll before you asked found no ask standing and the device answering.
 
-When asks begin to share the line, and that they then leave it every other request, is only tested. So is how an asked value is grouped, and that one which has failed by itself is requested by itself.
+It's only tested that a gateway which keeps asking can't shut out other values and retries, and when its asks begin to get just every other request. So is how an asked value is grouped, and that one which has failed by itself is requested by itself.
 
 **Retries**
 
@@ -228,7 +228,7 @@ That each refusal keeps the same finding, and so a length limit, is only tested.
 
 - No index or sum is out of range, apart from counts of failed requests, which go up to 2^56. Saved counts have 32 bits, so no bytes bring that close. A device that has timed out always has a value to check. That Stet's own decoder never crashes on bad bytes is only tested here.
 
-The proofs describe requests as they reach the three-line function that calls yours. That last step, and the C bindings, are only tested. So is which tables and settings are accepted at set-up.
+The proofs describe requests as they reach the three-line function that calls yours. That last step, and the C bindings, are only tested. So are finding a value by its id, for a reading or an ask, and which tables and settings are accepted at set-up.
 
 ## What's only tested
 
