@@ -36,3 +36,50 @@ The ticket, README.md, NOTES.md or a claim allows each of these, but each could 
 5. An ask doesn't help a device that's offline (open question 1). All of 200 values are ignored, and the one at 51 is repaired and asked for. It comes 33 minutes later.
 6. Bursts of asks escape the sharing of the line (open question 2). With the table of the ticket's case 3, asking for the same 20 values every 500 ms leaves others unread for up to 17 s. Asking less often, every 550 ms, makes that 53 s. In another table, one burst for 100 ignored values left good ones unread for 24 s.
 7. README.md says how seldom an item that rounds cut is read, but not what it costs. With values at 0 to 19, a refused limit of 10 and an item at 10 and 11, 5,889 requests fail in the second hour.
+
+## 2027-01-08, a second review, at 5c191cd
+
+This looked where the first didn't, with the same library and settings. A refusal takes 25 ms. None of these devices has an item.
+
+### What I tried
+
+- 8,800 generated devices of up to 500 values, with other retry waits and mostly busy lines, and then up to 16 devices on one line. These found bug 1.
+- 20,000 devices whose holes, boundaries and limits changed, or that were restored with other tables, each compared with a new device. None lost a good value or left a search unfinished. These found bug 2.
+- By hand: values that fail only sometimes or in two ways, outages with long periods, a part with a limit of its own, and very short runs between restarts. These found bugs 3 and 4, and the gaps.
+- 1,000 tables in another order and with other ids, and four threads under Valgrind's memory and race checks. Nothing was wrong.
+- Tables of up to 20,000 values. That many, with requests of up to 65,535 addresses, took 0.13 s of processor time for each request while a limit was being learned. With 10,000 and 125 it was at most 3 ms.
+
+### Bugs
+
+**1. When scattered values go bad, good ones among them may never be read again, and still show `ok`.**
+
+- Input: values at 0 to 499 with a period of 2 s, and both retry waits 5 s. The line is 55% busy. From 100 s, every fifth address (0, 5, 10 and so on) is refused.
+- Right answer: the other 400 go on being read, however slowly, and the search ends. SPEC.md says that a bad value never blocks its neighbors, and rule 4 that this holds during a search. NOTES.md says that a search finishes on a line that's never idle. If those addresses are refused from the start, all 400 are read.
+- What it did: a day later, 42 good values, of which the first is at 111, haven't been read since the fault. All 42 have the status `ok`, and only their ages show it. 58 refusals are still `investigating`.
+- README.md's waits of 5 s and 600 s avoid that case, but not a shared line. Poll 16 such devices in turn, with periods of 10 s, so that a round takes about 18 s. If just one has the fault, 126 of its good values are unread a day later. With six devices and periods of 5 s, a good value waited 42 minutes.
+- One bad value is enough if the waits are short. With values at 0 to 99, the period and both waits 100 ms, and address 0 refused from 100 s, the value at 1 was still unread at the end of the hour.
+
+**2. One boundary that the device calls `too_long` can have every value read singly, for good.**
+
+- Input: values at 0 and 1 with a period of 1 s, and at 2 to 99 with a period of 10 s. From 105 s, a request that has both 0 and 1 gets `too_long`. Any other is served, whatever its length.
+- Right answer: the map shows 0 to 1 as `not_together`, and 1 to 99 is still one request. That's 20 requests in 10 s, as it is if the answer is `refused`, or the device is set up afresh. README.md says that the reason is only a hint, and that a `too_long` on the map really is above the device's limit.
+- What it did: the map has `longest_accepted` 1 and `shortest_too_long` 2, even a day later and after a restore. There are 116 requests in 10 s, which take four times as much of the line. The values at 0 and 1 go unread for 2.7 s at a time.
+
+**3. After an ask, a device that's offline may stop being checked.**
+
+- Input: values at 0 to 2 with a period of 600 s, and address 1 ignored. The device is switched off at 3,700 s for the repair, the value at 1 is asked for at 3,710 s, and the device is back at 3,740 s.
+- Right answer: it's found within 5 s. NOTES.md says that a device that's offline gets a request every `min_retry_wait` until it answers.
+- What it did: the last check is at 3,730 s, and `poll` then says to sleep until 4,200 s. The good values at 0 and 2 are `no_answer` for 460 s after the device is back. Without the ask they stay `ok`. The first review's gap 3 is near this, but there only the asked value suffers.
+
+**4. The waits of a value that's sometimes refused and sometimes ignored keep starting again.** This one is minor.
+
+- Input: values at 0 to 9. Each request that has address 5 is refused or ignored, at random and equally often. It's never served.
+- Right answer: about six retries an hour, as with either failure alone. NOTES.md says that a failure is tried again after as long as it has been failing, and is forgotten once it succeeds.
+- What it did: 83 to 142 requests failed in the average hour of a day, in six runs.
+
+### Gaps for the owner to decide
+
+1. A gateway that's started for each round hardly retries, since time between saving and restoring doesn't count. It restores, polls until it's told to wait, and saves. With values at 0 to 9, one that was repaired after two hours of refusals came back on the 689th run. If all ten had been refused, none was back after 100,000 runs, on a clock that only requests move. Rule 13 says that restarts never give up on a failure.
+2. A lower limit that passes can stay for good, if one part really has it. There are values at 0 to 99 and at 1,000 to 1,007, and the second part takes only 4 addresses. From 100 s to 130 s, so does the first. A day later a round is 27 requests, where it was 3. README.md allows one limit for a device, but also says that a fault which passes leaves such a round as quick as it was.
+3. A value that fails only sometimes keeps being paid for. With values at 0 to 199, half of the requests that have address 50 are refused. In the second hour there are 29,950 requests, where a sound device takes 7,200, and 8,015 fail. No good value waited over 2.3 s.
+4. If a device serves gaps, but refuses a request that *starts* in one, its limit isn't found. With 100 values of two addresses at 0, 3, 6 and so on, and a limit of 40, the map shows nine addresses in gaps as `forbidden`, and no limit. With periods of 5 s, that costs a quarter more requests.
