@@ -15,3 +15,6 @@ diff hosts/c/gateway.expected dist/gateway.txt
 
 compile checks
 dist/checks
+
+compile searches
+dist/searches
