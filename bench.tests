@@ -17,7 +17,13 @@ pub const settings = Settings {
 
 // What the gateway is told, and how long a failure takes. A refusal with no time of its own takes
 // as long as a success.
-pub data Line { settings: Settings, timeout: Int, refusal_time: Int? = none }
+pub data Line {
+  settings: Settings,
+  timeout: Int,
+  refusal_time: Int? = none,
+  // How long other devices have the line after each request.
+  time_for_others: Int = 0,
+}
 
 pub const fast_line = Line { settings, timeout: 50_000 }
 
@@ -168,7 +174,7 @@ pub fn Bench.poll(edit self, end: Int) -> Request? {
   if made is some(request) {
     expect next == @now
     @log.push(request)
-    @now += @line.time_for(request)
+    @now += @line.time_for(request) + @line.time_for_others
   } else {
     expect next > @now
     @now = min(next, end)
