@@ -19,7 +19,8 @@
 12. Saving and restoring never invents a reading, an accepted address or a refusal.
 13. Restarts never make my gateway give up on a failure, if it saves before each.
 14. Only a request made after I asked meets my ask.
-15. A gateway that never asks gets just the requests that it got before there were asks.
+15. The rules of asks have no effect until the gateway asks.
+16. A value that my device can deliver keeps being read, and every search ends, however busy the line is and however short the retry waits are.
 
 ## Other rules
 - Values may have exactly the same addresses, as the bits of one status word do. Any other overlap is rejected when the device is set up, with both ids.
@@ -29,9 +30,9 @@
 - Apart from that, whatever has been due the longest goes first, but probes never take two turns running from values that are due.
 - A value that has failed by itself doesn't wait for an older search. Once it and its retry are due, it may take the search's turn, though never two of those running, and not from a part that has failed less. The one that has failed least goes first, and then the one that fell due last.
 - The parts of a failed request take turns. The part that has failed least goes first, but those at an end of the table, or beside a value that's being read, go before the rest.
+- A value that has failed may go ahead of an older one in that way, but the next read of a failed value is then of one that has been due the longest.
 - The values of a failed request are asked for apart from other due values, until they have been read.
 - A good value's wait during a search is bounded by the rules of turns and checks, and not in seconds.
-- The search of a block still finishes on a line that's never idle.
 - A value that's partly unsafe, or longer than the protocol allows, doesn't stop the device from being set up. It's never requested, and its status says why.
 - A request that includes a failed one is assumed to fail too, and isn't made, unless it's a fallback.
 - While a value stands refused by itself, the request that last delivered it, if that was longer, is its fallback, and is retried whole. One retry serves all the values that it last delivered. It's a turn of the search, and isn't made while the device is offline.

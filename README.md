@@ -169,6 +169,8 @@ If a quarter of the values that may be requested, consecutive in address order, 
 
 While bad values are being singled out, the values that haven't failed get at least every other request, apart from those for asks. A round of several requests can then take one timeout longer for each of them. When a block first goes silent, each request that it used to take can cost two timeouts before the round goes on. With a length limit of 8 and a timeout of 200 ms, that has held good values up for 17 s. Good values on either side of a bad block are found after a few halvings, but a small good part between two bad blocks may wait for most of the search. That was 200 s for one value between two ignored blocks of 190.
 
+Values that have failed can't shut each other out. Whenever one is requested ahead of an older one, the next such request goes to the oldest. So every good value goes on being read and the search ends, with any retry waits and any share of the line, though it can be slow. With every fifth value of 500 refused, and a request every 4 s, all the good ones had been read after 3 hours, and then waited up to 36 minutes.
+
 It's slower if a block goes bad while a length limit is still being learned. A good value that was in many of those probes goes last, and in simulations with a timeout of 200 ms has waited 21 s. Rarely, the new hole is also taken for a very short limit, until its next retry.
 
 ## What's proved
@@ -237,7 +239,8 @@ These are tested on generated equipment that changes, loses replies, answers at 
 - Once a device has been learned, every value that it can deliver is read in each of its periods, however its neighbors fail, if the line has time for it.
 - Until then, how long good values wait. That's timed beside one bad block, and beside two that are each ignored or refused, in tables of up to 100 values with gaps, values of several addresses and a length limit.
 - A good value that loses up to three replies is retried within a few turns of its time, while a block elsewhere is searched. Beside many bad values that are each asked for alone, that's tested for one loss.
-- The search finishes, even on a line that's never idle, so that nothing is left as `investigating`. Each finding then matches the equipment as it is now, even if it has changed, and a `too_long` really is above its limit.
+- Among scattered bad values, every good one keeps being read and the search ends, with retry waits from a microsecond up, and on a line that's shared or never idle.
+- Once the search has ended, nothing is left as `investigating`. Each finding then matches the equipment as it is now, even if it has changed, and a `too_long` really is above its limit.
 - A fault that passes leaves a round as quick as it was, even if one part of the device takes only short requests.
 - A value that has been delivered, and is refused only when it's asked for apart, is read again once a fault has passed.
 - A hole, a boundary or a limit, whether it's refused or ignored, is tried within each `max_retry_wait`, and is forgotten once it has gone.

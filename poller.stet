@@ -532,7 +532,7 @@ fn Device.next_step(self, now: Micros) -> Step {
   claim if result is :take_turn(turn, span) {
     match turn {
       :routine_read => @holds_oldest_unfailed_value(span, now)
-      :read_after_failure | :early_retry => @holds_failed_value(span, now)
+      :read_after_failure | :early_read | :early_retry => @holds_failed_value(span, now)
       :probe => @is_probe(span) and not (@turns.has_just_probed() and @has_sound_value_due(now))
     }
   }
@@ -575,8 +575,7 @@ fn Device.next_step(self, now: Micros) -> Step {
     if retry.failures <= standing.failures { return :take_turn(:early_retry, retry.span) }
   }
 
-  turn: Turn = if standing.has_failed() { :read_after_failure } else { :routine_read }
-  :take_turn(turn, @request_for(due, chosen))
+  :take_turn(standing.turn(due.oldest_at), @request_for(due, chosen))
 }
 
 fn Device.request_for(self, due: Due, chosen: Size) -> Span {
