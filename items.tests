@@ -224,3 +224,36 @@ test "values whose last request was forgotten fare as on a new device until they
   (bench.forced, fresh.forced) = ([:timed_out], [:timed_out])
   expect bench.run(half_hour) == fresh.run(half_hour)
 }
+
+// Its rounds are 0 to 7 and 8 to 9, which keep the item whole.
+fn settled_beside_limit(period: Int) -> Bench {
+  equipment = Equipment { silent_above: 8, items: [Item { address: 6, size: 2 }] }
+  var bench = Bench(row(10).map(one => Value { ..one, period }), equipment, line: slow_line)
+  _ = bench.run(100 * second)
+  expect bench.run(second / 2) == [(0, 8), (8, 2)]
+  bench
+}
+
+test "one ask or one lost reply doesn't leave an item beside a length limit failing for good" {
+  var bench = settled_beside_limit(period: second)
+  if each(true, false) { bench.ask([6]) } else { bench.forced = [:timed_out] }
+  _ = bench.run(300 * second - bench.now)
+  while bench.now < 4 * half_hour {
+    expect bench.all_have(:ok) and bench.device.map().refused == []
+    _ = bench.run(second)
+  }
+
+  for address in 0..10 {
+    expect bench.longest_wait(address) <= 15 * second
+    expect bench.longest_wait(address, since: 300 * second) <= 2 * second
+  }
+
+  expect bench.failures(since: 2 * half_hour) <= 14
+}
+
+test "nor does an ask if the periods are longer than a fallback's wait" {
+  var bench = settled_beside_limit(period: 10 * second)
+  bench.ask([6])
+  _ = bench.run(4 * half_hour - bench.now)
+  expect bench.failures(since: 2 * half_hour) <= 14
+}
