@@ -257,3 +257,52 @@ test "nor does an ask if the periods are longer than a fallback's wait" {
   _ = bench.run(4 * half_hour - bench.now)
   expect bench.failures(since: 2 * half_hour) <= 14
 }
+
+type Upset = ask(Int) | lose_reply_after(Int) | lose_reply_after_retry(Int)
+
+fn upset(edit bench: Bench, how: Upset) {
+  match how {
+    :ask(id) => bench.ask([id])
+    :lose_reply_after(count) => lose_reply_after(edit bench, count)
+    :lose_reply_after_retry(count) => {
+      while bench.poll(half_hour)?.outcome is none | some(:ok) {}
+      lose_reply_after(edit bench, count)
+    }
+  }
+}
+
+fn lose_reply_after(edit bench: Bench, count: Int) {
+  end = bench.log.size + count
+  while bench.log.size < end { _ = bench.poll(half_hour) }
+  bench.forced = [:timed_out]
+}
+
+// The limit or the boundary is retried at about 5, 10, 20 and 40 s. Between those, a device that
+// has settled makes the same requests in each second.
+test "wherever an item and a limit or a boundary lie, a settled device gets its rounds back" {
+  count = each(3..=12)
+  (first, edge) = (each(0..count - 1), each(1..count))
+  var equipment = each(
+    Equipment { silent_above: edge },
+    Equipment { max_size: edge },
+    Equipment { bank_starts: [edge] },
+  )
+
+  equipment.items = [Item { address: first, size: 2 }]
+  var settled = Bench(row(count), equipment)
+  _ = settled.run(18 * second)
+  round = settled.run(second)
+  if settled.failures(since: 11 * second) > 0 or not settled.all_have(:ok) { return }
+
+  upsets: List<Upset> = [:ask(first), :ask(first + 1)]
+  for how in upsets + [0, 1, 2].flat_map(n => [:lose_reply_after(n), :lose_reply_after_retry(n)]) {
+    var bench = copy settled
+    upset(edit bench, how)
+    _ = bench.run(45 * second - bench.now)
+
+    // One of these rounds may have a retry.
+    rounds = List.filled_by(10, _ => bench.run(second))
+    expect rounds.count(one => one != round) <= 1 and bench.failures(since: 45 * second) <= 1
+    expect bench.all_have(:ok)
+  }
+}
