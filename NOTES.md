@@ -21,6 +21,7 @@
 14. Only a request made after I asked meets my ask.
 15. The rules of asks have no effect until the gateway asks.
 16. A value that my device can deliver keeps being read, and every search ends, however busy the line is and however short the retry waits are.
+17. One ask, or one lost reply, never leaves a settled device that hasn't changed failing for good.
 
 ## Other rules
 - Values may have exactly the same addresses, as the bits of one status word do. Any other overlap is rejected when the device is set up, with both ids.
@@ -47,6 +48,7 @@
 - A lower limit isn't believed until it's found inside the longest accepted request.
 - The map's longest_accepted is the longest request that was served, until a limit is found inside that request. Of several that are as long, it's the latest.
 - If a part of the request that showed a length limit goes bad, the limit leaves the map. If it had outlasted a retry, requests for values keep to it until the search is over, and then one that's only just too long tries it again. If that fails without showing the limit, and a fallback is then served, the limit is forgotten.
+- A limit or a boundary that gives way to a part that fails is set aside, whether it was refused or ignored. It comes back, with its old time for a retry, when the last failure inside it is served. One that was failing its first recheck is forgotten instead.
 - Every failure is tried again after as long as it has been failing, between min_retry_wait and max_retry_wait, and is forgotten once it succeeds. Until then a value that failed by itself isn't read at its period, but only if the gateway asks for it.
 - When the retry of a boundary or a length limit fails, its parts are tried again too.
 - A refusal leaves the map if a part of it keeps timing out while the device answers other requests, since it can no longer be checked.
@@ -60,7 +62,7 @@
 - After a timeout, asks wait until a check is answered. They don't change which values are checked, or shorten the pause of a device that's offline.
 - A run of asks lasts until a poll that isn't a check or a pause finds none standing. Once its requests have gone on for the shortest period of any value that may be requested, or min_retry_wait if that's less, each new ask lets a turn go first if anything is due and the last request, apart from checks, was for an ask. Asks that were already made don't.
 - A device's tables can't be changed. Save it, and restore a new one with the new tables.
-- Saving makes no request and changes nothing. It keeps the accepted addresses, the longest accepted request, each failure whose search is over, the request that last delivered each value, and the times of failures and fallbacks. Readings, asks, unfinished searches and being offline aren't saved, and nor is a limit that has left the map.
+- Saving makes no request and changes nothing. It keeps the accepted addresses, the longest accepted request, each failure whose search is over, the request that last delivered each value, and the times of failures and fallbacks. Readings, asks, unfinished searches and being offline aren't saved, and nor is a limit or a boundary that has been set aside.
 - A restored value has no words and no age. One whose own failure is kept has that status, keeps its count of failures, and waits for its retry. The rest start as on a new device.
 - A restored retry comes after what was left of its wait, or after the new max_retry_wait if that's sooner. Time between saving and restoring doesn't count, and later waits go on growing. Parts that were still to be tried again after a retry still are.
 - Of the retries that were overdue when they were saved, the oldest goes before the first round, and the rest follow that round in their old order.

@@ -156,6 +156,8 @@ Values that were never delivered together, or that are ignored when they're aske
 - After one lost reply, in tables of up to 370 values, none went unread for more than 12 s. A request that cuts an item can pass for a boundary, though, and in one run of 1,500 the rounds took 110 s to settle.
 - If ordinary rounds cut an item, because its values have different periods or a length limit falls inside it, only its fallback reads it. That's about every 6 s.
 - An ask for a part of an item cuts it too. That value is then `refused` until its fallback reads it, after `min_retry_wait`.
+- A device whose rounds have settled goes back to them after an ask or a lost reply. A limit or a boundary is set aside while a part of it is failing, and comes back once that's served, so it isn't searched for again. What's set aside isn't saved.
+- The first search for a limit or a boundary, or its recheck, can cut an item too, and then it may never settle. That costs as much as a round that cuts the item.
 - A fallback is only tried whole, so an item that's been refused stays unread while a real hole or a lower limit spoils that request.
 - If a change of tables forgets the request that last delivered an item, its values count as never delivered. Until they're next read, one lost reply can lose them, as on a new device. So, rarely, can a refusal that was kept from a passing fault. Setting the device up without its bytes brings them back.
 
@@ -202,7 +204,7 @@ It's only tested that a gateway which keeps asking can't shut out other values a
 
 **Retries**
 
-- You're never told to sleep past the retry of any failure or fallback, except to pace a device that's offline. A refusal that includes an unanswered request may wait for that one's retry instead.
+- You're never told to sleep past the retry of any failure or fallback, except to pace a device that's offline. A failure gives way to a part of it that fails, and a refusal that includes an unanswered request may wait for that one's retry instead.
 - A retry is put off only when that very request fails, and then by between `min_retry_wait` and `max_retry_wait`. A new fallback's first wait is in that range too. That a retry gets its turn on a busy line, and that it's not made early, are only tested.
 - A value has a fallback just while it stands refused by itself, if the request that last delivered it was longer, and it's that request. A fallback that fails changes nothing on the map, and starts no search.
 
@@ -243,6 +245,7 @@ These are tested on generated equipment that changes, loses replies, answers at 
 - Once the search has ended, nothing is left as `investigating`. Each finding then matches the equipment as it is now, even if it has changed, and a `too_long` really is above its limit.
 - A fault that passes leaves a round as quick as it was, even if one part of the device takes only short requests.
 - A value that has been delivered, and is refused only when it's asked for apart, is read again once a fault has passed.
+- A settled device with an item, and a limit or a boundary, gets its rounds back after an ask or a lost reply. That's tried on every row of up to 12 values with one pair.
 - A hole, a boundary or a limit, whether it's refused or ignored, is tried within each `max_retry_wait`, and is forgotten once it has gone.
 - A length limit that rises or drops is learned again, whether it's refused or ignored, if the longest request is still being made.
 - Gaps are bridged only when that saves time. Once a device has been learned, a round is as quick as the best plan of someone who knew its holes and limits.

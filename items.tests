@@ -1,6 +1,6 @@
 // Equipment that holds several values as one item, and refuses them when they're asked for apart.
 
-import ./bench { Bench, Equipment, Item, Stray, row, second, slow_line, value }
+import ./bench { Bench, Equipment, Item, Line, Stray, row, second, slow_line, value }
 import ./poller { Outcome }
 import ./setup { Range, Value }
 import ./survey { Refusal }
@@ -226,9 +226,9 @@ test "values whose last request was forgotten fare as on a new device until they
 }
 
 // Its rounds are 0 to 7 and 8 to 9, which keep the item whole.
-fn settled_beside_limit(period: Int) -> Bench {
+fn settled_beside_limit(period: Int, line: Line = slow_line) -> Bench {
   equipment = Equipment { silent_above: 8, items: [Item { address: 6, size: 2 }] }
-  var bench = Bench(row(10).map(one => Value { ..one, period }), equipment, line: slow_line)
+  var bench = Bench(row(10).map(one => Value { ..one, period }), equipment, line: line)
   _ = bench.run(100 * second)
   expect bench.run(second / 2) == [(0, 8), (8, 2)]
   bench
@@ -256,6 +256,24 @@ test "nor does an ask if the periods are longer than a fallback's wait" {
   bench.ask([6])
   _ = bench.run(4 * half_hour - bench.now)
   expect bench.failures(since: 2 * half_hour) <= 14
+}
+
+test "nor does an ask that comes before the limit's first retry" {
+  var line = slow_line
+  line.settings.min_retry_wait = 120 * second
+  var bench = settled_beside_limit(period: second, line: line)
+  bench.ask([6])
+  _ = bench.run(4 * half_hour - bench.now)
+  expect bench.failures(since: 2 * half_hour) <= 14
+}
+
+test "a limit whose recheck has come to cut an item does that just once in each wait" {
+  var bench = settled_beside_limit(period: second)
+  bench.equipment.items = [Item { address: 0, size: 2 }]
+  _ = bench.run(4 * half_hour - bench.now)
+  recheck = bench.log.filter(one => one.at >= 2 * half_hour and (one.address, one.size) == (1, 8))
+  expect recheck.size == 6
+  for address in 0..10 { expect bench.longest_wait(address) <= 15 * second }
 }
 
 type Upset = ask(Int) | lose_reply_after(Int) | lose_reply_after_retry(Int)

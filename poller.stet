@@ -132,6 +132,10 @@ export fn Device.new(settings: Settings, values: [Value], unsafe: [Range]) -> De
     result.contact.timeouts == 0 and result.silences.items.is_empty()
   }
 
+  claim if succeeds {
+    result.survey.refusals.set_aside.is_empty() and result.silences.set_aside.is_empty()
+  }
+
   claim if succeeds { result.asks == Asks {} }
 
   request = Cost.of(settings.request_time) else fail :bad_settings
@@ -315,12 +319,9 @@ export fn Device.poll(edit self, now: Int, read_block: fn(u32, edit [u16]) -> Ou
   }
 
   // A request is avoided as unanswered only if it was, and the one before it was answered.
-  claim every trouble in @silences.items {
-    (old @silences).has(trouble.span) or any send(span, _) returned reply {
-      span == trouble.span
-        and reply.outcome is :timed_out | :failed
-        and (old @contact).timeouts == 0
-    }
+  claim every send(span, _) returned reply {
+    is_held_against = reply.outcome is :timed_out | :failed and (old @contact).timeouts == 0
+    @silences.add_only(if is_held_against { span } else { none }, old @silences)
   }
 
   // Without an answer from the device, nothing is added to its map or confirmed there.
@@ -335,11 +336,11 @@ export fn Device.poll(edit self, now: Int, read_block: fn(u32, edit [u16]) -> Ou
     }
   }
 
-  // The map gains a refusal, or an accepted address, only by the device's own answer.
-  claim every trouble in @survey.refusals.items {
-    (old @survey).refusals.has(trouble.span) or any send(span, _) returned reply {
-      span == trouble.span and reply.outcome is :refused | :too_long
-    }
+  // The map gains a refusal, or an accepted address, only by the device's own answer. That may be
+  // an earlier answer, if the refusal was set aside.
+  claim every send(span, _) returned reply {
+    is_refused = reply.outcome is :refused | :too_long
+    @survey.refusals.add_only(if is_refused { span } else { none }, (old @survey).refusals)
   }
 
   claim every address: Int {
@@ -771,8 +772,10 @@ fn Device.record(edit self, span: Span, reply: Reply, now: Micros) {
   @update_former_limit(span, reply.outcome)
   match reply.outcome {
     :ok => {
+      cleared = @survey.refusals.spans_inside(span) + @silences.spans_inside(span)
       @note_success(span)
       @store(span, reply.words, now)
+      @bring_back(cleared)
       @contact.note_success()
     }
     :refused | :too_long => {
@@ -824,13 +827,9 @@ fn Device.count_failure(edit self, span: Span, step: Step) {
 
 fn Device.note_success(edit self, span: Span) {
   claim keeps_longest(@survey, old @survey, span, :ok)
-  claim every trouble in @survey.refusals.items {
-    (old @survey).refusals.has(trouble.span) and not span.contains(trouble.span)
-  }
-
-  claim every trouble in @silences.items {
-    (old @silences).has(trouble.span) and not span.contains(trouble.span)
-  }
+  claim @survey.refusals.add_only(none, (old @survey).refusals)
+  claim @silences.add_only(none, old @silences)
+  claim @survey.refusals.have_none_inside(span) and @silences.have_none_inside(span)
 
   claim every place in @layout.places {
     @has_failed_alone(place)
@@ -844,6 +843,18 @@ fn Device.note_success(edit self, span: Span) {
   @survey.note_accepted(span)
   @silences.note_success(span)
   @fallbacks.note_success(span)
+}
+
+fn Device.bring_back(edit self, cleared: [Span]) {
+  claim @survey.refusals.only_bring_back((old @survey).refusals)
+  claim @silences.only_bring_back(old @silences)
+  claim every place in @layout.places {
+    @survey.refusals.has(place.span) == (old @survey).refusals.has(place.span)
+      and @silences.has(place.span) == (old @silences).has(place.span)
+  }
+
+  @survey.bring_back(cleared, @silences)
+  @silences.bring_back(cleared, @survey.refusals)
 }
 
 fn Device.note_refusal(edit self, span: Span, was_called_too_long: Bool, now: Micros) {

@@ -435,6 +435,14 @@ fn expect_items_to_recover(seed: Int) {
 test "however a limit changes, and however it shows, one retry is all that it goes on costing" (
   seed: Int,
 ) {
+  expect_one_retry_of_limit(seed)
+}
+
+test "the example of an ignored limit doesn't keep coming back once a lower one is refused" {
+  expect_one_retry_of_limit(41)
+}
+
+fn expect_one_retry_of_limit(seed: Int) {
   var rng = random.new(seed)
   var bench = Bench(row(50 + rng.below(30)))
   _ = bench.run(rng.below(2) * second)

@@ -127,6 +127,12 @@ pub fn Survey.note_accepted(edit self, span: Span) {
   @served = proof_only(@served + [span])
 }
 
+pub fn Survey.bring_back(edit self, cleared: [Span], silences: Troubles) {
+  claim @refusals.only_bring_back(old @refusals)
+
+  @refusals.bring_back(cleared, silences)
+}
+
 pub fn Survey.note_refused(
   edit self,
   span: Span,
@@ -141,6 +147,8 @@ pub fn Survey.note_refused(
   claim every trouble in @refusals.items {
     trouble.span == span or (old @refusals).has(trouble.span)
   }
+
+  claim @refusals.add_only(span, old @refusals)
 
   claim if layout.permits(span) {
     every address: Int {

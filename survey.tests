@@ -160,3 +160,18 @@ test "a hole that opens beside a boundary isn't mapped as that boundary for ever
   expect bench.device.map().refused == [Refusal { range: range(5, 5), finding: :forbidden }]
   expect bench.device.map().accepted == [range(0, 4), range(6, 10)]
 }
+
+test "a limit leaves the map while a part of its example is bad, and isn't searched for again" {
+  var bench = Bench(row(9), Equipment { max_size: 8 })
+  _ = bench.run(3 * second)
+  map = bench.device.map()
+  expect map.shortest_too_long == 9
+
+  if each(true, false) { bench.equipment.holes = [3] } else { bench.equipment.silent_holes = [3] }
+  _ = bench.run(4 * second)
+  expect bench.device.map().shortest_too_long is none
+
+  bench.equipment = Equipment { max_size: 8 }
+  while bench.status(3) is not :ok { _ = bench.run(1) }
+  expect bench.device.map() == map
+}

@@ -151,7 +151,7 @@ spec fn is_filled_from(slot: Slot, value: Span, request: Span, words: [u16], now
 
 spec fn Device.is_mapped_as_served(self, request: Span) -> Bool {
   (every address in request.start..request.end { @survey.accepts(address) })
-    and every trouble in @survey.refusals.items { not request.contains(trouble.span) }
+    and @survey.refusals.have_none_inside(request)
 }
 
 // Whether the device refused this address by itself, or the one value that has it.
@@ -204,6 +204,8 @@ spec fn Device.is_restored_from(self, saved: Snapshot, now: Int) -> Bool {
   @survey.accepted.spans == saved.accepted.spans
     and @survey.refusals.longest == saved.refusals.longest
     and @silences.longest == saved.silences.longest
+    and @survey.refusals.set_aside.is_empty()
+    and @silences.set_aside.is_empty()
     and (every trouble in @survey.refusals.items {
       changes.keeps_refusal(trouble.span, saved, @layout)
         and any one in saved.refusals.items { trouble.is_restored_from(one, @waits, now) }

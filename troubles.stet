@@ -4,6 +4,9 @@
 // includes a failed one would fail too. That's true of holes, of length limits, and of boundaries
 // between banks. Each failed request is narrowed by trying shorter ones, until no part can be left
 // off either end, and what remains is tried again now and then in case the device has changed.
+//
+// A limit or a boundary gives way to a part of it that fails, but comes back once that's served.
+// Searching for it again could cut an item, whose parts would fail and start it all over.
 
 import ./barriers { Barriers }
 import ./layout { Layout, are_rising }
@@ -69,15 +72,40 @@ pub data Probe { span: Span, due_at: Int }
 pub data Troubles {
   // None of these contains another.
   items: List<Trouble> = [],
+  // Limits and boundaries that have given way to a part. They shape no request, and aren't retried.
+  set_aside: List<Trouble> = [],
   // Whether a failure is repeated before it's searched, since it's most likely a stray one.
   repeats_first: Bool,
   // The longest request that was accepted, unless a part of it has since been too long.
   longest: Span? = none,
 }
 
-// Whether every probe that these could lead to is permitted.
+pub spec fn Troubles.remember(self, span: Span) -> Bool {
+  @has(span) or any trouble in @set_aside { trouble.span == span }
+}
+
+// Whether each of these, even if it's set aside, is among the earlier ones or is this request.
+pub spec fn Troubles.add_only(self, request: Span?, earlier: Troubles) -> Bool {
+  (every trouble in @items { trouble.span == request or earlier.remember(trouble.span) })
+    and every trouble in @set_aside { earlier.remember(trouble.span) }
+}
+
+// Whether these differ from the earlier ones only in that some are no longer set aside.
+pub spec fn Troubles.only_bring_back(self, earlier: Troubles) -> Bool {
+  (every trouble in @items { earlier.items.has(trouble) or earlier.set_aside.has(trouble) })
+    and (every trouble in earlier.items { @items.has(trouble) })
+    and every trouble in @set_aside { earlier.set_aside.has(trouble) }
+}
+
+pub spec fn Troubles.have_none_inside(self, request: Span) -> Bool {
+  (every trouble in @items { not request.contains(trouble.span) })
+    and every trouble in @set_aside { not request.contains(trouble.span) }
+}
+
+// Whether every probe that these could lead to is permitted, and no single value is set aside.
 pub spec fn Troubles.fit(self, layout: Layout) -> Bool {
-  every trouble in @items { trouble.fits(layout) }
+  (every trouble in @items { trouble.fits(layout) })
+    and every trouble in @set_aside { trouble.fits(layout) and not trouble.cuts.is_empty() }
 }
 
 spec fn Trouble.fits(self, layout: Layout) -> Bool {
@@ -93,7 +121,8 @@ spec fn Trouble.fits(self, layout: Layout) -> Bool {
 
 // Whether all that these say is borne out by the requests that were served, and those that failed.
 pub spec fn Troubles.rest_on(self, served: [Span], failed: [Span]) -> Bool {
-  every trouble in @items { trouble.rests_on(served, failed) }
+  (every trouble in @items { trouble.rests_on(served, failed) })
+    and every trouble in @set_aside { trouble.rests_on(served, failed) }
 }
 
 spec fn Trouble.rests_on(self, served: [Span], failed: [Span]) -> Bool {
@@ -129,7 +158,8 @@ spec fn Trouble.follows_from(self, earlier: [Trouble]) -> Bool {
 }
 
 pub spec fn Troubles.were_queued_by(self, time: Int) -> Bool {
-  every trouble in @items { trouble.queued_at <= time }
+  (every trouble in @items { trouble.queued_at <= time })
+    and every trouble in @set_aside { trouble.queued_at <= time }
 }
 
 pub spec fn Troubles.keep_retry_times(
@@ -139,12 +169,20 @@ pub spec fn Troubles.keep_retry_times(
   waits: Waits,
   now: Int,
 ) -> Bool {
-  every trouble in @items {
+  (every trouble in @items {
     if trouble.retry_at is some(time) {
-      (trouble.span == request and waits.allow(time - now))
-        or any one in before.items { one.span == trouble.span and one.retry_at == time }
+      (trouble.span == request and waits.allow(time - now)) or before.have_retry_of(trouble)
     }
-  }
+  }) and every trouble in @set_aside { before.have_retry_of(trouble) }
+}
+
+spec fn Troubles.have_retry_of(self, trouble: Trouble) -> Bool {
+  (any one in @items {
+    one.span == trouble.span and one.retry_at == trouble.retry_at
+  })
+    or any one in @set_aside {
+      one.span == trouble.span and one.retry_at == trouble.retry_at
+    }
 }
 
 // Whether what's saved is just those whose search is over, with their times.
@@ -167,6 +205,7 @@ spec fn Trouble.is_saved_as(self, saved: SavedTrouble, now: Int) -> Bool {
 
 pub spec fn Troubles.are_restored_from(self, saved: SavedTroubles, waits: Waits, now: Int) -> Bool {
   @longest == saved.longest
+    and @set_aside.is_empty()
     and (every one in saved.items { @has(one.span) })
     and every trouble in @items {
       any one in saved.items { trouble.is_restored_from(one, waits, now) }
@@ -182,7 +221,9 @@ pub spec fn Trouble.is_restored_from(self, saved: SavedTrouble, waits: Waits, no
 
 // Whether a request is kept as the longest that was accepted, ever or during some search.
 pub spec fn Troubles.keep_as_longest(self, request: Span) -> Bool {
-  @longest == request or any trouble in @items { trouble.longest_since == request }
+  @longest == request
+    or (any trouble in @items { trouble.longest_since == request })
+    or any trouble in @set_aside { trouble.longest_since == request }
 }
 
 // Whether there's now a length limit that explains a failure inside the longest request, and the
@@ -228,6 +269,7 @@ pub fn Troubles.note_failure(
   claim if (old self).were_queued_by(now) { @were_queued_by(now) }
   claim every trouble in @items { trouble.span == span or (old self).has(trouble.span) }
   claim every trouble in old @items { @has(trouble.span) or trouble.span.contains(span) }
+  claim every trouble in @set_aside { (old self).may_have_set_aside(trouble) }
   claim every request: Span {
     not @keep_as_longest(request) or (old self).keep_as_longest(request)
   }
@@ -257,8 +299,39 @@ pub fn Troubles.note_failure(
   @items.push(found)
 }
 
+spec fn Troubles.may_have_set_aside(self, trouble: Trouble) -> Bool {
+  @set_aside.has(trouble)
+    or any one in @items { not one.cuts.is_empty() and trouble == one.without_recheck() }
+}
+
 pub fn Troubles.drop_containing(edit self, span: Span) {
+  claim every trouble in @set_aside { (old self).may_have_set_aside(trouble) }
+
+  displaced = @items.filter(trouble => trouble.span.contains(span) and trouble.is_worth_keeping())
+  @set_aside.retain(trouble => not displaced.any(one => trouble.span.contains(one.span)))
+  @set_aside += displaced.map(trouble => trouble.without_recheck())
   @items.retain(trouble => not trouble.span.contains(span))
+}
+
+// Brings back each that was set aside around one of the failures that have just been served, if no
+// other is left inside it. They go first, since it's the first example of a limit that's kept.
+pub fn Troubles.bring_back(edit self, cleared: [Span], others: Troubles) {
+  claim @only_bring_back(old self)
+
+  returning = @set_aside.filter(trouble => {
+    cleared.any(part => trouble.span.contains(part))
+      and @spans_inside(trouble.span).is_empty()
+      and others.spans_inside(trouble.span).is_empty()
+  })
+
+  if returning.is_empty() { return }
+
+  @set_aside.retain(trouble => not returning.has(trouble))
+  @items = returning + @items
+}
+
+pub fn Troubles.spans_inside(self, span: Span) -> List<Span> {
+  @items.filter_map(trouble => if span.contains(trouble.span) { trouble.span } else { none })
 }
 
 pub fn Troubles.note_success(edit self, span: Span) {
@@ -274,9 +347,27 @@ pub fn Troubles.note_success(edit self, span: Span) {
     }
   }
 
+  claim every trouble in @set_aside { (old self).have_retry_of(trouble) }
+  claim every layout: Layout {
+    if (old self).fit(layout) { @fit(layout) }
+  }
+
+  claim every time: Int {
+    if (old self).were_queued_by(time) { @were_queued_by(time) }
+  }
+
+  claim every request: Span {
+    not @keep_as_longest(request) or request == span or (old self).keep_as_longest(request)
+  }
+
+  claim @have_none_inside(span)
+  claim every trouble in old @items { @has(trouble.span) or span.contains(trouble.span) }
+
   if span.size() >= @longest_accepted() { @longest = span }
   @items.retain(trouble => not span.contains(trouble.span))
+  @set_aside.retain(trouble => not span.contains(trouble.span))
   for edit trouble in @items { trouble.note_accepted(span) }
+  for edit trouble in @set_aside { trouble.note_accepted(span) }
 }
 
 // A request that was accepted goes on ruling out any lower limit, until one is found inside that
@@ -394,6 +485,7 @@ pub fn Troubles.restore(
   now: Micros,
 ) {
   @items = saved.items.map(one => Trouble.restored(one, layout, waits, now))
+  @set_aside = []
   @longest = saved.longest
 }
 
@@ -499,6 +591,15 @@ fn Trouble.note_repeat(edit self, was_called_too_long: Bool, waits: Waits, now: 
   @retry_at = waits.next_try(@first_failed_at, now)
   @was_called_too_long = was_called_too_long
 }
+
+// Whether it's a limit or a boundary, and isn't in doubt. A request that cuts an item can pass for
+// either, and shows that by failing its first recheck.
+fn Trouble.is_worth_keeping(self) -> Bool {
+  @is_settled() and not @cuts.is_empty() and (@has_passed_recheck or @parts_to_recheck.is_empty())
+}
+
+// A part that fails every recheck would otherwise be tried again as soon as this came back.
+fn Trouble.without_recheck(self) -> Trouble { Trouble { ..self, parts_to_recheck: [] } }
 
 fn Trouble.note_accepted(edit self, accepted: Span) {
   if accepted.start <= @span.start { @good_until = max(@good_until, accepted.end) }
