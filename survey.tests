@@ -25,6 +25,55 @@ test "a device that says it takes one address at a time is believed" {
   expect bench.failures(since: 4 * second) == 1
 }
 
+const hour = 3600 * second
+
+test "a boundary that's called too long doesn't have every value read singly" {
+  slow = row(100)[2..].map(one => value(one.address, period: 10 * second))
+  var bench = Bench(row(2) + slow, line: slow_line)
+  _ = bench.run(105 * second)
+  bench.equipment = Equipment { bank_starts: [1], blames_length_for_banks: true }
+  _ = bench.run(200 * second - bench.now)
+  expect bench.run(10 * second).size == 20
+
+  map = bench.device.map()
+  expect map.refused == [Refusal { range: range(0, 1), finding: :not_together }]
+  expect map.longest_accepted == 100 and map.shortest_too_long is none
+}
+
+test "a boundary that's called too long from the start doesn't stop a gap from being bridged" {
+  equipment = Equipment { bank_starts: [2], blames_length_for_banks: true }
+  var bench = Bench([value(0, 2), value(2), value(7)], equipment, line: slow_line)
+  _ = bench.run(hour)
+  expect bench.run(second) == [(0, 2), (2, 6)]
+
+  map = bench.device.map()
+  expect map.refused == [Refusal { range: range(0, 2), finding: :not_together }]
+  expect map.shortest_too_long is none
+}
+
+test "a real limit that's called too long is on the map" {
+  var bench = Bench(row(100), Equipment { max_size: 40, says_too_long: true }, line: slow_line)
+  _ = bench.run(hour)
+  expect bench.run(second).size == 3
+  expect bench.device.map().longest_accepted == 40 and bench.device.map().shortest_too_long == 41
+}
+
+test "a device that takes one address at a time is mapped as boundaries" {
+  var bench = Bench(row(10), Equipment { max_size: 1, says_too_long: true }, line: slow_line)
+  _ = bench.run(2 * hour)
+  expect bench.failures(since: hour) <= 60
+  for address in 0..10 {
+    seconds = Set.of(bench.read_times(address, since: hour).map(time => time / second))
+    for each_second in 3600..7200 { expect seconds.has(each_second) }
+  }
+
+  map = bench.device.map()
+  expect map.shortest_too_long is none
+  expect map.refused == List.filled_by(9, first => {
+    Refusal { range: range(u32(first), u32(first + 1)), finding: :not_together }
+  })
+}
+
 test "a hole that's reported as too long doesn't shorten other requests" {
   values = [value(0, 2), value(2)] + row(40).map(one => value(one.address + 100))
   var bench = Bench(values, Equipment { holes: [1], blames_length_for_holes: true })
