@@ -239,6 +239,43 @@ test "a device that calls its holes too long is learned just as well" (seed: Int
   expect_to_learn_site(seed, blames_length_for_holes: true)
 }
 
+test "whether a refusal is called too long changes no request, and nothing on the map" (seed: Int) {
+  var rng = random.new(seed)
+  site = site_for(edit rng, has_one_period: false)
+  var plain = Bench(site.values, unsafe: site.unsafe)
+  var blaming = copy plain
+  for _ in 0..4 {
+    plain.equipment = Equipment { ..equipment_for(edit rng, 40), says_too_long: false }
+    blaming.equipment = blaming_length(plain.equipment)
+    end = plain.now + rng.below(12 * second)
+    while plain.now < end {
+      (one, other) = (plain.poll(end), blaming.poll(end))
+      expect one?.address == other?.address and one?.size == other?.size
+      expect plain.device.map() == blaming.device.map()
+    }
+  }
+}
+
+test "a device that has no length limit never gets one on its map, whatever it says" (seed: Int) {
+  var rng = random.new(seed)
+  site = site_for(edit rng, has_one_period: false)
+  faults = Equipment { holes: addresses(edit rng, 3, 40), bank_starts: addresses(edit rng, 20, 40) }
+  var bench = Bench(site.values, blaming_length(faults), site.unsafe)
+  while bench.now < 12 * second {
+    _ = bench.poll(12 * second)
+    expect bench.device.map().shortest_too_long is none
+  }
+}
+
+fn blaming_length(equipment: Equipment) -> Equipment {
+  Equipment {
+    ..equipment,
+    says_too_long: true,
+    blames_length_for_holes: true,
+    blames_length_for_banks: true,
+  }
+}
+
 // Some rounds also have retries, so this takes the median.
 fn usual_round_time(edit bench: Bench) -> Int {
   var times = List<Int>()
