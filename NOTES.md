@@ -22,6 +22,7 @@
 15. The rules of asks have no effect until the gateway asks.
 16. A value that my device can deliver keeps being read, and every search ends, however busy the line is and however short the retry waits are.
 17. One ask, or one lost reply, never leaves a settled device that hasn't changed failing for good.
+18. My device's word alone never puts a length limit on the map.
 
 ## Other rules
 - Values may have exactly the same addresses, as the bits of one status word do. Any other overlap is rejected when the device is set up, with both ids.

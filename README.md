@@ -56,7 +56,7 @@ int main(void) {
 |-|-|-|
 | `ok` | It filled in every word | Each value in the request is refreshed |
 | `refused` | The device rejected the request, as with Modbus exceptions 2 and 3 | The request is halved until the good values are read, and probes then find the hole, boundary or length limit |
-| `too_long` | The device said that it was too long | The same. The reason is only a hint |
+| `too_long` | The device said that it was too long | Just the same, since a device's reason can't be trusted |
 | `timed_out`, `failed` | No answer, a bad checksum, a busy device or any other error | Single values are tried until one is answered. A request that keeps failing is then avoided, but is never put on the map |
 
 - Return only those five outcomes. Any other number, such as -1, aborts the process.
@@ -144,6 +144,7 @@ There are two limits:
 
 The device is taken to have one length limit, unless it has already accepted a longer request elsewhere.
 
+- `too_long` shows a limit only where `refused` would. That takes a failed request of at least three values or gaps, since one of two may be a boundary. So a device that serves just one value at a time may be mapped as boundaries, with no limit. Its values are all read, but each neighboring pair costs a retry every `max_retry_wait`.
 - A limit that has been learned also holds for a part that's fitted later. After a limit of 4 was learned elsewhere, a part that takes 100 addresses is read four at a time, until you set the device up again without its saved bytes.
 - A lower limit isn't believed until it's found inside the longest accepted request. If it drops while that request isn't due, has gone bad, or is no longer in your tables, each request that's too long is learned by itself. The values are read, but 200 of them cost some 700 refusals, and then 86 retries every `max_retry_wait`.
 
@@ -243,6 +244,7 @@ These are tested on generated equipment that changes, loses replies, answers at 
 - A good value that loses up to three replies is retried within a few turns of its time, while a block elsewhere is searched. Beside many bad values that are each asked for alone, that's tested for one loss.
 - Among scattered bad values, every good one keeps being read and the search ends, with retry waits from a microsecond up, and on a line that's shared or never idle.
 - Once the search has ended, nothing is left as `investigating`. Each finding then matches the equipment as it is now, even if it has changed, and a `too_long` really is above its limit.
+- A refusal that's called `too_long` leads to the same requests and the same map as any other.
 - A fault that passes leaves a round as quick as it was, even if one part of the device takes only short requests.
 - A value that has been delivered, and is refused only when it's asked for apart, is read again once a fault has passed.
 - A settled device with an item, and a limit or a boundary, gets its rounds back after an ask or a lost reply. That's tried on every row of up to 12 values with one pair.

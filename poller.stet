@@ -30,7 +30,7 @@ pub type Outcome =
   | ok
   // The device answered that it won't serve this request, for any reason or none.
   | refused
-  // The device answered that the request is too long. That's checked before it's believed.
+  // The device answered that the request is too long. It's treated as any other refusal.
   | too_long
   // No answer came in time.
   | timed_out
@@ -783,7 +783,7 @@ fn Device.record(edit self, span: Span, reply: Reply, now: Micros) {
         @fallbacks.note_failure(span, @waits, now)
         @survey.log_refusal(span)
       } else {
-        @note_refusal(span, reply.outcome is :too_long, now)
+        @note_refusal(span, now)
       }
 
       @contact.note_refusal(span)
@@ -857,7 +857,7 @@ fn Device.bring_back(edit self, cleared: [Span]) {
   @silences.bring_back(cleared, @survey.refusals)
 }
 
-fn Device.note_refusal(edit self, span: Span, was_called_too_long: Bool, now: Micros) {
+fn Device.note_refusal(edit self, span: Span, now: Micros) {
   proved require @layout.permits(span) and now == @polled_at
   claim @keeps_retry_times(old self, span, now)
   claim keeps_longest(@survey, old @survey, span, :refused)
@@ -883,7 +883,7 @@ fn Device.note_refusal(edit self, span: Span, was_called_too_long: Bool, now: Mi
       == ((old @survey).accepts(address) and not rules_out(address, span, :refused, @layout))
   }
 
-  @survey.note_refused(span, was_called_too_long, @layout, @waits, now)
+  @survey.note_refused(span, @layout, @waits, now)
   @silences.drop_containing(span)
   if @layout.find_span(span) is some(index) and @slots[index].delivered_by is some(request) {
     @fallbacks.add(span, request, @waits, now)
@@ -908,7 +908,7 @@ fn Device.note_silence(edit self, span: Span, now: Micros) {
   claim @keeps_retry_times(old self, span, now)
 
   is_repeat = @silences.has(span)
-  @silences.note_failure(span, false, @layout, @waits, now)
+  @silences.note_failure(span, @layout, @waits, now)
   @silences.drop_explained_by_length()
 
   prove every place in @layout.places {

@@ -28,6 +28,7 @@ pub data SavedTrouble {
   span: Span,
   retry: SavedRetry,
   longest_since: Span?,
+  // This is written as false, and isn't read. It keeps its place so that the format stays the same.
   was_called_too_long: Bool,
   parts_to_recheck: List<Span>,
   queued_for: Micros,

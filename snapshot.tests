@@ -200,3 +200,24 @@ test "bytes of the first version are restored, on any processor" {
   device = Device.restore(slow_line.settings, row(4), [], stored, 0)
   expect device.map() == bench.device.map() and device.save(0) == bench.device.save(bench.now)
 }
+
+// These are from when a boundary that was called too long showed a limit, here of 3.
+const limit_by_word_alone = """
+  0185831d802a813e12587c7882f609bb4b6082241ff4610200a202241ff461030008076082f609bb4ba1073f62f666c0
+  704e9bc0ab95e5e4fc016082987d33851b582593031ba8ec4b0182241ff461020082241ff46103001b589c2301018224
+  1ff46102006682241ff461020082816b10c782241ff46102000082241ff461030282816b10c782241ff4610302008224
+  1ff461080782816b10c782241ff4610807001bdbc0cc
+  """
+
+test "a limit that was saved on the device's word alone is restored as a boundary" {
+  equipment = Equipment { bank_starts: [2], blames_length_for_banks: true }
+  var bench = Bench([value(0, 2), value(2), value(7)], equipment, line: slow_line)
+  stored = codec.from_hex(limit_by_word_alone.replace("\n", "")) else panic("it's hex")
+  bench.device = Device.restore(slow_line.settings, bench.values, [], stored, 0)
+
+  map = bench.device.map()
+  expect map.refused.map(one => (one.range, one.finding))
+    == [(Range { first: 0, last: 2 }, :not_together)]
+  expect map.shortest_too_long is none
+  expect bench.run(second) == [(0, 2), (2, 6)]
+}

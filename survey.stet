@@ -133,14 +133,7 @@ pub fn Survey.bring_back(edit self, cleared: [Span], silences: Troubles) {
   @refusals.bring_back(cleared, silences)
 }
 
-pub fn Survey.note_refused(
-  edit self,
-  span: Span,
-  was_called_too_long: Bool,
-  layout: Layout,
-  waits: Waits,
-  now: Micros,
-) {
+pub fn Survey.note_refused(edit self, span: Span, layout: Layout, waits: Waits, now: Micros) {
   claim @refusals.keep_retry_times(old @refusals, span, waits, now)
   claim @refusals.longest == (old @refusals).longest
     or @refusals.have_found_lower_limit(old @refusals)
@@ -166,7 +159,7 @@ pub fn Survey.note_refused(
 
   if layout.cuts_in(span).is_empty() { @accepted.remove(span) }
   @refused = proof_only(@refused + [span])
-  @refusals.note_failure(span, was_called_too_long, layout, waits, now)
+  @refusals.note_failure(span, layout, waits, now)
   prove @refusals.rest_on(@served, @refused)
   @refusals.drop_explained_by_length()
 }

@@ -18,11 +18,11 @@ test "once a limit is known, only one request is spent on checking it" {
     == [17]
 }
 
-test "a device that says it takes one address at a time is believed" {
+test "a device that takes one address at a time costs a retry for each pair of values" {
   var bench = Bench(row(100), Equipment { max_size: 1, says_too_long: true })
   _ = bench.run(4 * second)
   _ = bench.run(4 * second)
-  expect bench.failures(since: 4 * second) == 1
+  expect bench.failures(since: 4 * second) == 99
 }
 
 const hour = 3600 * second

@@ -55,7 +55,6 @@ pub data Trouble {
   // When the search began, which is its place in the queue.
   queued_at: SignedMicros,
   first_failed_at: SignedMicros,
-  was_called_too_long: Bool = false,
   // This is set once the very same request has failed twice.
   retry_at: Int? = none,
   // Parts that were accepted once, and are to be tried again since a retry has failed.
@@ -254,14 +253,7 @@ spec fn was_served(start: Int, end: Int, served: [Span]) -> Bool {
   any request in served { request.start <= start and end <= request.end }
 }
 
-pub fn Troubles.note_failure(
-  edit self,
-  span: Span,
-  was_called_too_long: Bool,
-  layout: Layout,
-  waits: Waits,
-  now: Micros,
-) {
+pub fn Troubles.note_failure(edit self, span: Span, layout: Layout, waits: Waits, now: Micros) {
   claim if (old self).fit(layout) and layout.permits(span) { @fit(layout) }
   claim @has(span)
   claim @keep_retry_times(old self, span, waits, now)
@@ -279,13 +271,12 @@ pub fn Troubles.note_failure(
   }
 
   if edit @items.first_where(trouble => trouble.span == span) is some(same) {
-    same.note_repeat(was_called_too_long, waits, now)
+    same.note_repeat(waits, now)
     @longest = @longest_still_accepted()
     return
   }
 
   var found = Trouble.new(span, layout, now)
-  found.was_called_too_long = was_called_too_long
   for larger in @items {
     invariant if @fit(layout) and layout.permits(span) { found.fits(layout) }
     invariant found.follows_from(@items)
@@ -497,7 +488,7 @@ fn Trouble.saved(self, now: Micros) -> SavedTrouble? {
     span: @span,
     retry: SavedRetry.new(@first_failed_at, try @retry_at, now),
     longest_since: @longest_since,
-    was_called_too_long: @was_called_too_long,
+    was_called_too_long: false,
     parts_to_recheck: @parts_to_recheck,
     queued_for: time_since(@queued_at, now),
     has_passed_recheck: @has_passed_recheck,
@@ -524,7 +515,6 @@ fn Trouble.restored(saved: SavedTrouble, layout: Layout, waits: Waits, now: Micr
     fences: [],
     queued_at: now - saved.queued_for,
     first_failed_at: now - saved.retry.failing_for,
-    was_called_too_long: saved.was_called_too_long,
     retry_at: waits.resumed_try(saved.retry, now),
     parts_to_recheck: saved.parts_to_recheck.filter(
       part => span.contains(part) and layout.is_permitted(part)
@@ -577,7 +567,7 @@ fn Trouble.inherit(edit self, larger: Trouble) {
   }
 }
 
-fn Trouble.note_repeat(edit self, was_called_too_long: Bool, waits: Waits, now: Micros) {
+fn Trouble.note_repeat(edit self, waits: Waits, now: Micros) {
   // If a hole had opened inside the example of a limit or a boundary, retries would seem to confirm
   // that for ever. So the span has to pass again without its first piece, and without its last.
   if @is_settled() and not @cuts.is_empty() {
@@ -589,7 +579,6 @@ fn Trouble.note_repeat(edit self, was_called_too_long: Bool, waits: Waits, now: 
   }
 
   @retry_at = waits.next_try(@first_failed_at, now)
-  @was_called_too_long = was_called_too_long
 }
 
 // Whether it's a limit or a boundary, and isn't in doubt. A request that cuts an item can pass for
@@ -639,12 +628,10 @@ pub fn Trouble.is_settled(self) -> Bool {
 }
 
 // A hole narrows to one piece, and a boundary to two. So a failure that needs three or more is
-// about length. With two, it takes the device's word. Either way, nothing as long may have been
-// accepted. One value never shows a limit, since it can't be split to rule out a hole.
+// about length, unless something as long has been accepted. One value never shows a limit, since it
+// can't be split to rule out a hole.
 pub fn Trouble.shows_length_limit(self, longest_accepted: Int) -> Bool {
-  (@cuts.size >= 2 or (@cuts.size == 1 and @was_called_too_long))
-    and @span.size() > longest_accepted
-    and @is_settled()
+  @cuts.size >= 2 and @span.size() > longest_accepted and @is_settled()
 }
 
 fn Trouble.due_at(self) -> Int {
