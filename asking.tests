@@ -165,6 +165,31 @@ test "an ask outlasts an outage, and goes first once a check is answered" {
   expect bench.run(5 * second).get(1) == (600, 1) and bench.status(600) == :ok
 }
 
+// The device is switched off at 3,700 s, and the value at 1 is asked for at 3,710 s. This returns
+// at 3,740 s, with the device still off.
+fn bench_asked_while_off(values: [Value], equipment: Equipment) -> Bench {
+  var bench = Bench(values, equipment, line: slow_line)
+  _ = bench.run(3700 * second)
+  bench.equipment.is_off = true
+  _ = bench.run(3710 * second - bench.now)
+  bench.ask([1])
+  _ = bench.run(3740 * second - bench.now)
+  bench
+}
+
+test "a device that goes offline after an ask is checked, though nothing is due" {
+  values = [0, 1, 2].map(address => value(address, period: 10 * minute))
+  var bench = bench_asked_while_off(values, Equipment { silent_holes: [1] })
+  bench.equipment.is_off = false
+  _ = bench.run(3751 * second - bench.now)
+  expect bench.status(0) == :ok and bench.status(2) == :ok
+
+  requests = bench.log.filter(request => request.at >= 3710 * second)
+  answered = requests.find_where(request => request.outcome is :ok) else panic("none was answered")
+  expect requests[0].at == 3710 * second
+  for i in 1..=answered { expect requests[i].at <= requests[i - 1].at + 5 * second }
+}
+
 test "a value that's only served with others is read by its fallback after an ask" {
   var bench = bench_at_ten_seconds(once_a_minute([0, 1, 2]))
   bench.equipment.items = [Item { address: 0, size: 3 }]
