@@ -268,16 +268,15 @@ export fn Device.poll(edit self, now: Int, read_block: fn(u32, edit [u16]) -> Ou
     }
   }
 
-  // A timeout is followed by a request for one value. After three running, those are a wait apart,
-  // and the device is left no longer than that while a sound value is due.
+  // A timeout is followed by a request for one value. After three running, there's one of those
+  // after each wait, whether or not anything is due, and no other.
   claim before send(span, _) {
     (old @contact).timeouts == 0 or (old @layout).is_one_value(span)
   }
 
   claim if succeeds and (old @contact).timeouts >= 3 {
     pause_end = (old @contact).timed_out_at + @waits.shortest
-    (now >= pause_end or send never called)
-      and (result <= max(now, pause_end) or not @has_sound_value_due(result - 1))
+    result == max(now, pause_end) and if now >= pause_end { send called } else { send never called }
   }
 
   // A reading changes only to words that this call's request returned, and is dated by it.
