@@ -23,6 +23,7 @@
 16. A value that my device can deliver keeps being read, and every search ends, however busy the line is and however short the retry waits are.
 17. One ask, or one lost reply, never leaves a settled device that hasn't changed failing for good.
 18. My device's word alone never puts a length limit on the map.
+19. A device that's offline is checked until it answers.
 
 ## Other rules
 - Values may have exactly the same addresses, as the bits of one status word do. Any other overlap is rejected when the device is set up, with both ids.
@@ -54,7 +55,7 @@
 - When the retry of a boundary or a length limit fails, its parts are tried again too.
 - A refusal leaves the map if a part of it keeps timing out while the device answers other requests, since it can no longer be checked.
 - A timeout is followed by checks, each of one value, until one is answered. The first, and every other one after it, is of the value that was read last, or of one whose check has been refused since. The second is at least a third of the table away, and the rest are spread over the table.
-- After three timeouts running, a device is offline. Its readable values have the status no_answer, and it gets one request for a single value every min_retry_wait until it answers.
+- After three timeouts running, a device is offline. Its readable values have the status no_answer, and it gets one request for a single value every min_retry_wait until it answers, even if nothing is due. Before it's offline, a check waits until something is due or asked for.
 - `failed` counts as a timeout, and so toward being offline, since a lost connection must be paced too.
 - The gateway may ask for a value by its id. That makes no request, and changes no reading or status. An unknown id gives unknown_id, and an ask for a value that's unsafe or oversized does nothing.
 - The next poll makes a request that holds the value of the oldest ask, ahead of other due values and any search. Asking again while an ask stands adds nothing, and values with the same addresses count as one.

@@ -166,7 +166,7 @@ Values that were never delivered together, or that are ignored when they're aske
 
 A good value's wait during a search is bounded by the rules of turns and checks, and not in seconds.
 
-A dead device can't be told from one that ignores most of its values without asking for each. So a timeout is followed by checks, each of one value. The first two are far apart in the table, and if both go unanswered the device counts as offline: its values have the status `no_answer`, and it gets one check every `min_retry_wait`.
+A dead device can't be told from one that ignores most of its values without asking for each. So a timeout is followed by checks, each of one value. The first two are far apart in the table, and if both go unanswered the device counts as offline: its values have the status `no_answer`, and it gets one check every `min_retry_wait` until it answers, even if nothing is due.
 
 If a quarter of the values that may be requested, consecutive in address order, can be delivered, one of them is asked for within the first ten checks. That's about eight times `min_retry_wait`. A smaller good part is found in the end, but that can take two checks for each value in the table. Five good values among 200 have waited half an hour.
 
@@ -192,7 +192,7 @@ These hold whichever of the five outcomes the read function returns, and whateve
 - Unless the device is offline, a poll makes a request whenever a sound value is due, and never tells you to sleep past the time when one will be.
 - Each request is a check after a timeout, a request for the oldest ask, or a *turn*. A turn holds a value that's due, or is a probe inside a request that failed, or is a fallback.
 - While a sound value is due that hasn't been in a failed request since it was read, at least every other turn holds the one of those that has been due the longest. While any sound value is due, no two turns running go by without a due value. These count turns: the seconds are only tested.
-- The request after a timeout is for one value. After three timeouts running, the requests start at least `min_retry_wait` apart, and you aren't told to wait longer than that while a sound value is due. Any answer ends this.
+- The request after a timeout is for one value. After three timeouts running, a poll makes a request just if `min_retry_wait` has passed since the last one began, whether or not anything is due, and otherwise tells you to wait until then. Any answer ends this.
 
 **Asks**
 
@@ -251,7 +251,7 @@ These are tested on generated equipment that changes, loses replies, answers at 
 - A hole, a boundary or a limit, whether it's refused or ignored, is tried within each `max_retry_wait`, and is forgotten once it has gone.
 - A length limit that rises or drops is learned again, whether it's refused or ignored, if the longest request is still being made.
 - Gaps are bridged only when that saves time. Once a device has been learned, a round is as quick as the best plan of someone who knew its holes and limits.
-- The checks after a timeout are spread as described above, and a device that's off keeps being checked.
+- The checks after a timeout are spread as described above.
 - A gateway that never stops asking doesn't stop other values from being read, and asks lose no value that's refused only when it's asked for apart.
 - A device that has been learned, and is restored between rounds, makes the same requests in each second as one that went on running.
 - Restarts with the same tables lose no value that's only served with others, if there's time for a search between them.

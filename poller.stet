@@ -526,7 +526,8 @@ fn Device.next_step(self, now: Micros) -> Step {
   }
 
   claim if result is :wait_until(later) {
-    later == @contact.paused_until(@waits.shortest) or @has_no_retry_before(later)
+    later == @contact.paused_until(@waits.shortest)
+      or (not @contact.is_offline() and @has_no_retry_before(later))
   }
 
   claim if result is :take_turn(turn, span) {
@@ -552,8 +553,8 @@ fn Device.next_step(self, now: Micros) -> Step {
   probe = @next_probe()
 
   work_at = min(due.oldest_at, probe?.due_at else never_due)
-  next_at =
-    max(if @asks.items.is_empty() { work_at } else { now }, @contact.paused_until(@waits.shortest))
+  can_rest = @asks.items.is_empty() and not @contact.is_offline()
+  next_at = max(if can_rest { work_at } else { now }, @contact.paused_until(@waits.shortest))
   if next_at > now { return :wait_until(next_at) }
 
   // Asks wait for the checks, or a few for ignored values would take a working device offline.
