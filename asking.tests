@@ -190,6 +190,24 @@ test "a device that goes offline after an ask is checked, though nothing is due"
   for i in 1..=answered { expect requests[i].at <= requests[i - 1].at + 5 * second }
 }
 
+test "a value that's asked for while its device is off for a repair is read once it's back" {
+  var bench = bench_asked_while_off(row(3), Equipment { holes: [1] })
+  checks = bench.log.filter(request => request.at >= 3701 * second)
+  for i in 1..checks.size { expect checks[i].at >= checks[i - 1].at + 5 * second }
+
+  bench.equipment = Equipment {}
+  _ = bench.run(3746 * second - bench.now)
+  expect not bench.read_times(1).is_empty()
+}
+
+test "if the repair didn't work, that ask costs one request" {
+  var bench = bench_asked_while_off(row(3), Equipment { holes: [1] })
+  bench.equipment.is_off = false
+  _ = bench.run(3800 * second - bench.now)
+  expect bench.log.count(request => request.at >= 3740 * second and request.touches(1)) == 1
+  expect bench.status(1) == :refused
+}
+
 test "a value that's only served with others is read by its fallback after an ask" {
   var bench = bench_at_ten_seconds(once_a_minute([0, 1, 2]))
   bench.equipment.items = [Item { address: 0, size: 3 }]
