@@ -1,7 +1,7 @@
 // Checks the rules of asks on generated equipment, from the log of requests alone.
 
 import random
-import ./bench { Bench, Request, second, settings }
+import ./bench { Bench, Equipment, Request, second, settings }
 import ./poller { Outcome }
 import ./rules {
   equipment_for, expect_allowed_requests, expect_true_map, expect_true_readings, is_safe, items_for,
@@ -47,7 +47,8 @@ test "whatever the device answers, each request but a check holds the oldest ask
         expect request.at >= bench.log[bench.log.size - 2].at + settings.min_retry_wait
       }
 
-      standing.retain(one => not request.touches(one.address))
+      is_unanswered_check = timeouts > 0 and request.outcome is :timed_out | :failed
+      standing.retain(one => is_unanswered_check or not request.touches(one.address))
     }
 
     // This ends the run of asks, unless the device is offline.
@@ -59,6 +60,26 @@ test "whatever the device answers, each request but a check holds the oldest ask
 
   expect_allowed_requests(site, bench.log)
   expect_true_map(bench)
+}
+
+test "whatever is asked for during an outage is read as soon as the device is found" (seed: Int) {
+  var rng = random.new(seed)
+  site = site_for(edit rng, has_one_period: false)
+  var bench = Bench(site.values, site.equipment)
+  _ = bench.run(rng.below(100 * second))
+  bench.equipment = Equipment { is_off: true }
+  while timeouts_running(bench.log) == 0 { _ = bench.poll(bench.now + second) }
+
+  asked = List.filled_by(1 + rng.below(4), _ => any_of(edit rng, site.values))
+  for one in asked {
+    bench.ask([one.id])
+    _ = bench.run(rng.below(60 * second))
+  }
+
+  // It takes the check that's answered, and a request for each ask.
+  (bench.equipment, bench.log) = (Equipment {}, [])
+  while bench.log.size <= asked.size { _ = bench.poll(bench.now + second) }
+  for one in asked { expect not bench.read_times(one.address).is_empty() }
 }
 
 // Asks before most polls, for a few of the values.

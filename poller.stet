@@ -239,10 +239,15 @@ export fn Device.poll(edit self, now: Int, read_block: fn(u32, edit [u16]) -> Ou
     }
   }
 
-  // An ask stands, in its place in the queue, just until a request has held its value.
+  // An ask stands, in its place in the queue, just until a request has held its value. A check that
+  // goes unanswered doesn't count.
   claim if send never called { @asks.items == (old @asks).items }
-  claim every send(span, _) returned _ {
-    @asks.items == (old @asks).items.filter(ask => not span.contains(ask.value))
+  claim every send(span, _) returned reply {
+    if (old @contact).timeouts > 0 and reply.outcome is :timed_out | :failed {
+      @asks.items == (old @asks).items
+    } else {
+      @asks.items == (old @asks).items.filter(ask => not span.contains(ask.value))
+    }
   }
 
   // A run of asks ends when a poll finds none, with the device answering. Checks leave it alone.
