@@ -23,7 +23,7 @@
 16. A value that my device can deliver keeps being read, and every search ends, however busy the line is and however short the retry waits are.
 17. One ask, or one lost reply, never leaves a settled device that hasn't changed failing for good.
 18. My device's word alone never puts a length limit on the map.
-19. A device that's offline is checked until it answers.
+19. A device that's offline is checked until it answers, and those checks don't use up my asks.
 
 ## Other rules
 - Values may have exactly the same addresses, as the bits of one status word do. Any other overlap is rejected when the device is set up, with both ids.
@@ -60,7 +60,7 @@
 - The gateway may ask for a value by its id. That makes no request, and changes no reading or status. An unknown id gives unknown_id, and an ask for a value that's unsafe or oversized does nothing.
 - The next poll makes a request that holds the value of the oldest ask, ahead of other due values and any search. Asking again while an ask stands adds nothing, and values with the same addresses count as one.
 - An asked value counts as due from the latest poll, unless it already was, and is grouped with other due values as usual. One that has failed by itself is requested by itself, which counts as its retry and leaves its fallback's time alone.
-- An ask stands until any request that holds its value has been made, even a check, and whatever the answer. A failure is handled as any other, and the value stays due until it's read or fails by itself.
+- An ask stands until a request that holds its value has been made, whatever the answer. A check meets it only if it's served or refused, and otherwise the ask keeps its place. A failure is handled as any other, and the value stays due until it's read or fails by itself.
 - After a timeout, asks wait until a check is answered. They don't change which values are checked, or shorten the pause of a device that's offline.
 - A run of asks lasts until a poll that isn't a check or a pause finds none standing. Once its requests have gone on for the shortest period of any value that may be requested, or min_retry_wait if that's less, each new ask lets a turn go first if anything is due and the last request, apart from checks, was for an ask. Asks that were already made don't.
 - A device's tables can't be changed. Save it, and restore a new one with the new tables.

@@ -93,6 +93,7 @@ Don't go by the status, since the old reading is `ok` too. If your clock may not
 - A value that has failed by itself is requested by itself, and that counts as its retry.
 - The oldest ask goes first. Asking again while one stands adds nothing, and values with the same addresses count as one.
 - An ask stands until a request that holds its value has been made, whatever the answer. If that fails, the value stays due until it's read or fails by itself, so you needn't ask again.
+- A check that goes unanswered doesn't meet an ask, so one that you make while the device is offline waits until it's back.
 - Asks aren't saved.
 
 There are three exceptions:
@@ -197,7 +198,7 @@ These hold whichever of the five outcomes the read function returns, and whateve
 **Asks**
 
 - Asking fails just if the id is unknown. It changes no reading, status, retry or map. If the value may be requested, it becomes due and joins the end of the queue, unless an ask for the same addresses is there.
-- An ask keeps its place until a later request holds its value, and then it's gone, even if that was a check that went unanswered. A new or restored device has none.
+- An ask keeps its place until a later request holds its value, and then it's gone, unless that was a check that went unanswered. A new or restored device has none.
 - While an ask stands, every poll makes a request, except in the pause of a device that's offline.
 - Only checks, and at most one turn, go ahead of the oldest ask. No turn does if the last poll before you asked found no ask standing and the device answering.
 

@@ -1,4 +1,4 @@
-// The values that the gateway has asked for, and that no request has held since.
+// The values that the gateway has asked for, and whose asks no request has met.
 //
 // Asks go ahead of everything else, so a gateway that never stopped asking would stop every other
 // value, retry and fallback for good. Once a run of asks has gone on too long, those that are added
@@ -51,7 +51,5 @@ pub fn Asks.give_way(edit self) {
   if edit @run is some(run) { run.had_last_request = false }
 }
 
-// A request meets the ask for each value that it holds, whatever the answer.
-pub fn Asks.note_request(edit self, request: Span) {
-  @items.retain(ask => not request.contains(ask.value))
-}
+// Takes off the ask for each value that a request held.
+pub fn Asks.meet(edit self, request: Span) { @items.retain(ask => not request.contains(ask.value)) }

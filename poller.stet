@@ -399,8 +399,9 @@ export fn Device.poll(edit self, now: Int, read_block: fn(u32, edit [u16]) -> Ou
   }
 
   if step is :take_turn(turn, _) { @turns.note(turn) }
-  @asks.note_request(span)
   reply = send(span, read_block)
+  is_unanswered_check = step is :check and reply.outcome is :timed_out | :failed
+  if not is_unanswered_check { @asks.meet(span) }
   if reply.outcome is not :ok { @count_failure(span, step) }
   @record(span, reply, time)
   now
