@@ -774,6 +774,11 @@ fn Device.record(edit self, span: Span, reply: Reply, now: Micros) {
   claim @keeps_retry_times(old self, span, now)
   claim has_logged(@survey, old @survey, span, reply.outcome)
   claim keeps_longest(@survey, old @survey, span, reply.outcome)
+  claim if reply.outcome is :timed_out | :failed {
+    @contact.timeouts == (old @contact).timeouts + 1 and @contact.timed_out_at == now
+  } else {
+    @contact.timeouts == 0
+  }
 
   @update_former_limit(span, reply.outcome)
   match reply.outcome {
@@ -892,7 +897,9 @@ fn Device.note_refusal(edit self, span: Span, now: Micros) {
   @survey.note_refused(span, @layout, @waits, now)
   @silences.drop_containing(span)
   if @layout.find_span(span) is some(index) and @slots[index].delivered_by is some(request) {
+    prove @layout.is_one_value(span) and @layout.permits(request) and request.contains(span)
     @fallbacks.add(span, request, @waits, now)
+    prove @fallbacks.fit(@layout)
   }
 }
 

@@ -142,6 +142,8 @@ pub fn Survey.note_refused(edit self, span: Span, layout: Layout, waits: Waits, 
   }
 
   claim @refusals.add_only(span, old @refusals)
+  claim if (old @refusals).fit(layout) and layout.permits(span) { @refusals.fit(layout) }
+  claim if (old @refusals).were_queued_by(now) { @refusals.were_queued_by(now) }
 
   claim if layout.permits(span) {
     every address: Int {

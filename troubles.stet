@@ -279,7 +279,7 @@ pub fn Troubles.note_failure(edit self, span: Span, layout: Layout, waits: Waits
   var found = Trouble.new(span, layout, now)
   for larger in @items {
     invariant if @fit(layout) and layout.permits(span) { found.fits(layout) }
-    invariant found.follows_from(@items)
+    invariant found.follows_from(@items) and found.queued_at <= now
     invariant found.longest_since is none
       or any trouble in @items { found.longest_since == trouble.longest_since }
 
@@ -296,7 +296,20 @@ spec fn Troubles.may_have_set_aside(self, trouble: Trouble) -> Bool {
 }
 
 pub fn Troubles.drop_containing(edit self, span: Span) {
+  claim every trouble in @items {
+    (old @items).has(trouble) and not trouble.span.contains(span)
+  }
+
+  claim every trouble in old @items { @items.has(trouble) or trouble.span.contains(span) }
   claim every trouble in @set_aside { (old self).may_have_set_aside(trouble) }
+  claim every trouble in @set_aside { (old self).have_retry_of(trouble) }
+  claim every layout: Layout {
+    if (old self).fit(layout) { @fit(layout) }
+  }
+
+  claim every time: Int {
+    if (old self).were_queued_by(time) { @were_queued_by(time) }
+  }
 
   displaced = @items.filter(trouble => trouble.span.contains(span) and trouble.is_worth_keeping())
   @set_aside.retain(trouble => not displaced.any(one => trouble.span.contains(one.span)))
@@ -524,7 +537,7 @@ fn Trouble.restored(saved: SavedTrouble, layout: Layout, waits: Waits, now: Micr
 }
 
 fn Trouble.new(span: Span, layout: Layout, now: Micros) -> Trouble {
-  claim result.span == span
+  claim result.span == span and result.queued_at == now
   claim if layout.permits(span) { result.fits(layout) }
 
   cuts = layout.cuts_in(span)
@@ -547,6 +560,7 @@ fn Trouble.new(span: Span, layout: Layout, now: Micros) -> Trouble {
 fn Trouble.inherit(edit self, larger: Trouble) {
   claim every fence in @fences { (old @fences).has(fence) or larger.fences.has(fence) }
   claim @longest_since == old @longest_since or @longest_since == larger.longest_since
+  claim @queued_at <= old @queued_at
 
   // If all of this span was accepted before it failed, the device has changed, so neither
   // acceptance can be trusted. An old one could make a new hole pass for a very short length limit.
