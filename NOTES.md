@@ -1,8 +1,7 @@
 # Notes
 
 ## Open questions about the spec
-1. Should an ask go ahead of the checks after a timeout? The ticket has the very next poll request the value, but here the ask waits until a check is answered. In place of the checks, asks for ignored values would take a working device offline and keep it there (rule 4), and in addition to them they'd let a device that's off hog the line (rule 8). It costs at most two requests, unless the device is offline.
-2. How long may a gateway that never stops asking hold up everything else? The ticket puts every ask first, so asking before each poll would stop all other values, retries and fallbacks for good (rules 4, 9 and 10). Here it may do so for the device's shortest period, or min_retry_wait if that's less, and its later asks get every other request.
+1. Should the search for a limit or a boundary learn to stay out of an item? A settled device now gets its rounds back, but on a new one the first search, or a recheck, can cut an item again and again, though the rounds wouldn't. Ending that means learning where items lie, and README.md's limits on items were to stay, so such an item still has to be declared as one value.
 
 ## Rules that must always hold
 1. An address that I declared unsafe is never in a request, whether to read a value, to bridge a gap, to investigate or to retry.
