@@ -20,9 +20,8 @@
 14. Only a request made after I asked meets my ask.
 15. The rules of asks have no effect until the gateway asks.
 16. A value that my device can deliver keeps being read, and every search ends, however busy the line is and however short the retry waits are.
-17. One ask, or one lost reply, never leaves a settled device that hasn't changed failing for good.
-18. My device's word alone never puts a length limit on the map.
-19. A device that's offline is checked until it answers, and those checks don't use up my asks.
+17. My device's word alone never puts a length limit on the map.
+18. A device that's offline is checked until it answers, and those checks don't use up my asks.
 
 ## Other rules
 - Values may have exactly the same addresses, as the bits of one status word do. Any other overlap is rejected when the device is set up, with both ids.

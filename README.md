@@ -158,8 +158,8 @@ Values that were never delivered together, or that are ignored when they're aske
 - After one lost reply, in tables of up to 370 values, none went unread for more than 12 s. A request that cuts an item can pass for a boundary, though, and in one run of 1,500 the rounds took 110 s to settle.
 - If ordinary rounds cut an item, because its values have different periods or a length limit falls inside it, only its fallback reads it. That's about every 6 s.
 - An ask for a part of an item cuts it too. That value is then `refused` until its fallback reads it, after `min_retry_wait`.
-- A device whose rounds have settled goes back to them after an ask or a lost reply. A limit or a boundary is set aside while a part of it is failing, and comes back once that's served, so it isn't searched for again. What's set aside isn't saved.
-- The first search for a limit or a boundary, or its recheck, can cut an item too, and then it may never settle. That costs as much as a round that cuts the item.
+- A device whose rounds have settled goes back to them after an ask or a lost reply. A limit or a boundary is set aside while a part of it is failing, and comes back once that's served, so it isn't searched for again. That doesn't hold during its first recheck, or across a restart, since what's set aside isn't saved.
+- The first search for a limit or a boundary, or its recheck, can cut an item too, and then it may never settle. That costs about as much as a round that cuts the item.
 - A fallback is only tried whole, so an item that's been refused stays unread while a real hole or a lower limit spoils that request.
 - If a change of tables forgets the request that last delivered an item, its values count as never delivered. Until they're next read, one lost reply can lose them, as on a new device. So, rarely, can a refusal that was kept from a passing fault. Setting the device up without its bytes brings them back.
 
@@ -222,7 +222,7 @@ It's only tested that a gateway which keeps asking can't shut out other values a
 **Saving and restoring**
 
 - Saving fails just if the time is bad, and its bytes are never `bad_bytes`.
-- What's saved has the accepted addresses, the longest accepted request, just the failures whose search is over, and the request that last delivered each value. It says how long each failure and fallback has been failing, and what's left of its wait.
+- What's saved has the accepted addresses, the longest accepted request, just the failures whose search is over and that haven't given way to a part, and the request that last delivered each value. It says how long each failure and fallback has been failing, and what's left of its wait.
 - A restored device has the new tables and settings, and no reading. It isn't offline, and every value is due.
 - Its accepted addresses and `longest_accepted` are those that were saved. Each of its refusals was a finding on the saved map, and none is `investigating`.
 - It has just the failures and delivering requests that the rule for changed tables keeps.
