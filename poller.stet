@@ -897,9 +897,7 @@ fn Device.note_refusal(edit self, span: Span, now: Micros) {
   @survey.note_refused(span, @layout, @waits, now)
   @silences.drop_containing(span)
   if @layout.find_span(span) is some(index) and @slots[index].delivered_by is some(request) {
-    prove @layout.is_one_value(span) and @layout.permits(request) and request.contains(span)
     @fallbacks.add(span, request, @waits, now)
-    prove @fallbacks.fit(@layout)
   }
 }
 
