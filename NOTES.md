@@ -5,23 +5,16 @@
 
 ## Rules that must always hold
 1. An address that I declared unsafe is never in a request, whether to read a value, to bridge a gap, to investigate or to retry.
-2. No request takes part of a value, and a reading is the words that one successful request returned.
-3. A timeout never marks an address as forbidden.
-4. A value that my device can deliver keeps being read, however its neighbors fail. That holds while they're being searched out, and not only afterwards.
-5. A reading never looks younger than it is.
-6. The map shows only what the device really accepted or refused.
-7. A gap is read only when that saves time, and a refusal isn't paid for again in every round.
-8. A device that's off doesn't hog a shared line.
-9. A value that my device has delivered, and refuses only when it's asked for apart, is read again once a passing fault is over.
-10. No failure is given up on for good. Each is tried again, within max_retry_wait if the line has time.
-11. Whatever saved bytes hold, no request touches an address that's unsafe now, splits a value, or is too long for the protocol, and my gateway doesn't crash.
-12. Saving and restoring never invents a reading, an accepted address or a refusal.
-13. Restarts never make my gateway give up on a failure, if it saves before each.
-14. Only a request made after I asked meets my ask.
-15. The rules of asks have no effect until the gateway asks.
-16. A value that my device can deliver keeps being read, and every search ends, however busy the line is and however short the retry waits are.
-17. My device's word alone never puts a length limit on the map.
-18. A device that's offline is checked until it answers, and those checks don't use up my asks.
+2. No request takes part of a value, or is too long for the protocol.
+3. A reading is the words that one successful request returned, and never looks younger than it is.
+4. The map shows only what the device really accepted or refused. A timeout never marks an address as forbidden, and my device's word alone never puts a length limit on the map.
+5. A value that my device can deliver keeps being read, however its neighbors fail, and every search ends. That holds during a search as well as afterwards, however busy the line is and however short the retry waits are.
+6. A gap is read only when that saves time, and a refusal isn't paid for again in every round.
+7. A device that's offline is checked until it answers. Those checks don't hog a shared line, or use up my asks.
+8. A value that my device has delivered, and refuses only when it's asked for apart, is read again once a passing fault is over.
+9. No failure is given up on for good, even through restarts, if my gateway saves before each. Each is tried again, within max_retry_wait if the line has time, not counting the time between saving and restoring.
+10. Saving and restoring never invents a reading, an accepted address or a refusal. Whatever the saved bytes hold, rules 1 and 2 hold for the new tables and settings, and my gateway doesn't crash.
+11. Only a request made after I asked meets my ask.
 
 ## Other rules
 - Values may have exactly the same addresses, as the bits of one status word do. Any other overlap is rejected when the device is set up, with both ids.
@@ -68,6 +61,6 @@
 - Of the retries that were overdue when they were saved, the oldest goes before the first round, and the rest follow that round in their old order.
 - Until a restored device has had a value read, the first value that's on the map as accepted, and has no kept failure, counts as the one that was read last.
 - A saved request, whether it failed or delivered a value, is kept just if it's safe, fits the protocol, lies within the range from the first to the last value that may be requested, and is overlapped by values with the same addresses as before. Ids, periods and order don't matter.
-- Nothing stands in for a delivering request that a change of tables forgets. Its values count as never delivered until they're next read, so rule 9 doesn't cover them until then.
+- Nothing stands in for a delivering request that a change of tables forgets. Its values count as never delivered until they're next read, so rule 8 doesn't cover them until then.
 - If a refused value's fallback is forgotten, so is that refusal. A length limit is forgotten with the request that showed it. The accepted addresses and longest_accepted are always kept.
 - Bytes that are empty, cut short, lengthened, damaged or of an unknown version give bad_bytes. Bad settings and tables come first, and then a bad time.
