@@ -122,6 +122,6 @@ test "asks lose no value that's only served with others" (seed: Int) {
     _ = bench.run(rng.below(8 * second))
   }
 
-  _ = bench.run(500 * second - bench.now)
+  _ = bench.run_until(500 * second)
   expect bench.run(second) == round and bench.device.map().refused == []
 }

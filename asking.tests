@@ -1,11 +1,9 @@
 // Asking for a value now.
 
-import ./bench { Bench, Equipment, Item, forbidden, row, second, slow_line, value, word_at }
+import ./bench { Bench, Equipment, Item, forbidden, minute, row, second, slow_line, value, word_at }
 import ./poller { Reading }
 import ./restoring { bench_in_mid_wait, retry_times }
 import ./setup { Range, Value }
-
-const minute = 60 * second
 
 fn once_a_minute(addresses: [Int]) -> List<Value> {
   addresses.map(address => value(address, period: minute))
@@ -61,7 +59,7 @@ test "a repaired value doesn't wait for its retry" {
   expect bench.run(1) == [(1, 1)]
   expect bench.status(1) == :ok and bench.device.map().refused == []
 
-  _ = bench.run(bench.now.round_up(second) - bench.now)
+  _ = bench.run_until(bench.now.round_up(second))
   expect bench.run(second) == [(0, 3)]
 }
 
@@ -100,7 +98,7 @@ test "an ask goes ahead of a search, which still finishes" {
 
   bench.ask([1000])
   expect bench.run(1) == [(1000, 1)] and bench.age(1000) == 27_000
-  _ = bench.run(2 * minute - bench.now)
+  _ = bench.run_until(2 * minute)
   expect bench.device.map().refused == bench.equipment.holes.map(forbidden)
 }
 
@@ -171,9 +169,9 @@ fn bench_asked_while_off(values: [Value], equipment: Equipment) -> Bench {
   var bench = Bench(values, equipment, line: slow_line)
   _ = bench.run(3700 * second)
   bench.equipment.is_off = true
-  _ = bench.run(3710 * second - bench.now)
+  _ = bench.run_until(3710 * second)
   bench.ask([1])
-  _ = bench.run(3740 * second - bench.now)
+  _ = bench.run_until(3740 * second)
   bench
 }
 
@@ -181,7 +179,7 @@ test "a device that goes offline after an ask is checked, though nothing is due"
   values = [0, 1, 2].map(address => value(address, period: 10 * minute))
   var bench = bench_asked_while_off(values, Equipment { silent_holes: [1] })
   bench.equipment.is_off = false
-  _ = bench.run(3751 * second - bench.now)
+  _ = bench.run_until(3751 * second)
   expect bench.status(0) == :ok and bench.status(2) == :ok
 
   requests = bench.log.filter(request => request.at >= 3710 * second)
@@ -196,14 +194,14 @@ test "a value that's asked for while its device is off for a repair is read once
   for i in 1..checks.size { expect checks[i].at >= checks[i - 1].at + 5 * second }
 
   bench.equipment = Equipment {}
-  _ = bench.run(3746 * second - bench.now)
+  _ = bench.run_until(3746 * second)
   expect not bench.read_times(1).is_empty()
 }
 
 test "if the repair didn't work, that ask costs one request" {
   var bench = bench_asked_while_off(row(3), Equipment { holes: [1] })
   bench.equipment.is_off = false
-  _ = bench.run(3800 * second - bench.now)
+  _ = bench.run_until(3800 * second)
   expect bench.log.count(request => request.at >= 3740 * second and request.touches(1)) == 1
   expect bench.status(1) == :refused
 }

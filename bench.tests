@@ -5,6 +5,8 @@ import ./setup { Range, Settings, Value }
 import ./survey { Refusal }
 
 pub const second = 1_000_000
+pub const minute = 60 * second
+pub const hour = 60 * minute
 
 // A request takes as long as twenty addresses.
 pub const settings = Settings {
@@ -145,8 +147,9 @@ pub fn Bench.restart(edit self, clock: Int = 0) {
 }
 
 // Polls for this long, and returns the address and the size of each request.
-pub fn Bench.run(edit self, duration: Int) -> List<(Int, Int)> {
-  end = @now + duration
+pub fn Bench.run(edit self, duration: Int) -> List<(Int, Int)> { @run_until(@now + duration) }
+
+pub fn Bench.run_until(edit self, end: Int) -> List<(Int, Int)> {
   earlier = @log.size
   while @now < end { _ = @poll(end) }
   @log[earlier..].map(request => (request.address, request.size))

@@ -1,10 +1,8 @@
 // Whole blocks of values that go bad, as when a module fails or isn't fitted, on a slow line.
 
 import random
-import ./bench { Bench, Equipment, Stray, row, second, slow_line, value }
+import ./bench { Bench, Equipment, Stray, minute, row, second, slow_line, value }
 import ./survey
-
-const half_hour = 1800 * second
 
 fn block(first: Int, last: Int) -> List<Int> { List.filled_by(last - first + 1, i => first + i) }
 
@@ -13,7 +11,7 @@ fn poll_through_fault(addresses: [Int], fault: Equipment, at: Int) -> Bench {
   var bench = Bench(addresses.map(address => value(address)), line: slow_line)
   _ = bench.run(at)
   bench.equipment = fault
-  _ = bench.run(half_hour - bench.now)
+  _ = bench.run_until(30 * minute)
   bench
 }
 
@@ -108,7 +106,7 @@ test "a device that's off for ten minutes is paced, and is read as soon as it's 
   }
 
   bench.equipment.is_off = false
-  _ = bench.run(half_hour - bench.now)
+  _ = bench.run_until(30 * minute)
   expect_read_between(bench, block(0, 79), 660 * second, 666 * second)
   expect bench.device.map().refused == []
 }

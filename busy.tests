@@ -11,12 +11,12 @@ test "the neighbor of a bad value is read, though the retries come as often as t
   var bench = Bench(row(100).map(one => Value { ..one, period: tenth }), line: line)
   _ = bench.run(100 * second)
   bench.equipment.holes = [0]
-  _ = bench.run(130 * second - bench.now)
+  _ = bench.run_until(130 * second)
   for address in 1..100 {
     expect not bench.read_times(address, since: 100 * second).is_empty()
   }
 
-  _ = bench.run(200 * second - bench.now)
+  _ = bench.run_until(200 * second)
   expect bench.device.map().refused == [forbidden(0)]
 }
 

@@ -1,10 +1,10 @@
-import ./bench { Bench, Equipment, forbidden, odd_addresses, row, second, slow_line, value }
+import ./bench { Bench, Equipment, forbidden, hour, odd_addresses, row, second, slow_line, value }
 import ./setup { Range, Value }
 import ./survey { Refusal }
 
 fn learned(values: [Value], equipment: Equipment) -> Bench {
   var bench = Bench(values, equipment, line: slow_line)
-  _ = bench.run(7200 * second)
+  _ = bench.run(2 * hour)
   bench
 }
 
@@ -22,7 +22,7 @@ test "a change of tables forgets just the refusals that it touches" {
   expect bench.device.map().refused == [1, 5, 9, 13, 15, 17].map(forbidden)
   expect bench.device.map().accepted == accepted and bench.all_have(:waiting)
 
-  _ = bench.run(3600 * second)
+  _ = bench.run(hour)
   expect not bench.log.any(request => [3, 19, 20].any(address => request.touches(address)))
   wide = Refusal { range: Range { first: 6, last: 7 }, finding: :unreadable_value }
   expect bench.device.map().refused
@@ -39,7 +39,7 @@ test "with no value that may be requested, nothing is refused or retried" {
 
   bench.restart()
   expect bench.device.map().refused == [] and bench.device.map().longest_accepted == 1
-  expect bench.run(7200 * second) == []
+  expect bench.run(2 * hour) == []
 }
 
 test "other ids, periods and order, and more values at the same addresses, forget nothing" {

@@ -80,7 +80,7 @@ test "a lost reply costs a few requests, and no search" {
   bench.equipment.is_off = true
   _ = bench.run(1)
   bench.equipment.is_off = false
-  expect bench.run(2 * second - bench.now) == [(0, 1), (1, 49), (50, 50), (0, 100)]
+  expect bench.run_until(2 * second) == [(0, 1), (1, 49), (50, 50), (0, 100)]
 }
 
 test "a refusal whose probes go unanswered isn't searched for ever" {
@@ -88,7 +88,7 @@ test "a refusal whose probes go unanswered isn't searched for ever" {
   var bench = Bench([value(0), value(10), value(20)], Equipment { holes: [15] })
   _ = bench.run(1)
   bench.equipment.silent_holes = [5]
-  _ = bench.run(4 * second - bench.now)
+  _ = bench.run_until(4 * second)
   expect bench.run(second) == [(0, 1), (10, 1), (20, 1)]
 }
 

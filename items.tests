@@ -1,11 +1,9 @@
 // Equipment that holds several values as one item, and refuses them when they're asked for apart.
 
-import ./bench { Bench, Equipment, Item, Line, Stray, row, second, slow_line, value }
+import ./bench { Bench, Equipment, Item, Line, Stray, hour, minute, row, second, slow_line, value }
 import ./poller { Outcome }
 import ./setup { Range, Value }
 import ./survey { Refusal }
-
-const half_hour = 1800 * second
 
 fn row_at(first: Int, count: Size) -> List<Value> { List.filled_by(count, i => value(first + i)) }
 
@@ -33,7 +31,7 @@ test "one failure doesn't lose values that are only served in pairs" {
   var bench = meter()
   bench.forced = [each(Outcome.timed_out, :failed, :refused)]
   _ = bench.run(60 * second)
-  expect_recovered(edit bench, row(20), [(0, 20)], until: half_hour)
+  expect_recovered(edit bench, row(20), [(0, 20)], until: 30 * minute)
   for address in 0..20 { expect bench.longest_wait(address) <= 15 * second }
 }
 
@@ -45,7 +43,7 @@ test "one failure doesn't lose a block that's only served whole, or hold up anot
   _ = bench.run(60 * second)
 
   round = [(100, 10), (1000, 10)].first_items(if others.is_empty() { 1 } else { 2 })
-  expect_recovered(edit bench, block + others, round, until: half_hour)
+  expect_recovered(edit bench, block + others, round, until: 30 * minute)
   for one in block { expect bench.longest_wait(one.address) <= 15 * second }
   for one in others { expect bench.longest_wait(one.address) <= 2 * second }
 }
@@ -60,13 +58,13 @@ test "values that are only served in pairs are back after an outage, which is st
   }
 
   bench.equipment.is_off = false
-  _ = bench.run(680 * second - bench.now)
+  _ = bench.run_until(680 * second)
   for address in 0..20 {
     expect not bench.read_times(address, since: 660 * second).is_empty()
   }
 
-  _ = bench.run(720 * second - bench.now)
-  expect_recovered(edit bench, row(20), [(0, 20)], until: half_hour)
+  _ = bench.run_until(720 * second)
+  expect_recovered(edit bench, row(20), [(0, 20)], until: 30 * minute)
 }
 
 test "values that are only served in pairs are back after a minute of refusals" {
@@ -74,13 +72,13 @@ test "values that are only served in pairs are back after a minute of refusals" 
   bench.equipment.holes = List.filled_by(20, address => address)
   _ = bench.run(60 * second)
   bench.equipment.holes = []
-  _ = bench.run(200 * second - bench.now)
+  _ = bench.run_until(200 * second)
   for address in 0..20 {
     expect not bench.read_times(address, since: 120 * second).is_empty()
   }
 
-  _ = bench.run(240 * second - bench.now)
-  expect_recovered(edit bench, row(20), [(0, 20)], until: half_hour)
+  _ = bench.run_until(240 * second)
+  expect_recovered(edit bench, row(20), [(0, 20)], until: 30 * minute)
 }
 
 test "a real hole costs one more failure in each wait, and its neighbors go on being read" {
@@ -88,13 +86,13 @@ test "a real hole costs one more failure in each wait, and its neighbors go on b
   values = row(100) + row_at(1000, 10)
   var bench = sound_bench(values, [])
   bench.equipment.holes = holes.map(one => Int(one.address))
-  _ = bench.run(4 * half_hour - bench.now)
+  _ = bench.run_until(2 * hour)
 
   for one in values {
     expect holes.has(one) or bench.longest_wait(one.address) <= 2 * second
   }
 
-  expect bench.failures(since: 2 * half_hour) == 6 * failures_in_each_wait
+  expect bench.failures(since: hour) == 6 * failures_in_each_wait
   expect bench.device.map().refused == holes.map(one => {
     Refusal { range: Range { first: one.address, last: one.address }, finding: :forbidden }
   })
@@ -106,7 +104,7 @@ test "the old request keeps the usual waits, and changes nothing by failing" {
   _ = bench.run(2 * second)
   bench.equipment.silent_above = each(125, 9)
   map = bench.device.map()
-  while bench.now < half_hour {
+  while bench.now < 30 * minute {
     _ = bench.run(second)
     expect bench.device.map() == map
   }
@@ -127,7 +125,7 @@ test "the old request keeps the usual waits, and changes nothing by failing" {
 }
 
 test "a value that was last delivered by itself is only retried by itself" {
-  var bench = sound_bench([value(0), value(1, period: half_hour)], [])
+  var bench = sound_bench([value(0), value(1, period: 30 * minute)], [])
   bench.equipment.holes = [0]
   expect bench.run(600 * second).all(request => request == (0, 1))
 }
@@ -149,7 +147,7 @@ test "the old request isn't retried while the device is offline" {
   expect bench.run(100 * second)[1..].all(request => request.1 == 1)
 
   bench.equipment.is_off = false
-  _ = bench.run(200 * second - bench.now)
+  _ = bench.run_until(200 * second)
   expect_recovered(edit bench, row(20), [(0, 20)], until: 300 * second)
 }
 
@@ -173,7 +171,7 @@ test "values of one item that aren't due together are read once in each wait" {
 
 test "values that are only served in pairs aren't lost if the first reply after a restart is" {
   var bench = meter()
-  _ = bench.run(4 * half_hour - bench.now)
+  _ = bench.run_until(2 * hour)
   for _ in 0..each(1, 2) { bench.restart() }
   bench.forced = [:timed_out]
   _ = bench.run(15 * second)
@@ -222,7 +220,7 @@ test "values whose last request was forgotten fare as on a new device until they
   bench.restart()
   var fresh = Bench(row(18), bench.equipment, line: slow_line)
   (bench.forced, fresh.forced) = ([:timed_out], [:timed_out])
-  expect bench.run(half_hour) == fresh.run(half_hour)
+  expect bench.run(30 * minute) == fresh.run(30 * minute)
 }
 
 // Its rounds are 0 to 7 and 8 to 9, which keep the item whole.
@@ -237,8 +235,8 @@ fn settled_beside_limit(period: Int, line: Line = slow_line) -> Bench {
 test "one ask or one lost reply doesn't leave an item beside a length limit failing for good" {
   var bench = settled_beside_limit(period: second)
   if each(true, false) { bench.ask([6]) } else { bench.forced = [:timed_out] }
-  _ = bench.run(300 * second - bench.now)
-  while bench.now < 4 * half_hour {
+  _ = bench.run_until(300 * second)
+  while bench.now < 2 * hour {
     expect bench.all_have(:ok) and bench.device.map().refused == []
     _ = bench.run(second)
   }
@@ -248,14 +246,14 @@ test "one ask or one lost reply doesn't leave an item beside a length limit fail
     expect bench.longest_wait(address, since: 300 * second) <= 2 * second
   }
 
-  expect bench.failures(since: 2 * half_hour) <= 14
+  expect bench.failures(since: hour) <= 14
 }
 
 test "nor does an ask if the periods are longer than a fallback's wait" {
   var bench = settled_beside_limit(period: 10 * second)
   bench.ask([6])
-  _ = bench.run(4 * half_hour - bench.now)
-  expect bench.failures(since: 2 * half_hour) <= 14
+  _ = bench.run_until(2 * hour)
+  expect bench.failures(since: hour) <= 14
 }
 
 test "nor does an ask that comes before the limit's first retry" {
@@ -263,15 +261,15 @@ test "nor does an ask that comes before the limit's first retry" {
   line.settings.min_retry_wait = 120 * second
   var bench = settled_beside_limit(period: second, line: line)
   bench.ask([6])
-  _ = bench.run(4 * half_hour - bench.now)
-  expect bench.failures(since: 2 * half_hour) <= 14
+  _ = bench.run_until(2 * hour)
+  expect bench.failures(since: hour) <= 14
 }
 
 test "a limit whose recheck has come to cut an item does that just once in each wait" {
   var bench = settled_beside_limit(period: second)
   bench.equipment.items = [Item { address: 0, size: 2 }]
-  _ = bench.run(4 * half_hour - bench.now)
-  recheck = bench.log.filter(one => one.at >= 2 * half_hour and (one.address, one.size) == (1, 8))
+  _ = bench.run_until(2 * hour)
+  recheck = bench.log.filter(one => one.at >= hour and (one.address, one.size) == (1, 8))
   expect recheck.size == 6
   for address in 0..10 { expect bench.longest_wait(address) <= 15 * second }
 }
@@ -283,7 +281,7 @@ fn upset(edit bench: Bench, how: Upset) {
     :ask(id) => bench.ask([id])
     :lose_reply_after(count) => lose_reply_after(edit bench, count)
     :lose_reply_after_retry(count) => {
-      while bench.poll(half_hour)?.outcome is none | some(:ok) {}
+      while bench.poll(30 * minute)?.outcome is none | some(:ok) {}
       lose_reply_after(edit bench, count)
     }
   }
@@ -291,7 +289,7 @@ fn upset(edit bench: Bench, how: Upset) {
 
 fn lose_reply_after(edit bench: Bench, count: Int) {
   end = bench.log.size + count
-  while bench.log.size < end { _ = bench.poll(half_hour) }
+  while bench.log.size < end { _ = bench.poll(30 * minute) }
   bench.forced = [:timed_out]
 }
 
@@ -316,7 +314,7 @@ test "wherever an item and a limit or a boundary lie, a settled device gets its 
   for how in upsets + [0, 1, 2].flat_map(n => [:lose_reply_after(n), :lose_reply_after_retry(n)]) {
     var bench = copy settled
     upset(edit bench, how)
-    _ = bench.run(45 * second - bench.now)
+    _ = bench.run_until(45 * second)
 
     // One of these rounds may have a retry.
     rounds = List.filled_by(10, _ => bench.run(second))

@@ -50,7 +50,7 @@ test "a restored device goes on as if it had learned it all itself" (seed: Int) 
   site.values += [value(2000)]
   var unbroken = settled_bench(edit rng, site)
   while unbroken.poll(unbroken.now.round_up(second)) is not none {}
-  _ = unbroken.run(unbroken.now.round_up(second) - unbroken.now)
+  _ = unbroken.run_until(unbroken.now.round_up(second))
   var restored = copy unbroken
   restored.restart(clock: rng.below(2) * 1000 * second)
 

@@ -1,6 +1,6 @@
 // Saving a device and restoring it, with the same tables.
 
-import ./bench { Bench, Equipment, forbidden, odd_addresses, row, second, slow_line, value }
+import ./bench { Bench, Equipment, forbidden, hour, odd_addresses, row, second, slow_line, value }
 import ./poller { Reading, Status }
 import ./setup { Range }
 
@@ -27,8 +27,6 @@ test "a device that was offline is asked for everything at once" {
   _ = bench.poll(second)
   expect bench.all_have(:ok)
 }
-
-const hour = 3600 * second
 
 fn restored_after_two_hours(take bench: Bench) -> Bench {
   _ = bench.run(2 * hour)
@@ -59,7 +57,7 @@ test "a meter's gaps aren't learned again after a restart" {
 
   _ = bench.run(3 * second)
   expect bench.all_have(:ok)
-  _ = bench.run(hour - bench.now)
+  _ = bench.run_until(hour)
   expect bench.failures() == 594
 }
 
@@ -74,7 +72,7 @@ test "a length limit isn't learned again after a restart" {
   expect map.refused.is_empty() == (limit is none)
 
   expect bench.run(second).size == 4 and bench.failures() == 0 and bench.all_have(:ok)
-  _ = bench.run(hour - bench.now)
+  _ = bench.run_until(hour)
   expect bench.failures() == 6
 }
 
@@ -88,7 +86,7 @@ pub fn bench_in_mid_wait() -> (Bench, Status) {
   var bench = Bench(row(3), equipment, line: slow_line)
   _ = bench.run(hour)
   while bench.poll(2 * hour)?.address != 1 {}
-  _ = bench.run(bench.log[bench.log.size - 1].at + 100 * second - bench.now)
+  _ = bench.run_until(bench.log[bench.log.size - 1].at + 100 * second)
   (bench, status)
 }
 
@@ -146,7 +144,7 @@ test "another device's bytes pass for a device that has changed" {
   _ = bench.run(3 * second)
   expect bench.values.all(one => (bench.status(one.id) is :ok) == (one.id != 100))
 
-  _ = bench.run(700 * second - bench.now)
+  _ = bench.run_until(700 * second)
   while bench.now < hour {
     expect bench.device.map().refused == [forbidden(100)]
     expect bench.run(10 * second).filter(request => request != (100, 1)) == [(0, 99), (102, 97)]

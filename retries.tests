@@ -1,7 +1,7 @@
 // No failure is given up on, whatever its size, its kind or its age.
 
 import random
-import ./bench { Bench, Equipment, Item, row, second, settings, slow_line, value }
+import ./bench { Bench, Equipment, Item, minute, row, second, settings, slow_line, value }
 
 test "a long value that has failed for a minute is read again" {
   bad = List.filled_by(8, address => address)
@@ -10,10 +10,10 @@ test "a long value that has failed for a minute is read again" {
   bench.equipment = each(Equipment { holes: bad }, Equipment { silent_holes: bad })
   _ = bench.run(60 * second)
   bench.equipment = Equipment {}
-  _ = bench.run(150 * second - bench.now)
+  _ = bench.run_until(150 * second)
   expect not bench.read_times(0, since: 120 * second).is_empty()
 
-  while bench.now < 1800 * second {
+  while bench.now < 30 * minute {
     expect bench.status(0) == :ok
     _ = bench.run(second)
   }

@@ -184,7 +184,7 @@ pub fn settled_bench(edit rng: random.Rng, site: Site) -> Bench {
   _ = bench.run(rng.below(2) * 6 * second)
 
   (bench.forced, bench.equipment) = ([], site.equipment)
-  _ = bench.run(120 * second - bench.now)
+  _ = bench.run_until(120 * second)
   bench
 }
 
@@ -207,10 +207,10 @@ fn expect_reads_in_each_period(seed: Int) {
   seems_off = 4 * good_count < site.values.size
     and bench.log.last_items(3).all(request => request.outcome is :timed_out)
   from = if seems_off { 240 * second } else { 120 * second }
-  _ = bench.run(from - bench.now)
+  _ = bench.run_until(from)
 
   earlier = bench.log.size
-  _ = bench.run(from + 60 * second - bench.now)
+  _ = bench.run_until(from + 60 * second)
 
   for one in site.values {
     if not can_deliver(site, one.address, one.size) {
@@ -374,7 +374,7 @@ test "once any fault has passed, a round is as quick as it was before" (seed: In
 
   _ = bench.run((1 + rng.below(20)) * second)
   bench.equipment = equipment
-  _ = bench.run(200 * second - bench.now)
+  _ = bench.run_until(200 * second)
   expect usual_round_time(edit bench) == before
   expect bench.device.map().shortest_too_long is none
 }
@@ -464,7 +464,7 @@ fn expect_items_to_recover(seed: Int) {
   }
 
   poll_through_faults(edit rng, edit bench)
-  _ = bench.run(300 * second - bench.now)
+  _ = bench.run_until(300 * second)
   for _ in 0..10 { expect bench.run(second) == round }
   expect bench.device.map().refused == []
 }

@@ -1,13 +1,13 @@
 import codec
 import random
-import ./bench { Bench, Equipment, odd_addresses, row, second, settings, slow_line, value }
+import ./bench { Bench, Equipment, hour, odd_addresses, row, second, settings, slow_line, value }
 import ./poller { Device, Outcome }
 import ./rules { equipment_for, expect_allowed_requests, expect_true_readings, site_for }
 import ./setup { Range, Settings, max_time }
 
 fn good_bytes() -> List<u8> {
   var bench = Bench(row(11, step: 2), Equipment { holes: odd_addresses(10) }, line: slow_line)
-  _ = bench.run(7200 * second)
+  _ = bench.run(2 * hour)
   bench.device.save(bench.now)
 }
 

@@ -1,4 +1,4 @@
-import ./bench { Bench, Equipment, NarrowPart, Stray, row, second, slow_line, value }
+import ./bench { Bench, Equipment, NarrowPart, Stray, hour, minute, row, second, slow_line, value }
 
 test "a length limit is learned, whatever error the device gives for it" {
   limit = each(2, 7, 16, 100)
@@ -25,14 +25,12 @@ test "a device that takes one address at a time costs a retry for each pair of v
   expect bench.failures(since: 4 * second) == 99
 }
 
-const hour = 3600 * second
-
 test "a boundary that's called too long doesn't have every value read singly" {
   slow = row(100)[2..].map(one => value(one.address, period: 10 * second))
   var bench = Bench(row(2) + slow, line: slow_line)
   _ = bench.run(105 * second)
   bench.equipment = Equipment { bank_starts: [1], blames_length_for_banks: true }
-  _ = bench.run(200 * second - bench.now)
+  _ = bench.run_until(200 * second)
   expect bench.run(10 * second).size == 20
 
   map = bench.device.map()
@@ -160,7 +158,7 @@ test "the map shows each kind of refusal" {
 
 test "the longest accepted request stays on the map all through the search for a hole" {
   var bench = Bench(row(100), line: slow_line)
-  for (holes, end) in [(List<Int>(), 60 * second), ([50], 1800 * second)] {
+  for (holes, end) in [(List<Int>(), 60 * second), ([50], 30 * minute)] {
     bench.equipment.holes = holes
     while bench.now < end {
       _ = bench.poll(end)

@@ -56,7 +56,7 @@ test "a single stray refusal changes nothing for long" {
   var bench = Bench(row(8, step: 3), Equipment { holes: [0] })
   _ = bench.run(1)
   bench.equipment = Equipment {}
-  _ = bench.run(second - bench.now)
+  _ = bench.run_until(second)
   expect bench.run(second) == [(0, 22)]
 }
 
