@@ -125,6 +125,28 @@ test "a request from before an ask doesn't meet it, even if the clock hasn't mov
   }
 }
 
+test "a coarse clock that has been counted on for an ask mustn't go back" {
+  var bench = Bench(once_a_minute([0, 1, 2]), line: slow_line)
+  expect bench.run(1) == [(0, 3)]
+  bench.now = 0
+  expect bench.poll(0) is none
+
+  bench.ask([1])
+  bench.now = 1
+  expect bench.run(1) == [(1, 1)]
+
+  var requests = 0
+  expect bench.device.poll(0, (_, edit _words) => {
+    requests += 1
+    :ok
+  }) fails :bad_time
+
+  expect requests == 0
+  expect bench.device.poll(1, (_, edit _words) => :ok) == minute
+  bench.now = 1
+  expect bench.age(0) == 1 and bench.age(1) == 0 and bench.age(2) == 1
+}
+
 test "an unsafe or oversized value isn't requested for an ask, and holds up no other" {
   values = once_a_minute([0, 1]) + [value(200, 126)]
   var bench = Bench(values, unsafe: [Range { first: 1, last: 1 }])
@@ -161,6 +183,19 @@ test "an ask outlasts an outage, and goes first once a check is answered" {
   bench.ask([600])
   bench.equipment = Equipment {}
   expect bench.run(5 * second).get(1) == (600, 1) and bench.status(600) == :ok
+}
+
+test "asks that are made during an outage keep their order, ahead of one that a timeout met" {
+  var bench = bench_at_ten_seconds(List.filled_by(10, i => value(200 * i, period: 10 * minute)))
+  bench.equipment.is_off = true
+  bench.ask([0])
+  _ = bench.run_until(20 * second)
+  bench.ask([1400, 600, 1000])
+  _ = bench.run_until(100 * second)
+
+  bench.equipment.is_off = false
+  requests = bench.run_until(110 * second)
+  expect requests[0].1 == 1 and requests[1..] == [(1400, 1), (600, 1), (1000, 1), (0, 1)]
 }
 
 // The device is switched off at 3,700 s, and the value at 1 is asked for at 3,710 s. This returns

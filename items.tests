@@ -274,6 +274,27 @@ test "a limit whose recheck has come to cut an item does that just once in each 
   for address in 0..10 { expect bench.longest_wait(address) <= 15 * second }
 }
 
+fn two_hours_with_pair_beside_limit(values: [Value]) -> Bench {
+  equipment = Equipment { max_size: 8, items: [Item { address: 0, size: 2 }] }
+  var bench = Bench(values, equipment, line: slow_line)
+  _ = bench.run_until(2 * hour)
+  bench
+}
+
+test "the search for a limit may go on cutting an undeclared item, though every value is read" {
+  bench = two_hours_with_pair_beside_limit(row(10))
+  expect bench.failures(since: hour) == 3930
+  for address in 0..10 {
+    expect bench.longest_wait(address, since: hour) <= 6 * second
+  }
+}
+
+test "the search for a limit settles if the item is declared as one value" {
+  var bench = two_hours_with_pair_beside_limit([value(0, 2)] + row(10)[2..])
+  expect bench.failures(since: hour) == 6
+  expect bench.run(second) == [(0, 8), (8, 2)]
+}
+
 type Upset = ask(Int) | lose_reply_after(Int) | lose_reply_after_retry(Int)
 
 fn upset(edit bench: Bench, how: Upset) {

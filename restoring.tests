@@ -1,8 +1,11 @@
 // Saving a device and restoring it, with the same tables.
 
-import ./bench { Bench, Equipment, forbidden, hour, odd_addresses, row, second, slow_line, value }
+import ./bench {
+  Bench, Equipment, forbidden, hour, minute, odd_addresses, row, second, slow_line, value,
+}
 import ./poller { Reading, Status }
 import ./setup { Range }
+import ./survey { Refusal }
 
 test "the accepted addresses and the longest request outlast a restart, and readings don't" {
   var bench = Bench([value(0), value(9), value(500, 2)])
@@ -125,6 +128,22 @@ test "restarts that come more often than a retry don't put it off" {
   expect times == [500, 1100]
 }
 
+test "the time until the next start counts toward a retry only if the gateway saves with it" {
+  holes = List.filled_by(10, address => address)
+  var bench = Bench(row(10), Equipment { holes }, line: slow_line)
+  _ = bench.run_until(2 * hour)
+  bench.equipment = Equipment {}
+
+  var saved_at_once = Bench { ..bench, now: 2 * hour }
+  saved_at_once.restart()
+  expect saved_at_once.run(second) == [] and saved_at_once.all_have(:refused)
+
+  var saved_ahead = Bench { ..bench, now: 2 * hour + 10 * minute }
+  saved_ahead.restart()
+  _ = saved_ahead.run(second)
+  expect saved_ahead.all_have(:ok) and saved_ahead.device.map().refused == []
+}
+
 test "waits go on growing from where they were" {
   var bench = Bench(row(3), Equipment { holes: [1] }, line: slow_line)
   _ = bench.run(30 * second)
@@ -237,4 +256,23 @@ test "the retry of a restored value doesn't wait for an older search" {
   bench.equipment = Equipment { silent_holes: List.filled_by(200, address => address) }
   _ = bench.run(20 * second)
   expect bench.status(1000) == :ok
+}
+
+test "a limit that's set aside isn't saved, and is searched for again" {
+  var bench = Bench(row(9), Equipment { max_size: 8 }, line: slow_line)
+  _ = bench.run_until(100 * second)
+  map = bench.device.map()
+  expect map.refused == [Refusal { range: Range { first: 0, last: 8 }, finding: :too_long }]
+
+  bench.equipment.holes = [3]
+  _ = bench.run_until(103 * second)
+  expect bench.device.map().refused == [forbidden(3)]
+
+  bench.equipment.holes = []
+  bench.restart(clock: bench.now)
+  while bench.read_times(3).is_empty() { _ = bench.poll(hour) }
+  expect bench.device.map().refused == [] and bench.device.map().shortest_too_long is none
+
+  _ = bench.run_until(120 * second)
+  expect bench.device.map() == map
 }

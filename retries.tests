@@ -1,7 +1,7 @@
 // No failure is given up on, whatever its size, its kind or its age.
 
 import random
-import ./bench { Bench, Equipment, Item, minute, row, second, settings, slow_line, value }
+import ./bench { Bench, Equipment, Item, hour, minute, row, second, settings, slow_line, value }
 
 test "a long value that has failed for a minute is read again" {
   bad = List.filled_by(8, address => address)
@@ -70,4 +70,18 @@ test "on a line that's never idle, retries and fallbacks still get their turns" 
   }
 
   expect bench.run(2 * second).has((0, 4)) and bench.device.map().refused == []
+}
+
+test "a failure's waits start again when it changes from refused to ignored" {
+  var bench = Bench(row(10), Equipment { holes: [5] }, line: slow_line)
+  _ = bench.run_until(hour)
+  bench.equipment = Equipment { silent_holes: [5] }
+  _ = bench.run_until(3700 * second)
+  expect bench.status(5) == :no_answer and bench.device.map().refused == []
+
+  _ = bench.run_until(4800 * second)
+  expect bench.log.count(request => request.at >= hour and request.touches(5)) == 10
+  for address in 0..10 {
+    expect address == 5 or bench.longest_wait(address, since: hour) <= 2 * second
+  }
 }

@@ -113,6 +113,21 @@ test "a limit that has been learned also holds for a part that's fitted later" {
   expect bench.run(second).map(request => request.1) == List.filled(27, 4)
 }
 
+test "a limit that passes is kept for the whole device, if another part really has it" {
+  narrow_part = NarrowPart { start: 1000, max_size: 4, outcome: :refused }
+  values = row(100) + row(8).map(one => value(one.address + 1000))
+  var bench = Bench(values, Equipment { narrow_part }, line: slow_line)
+  _ = bench.run_until(99 * second)
+  expect bench.run_until(100 * second).size == 3
+
+  bench.equipment.max_size = 4
+  _ = bench.run_until(130 * second)
+  bench.equipment = Equipment { narrow_part }
+  _ = bench.run_until(hour)
+  expect bench.run_until(hour + second).size == 27
+  expect bench.device.map().longest_accepted == 4 and bench.device.map().shortest_too_long == 5
+}
+
 test "a boundary between two values isn't taken for a length limit" {
   var bench =
     Bench([value(0, 4), value(4, 4), value(99), value(104)], Equipment { bank_starts: [4] })
