@@ -12,6 +12,7 @@ import ./changes
 import ./contact { Contact }
 import ./fallbacks { Fallbacks }
 import ./layout { Layout, Place }
+import ./limits { FormerLimit, length_limit }
 import ./planner { Costs, Wanted }
 import ./setup { Cost, Micros, Period, Problem, Range, Settings, Value }
 import ./slots { Sample, Slot, is_next_multiple }
@@ -79,11 +80,7 @@ pub type Device {
   // address.
   silences: Troubles = Troubles { repeats_first: true },
   fallbacks: Fallbacks = Fallbacks {},
-  // The shortest limit that has passed a recheck, unless as long a request has been accepted
-  // since. It outlasts the example that showed it, which is lost if a part of that goes bad.
-  former_limit: Edge = no_limit,
-  // Whether a request of that size has failed since the limit lost its example.
-  has_tried_former_limit: Bool = false,
+  former_limit: FormerLimit = FormerLimit.new(),
   contact: Contact = Contact.new(),
   turns: Turns = Turns.new(),
   asks: Asks = Asks {},
@@ -590,7 +587,7 @@ fn Device.request_for(self, due: Due, chosen: Size) -> Span {
   proved require planner.are_in_order(due.wanted)
 
   request = planner.request_for(due.wanted, chosen, @costs)
-  planner.trimmed(request, due.wanted, chosen, @former_limit)
+  planner.trimmed(request, due.wanted, chosen, @former_limit.size)
 }
 
 // An asked value is among those that are due, unless it has failed by itself.
@@ -669,8 +666,6 @@ fn earlier(one: Probe?, other: Probe?) -> Probe? {
 // yet, it's when one will be.
 data Due { wanted: List<Wanted> = [], standings: List<Standing> = [], oldest_at: Int = never_due }
 
-const no_limit = 1 << 32
-
 // A value that has failed by itself is left out, since its probes ask for it.
 fn Device.due_values(self, now: Micros) -> Due {
   claim if @has_sound_value_due(now) { not result.wanted.is_empty() }
@@ -695,7 +690,7 @@ fn Device.due_values(self, now: Micros) -> Due {
   }
 
   barriers = @barriers()
-  too_long = @length_limit()
+  too_long = length_limit(@former_limit, @survey.refusals, @silences)
 
   var due = Due {}
   for index, place in @layout.places {
@@ -714,30 +709,6 @@ fn Device.due_values(self, now: Micros) -> Due {
   }
 
   due
-}
-
-// Returns the size from which values aren't grouped. A limit that has lost its example is kept to
-// during a search, or one bad block would make the requests for all the good values fail too. Once
-// the search is over, a request that's trimmed to just that size shows whether it still holds.
-fn Device.length_limit(self) -> Edge {
-  shown = @shown_limit()
-  if @former_limit < shown and @is_searching() { @former_limit } else { shown }
-}
-
-fn Device.is_searching(self) -> Bool { @survey.refusals.is_searching() or @silences.is_searching() }
-
-fn Device.shown_limit(self) -> Edge {
-  min(
-    @survey.refusals.shortest_too_long() else no_limit,
-    @silences.shortest_too_long() else no_limit,
-  )
-}
-
-fn Device.rechecked_limit(self) -> Edge {
-  min(
-    @survey.refusals.rechecked_too_long() else no_limit,
-    @silences.rechecked_too_long() else no_limit,
-  )
 }
 
 fn Device.standing(self, index: Size) -> Standing {
@@ -780,7 +751,12 @@ fn Device.record(edit self, span: Span, reply: Reply, now: Micros) {
     @contact.timeouts == 0
   }
 
-  @update_former_limit(span, reply.outcome)
+  if reply.outcome is :ok {
+    @former_limit.note_success(span, @survey.refusals, @silences, @fallbacks)
+  } else {
+    @former_limit.note_failure(span, @survey.refusals, @silences)
+  }
+
   match reply.outcome {
     :ok => {
       cleared = @survey.refusals.spans_inside(span) + @silences.spans_inside(span)
@@ -809,20 +785,6 @@ fn Device.record(edit self, span: Span, reply: Reply, now: Micros) {
       @contact.note_timeout(now)
     }
   }
-}
-
-fn Device.update_former_limit(edit self, span: Span, outcome: Outcome) {
-  is_long_enough = span.size() >= @former_limit
-  if outcome is not :ok {
-    @former_limit = min(@former_limit, @rechecked_limit())
-    @has_tried_former_limit =
-      (@has_tried_former_limit or is_long_enough) and @former_limit < @shown_limit()
-    return
-  }
-
-  // A try that's only put right by a fallback has cut an item in two, and so would the next.
-  has_cut_item = @has_tried_former_limit and @fallbacks.has(span) and not @is_searching()
-  if is_long_enough or has_cut_item { (@former_limit, @has_tried_former_limit) = (no_limit, false) }
 }
 
 fn Device.count_failure(edit self, span: Span, step: Step) {
