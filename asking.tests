@@ -1,8 +1,8 @@
 // Asking for a value now.
 
 import ./bench { Bench, Equipment, Item, forbidden, minute, row, second, slow_line, value, word_at }
-import ./poller { Reading }
 import ./restoring { bench_in_mid_wait, retry_times }
+import ./results { Reading }
 import ./setup { Range, Value }
 
 fn once_a_minute(addresses: [Int]) -> List<Value> {

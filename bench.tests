@@ -1,6 +1,7 @@
 // A test bench: a simulated device on a simulated line, with a gateway that polls it.
 
-import ./poller { Device, Outcome, Status }
+import ./poller { Device }
+import ./results { Outcome, Status }
 import ./setup { Range, Settings, Value }
 import ./survey { Refusal }
 

@@ -1,5 +1,6 @@
 import ./bench { Bench, Equipment, row, second, settings, value }
-import ./poller { Device, Outcome }
+import ./poller { Device }
+import ./results { Outcome }
 
 test "a timeout, or any other failure that isn't a refusal, leaves the map empty" {
   outcome = each(Outcome.timed_out, :failed)

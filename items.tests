@@ -1,7 +1,7 @@
 // Equipment that holds several values as one item, and refuses them when they're asked for apart.
 
 import ./bench { Bench, Equipment, Item, Line, Stray, hour, minute, row, second, slow_line, value }
-import ./poller { Outcome }
+import ./results { Outcome }
 import ./setup { Range, Value }
 import ./survey { Refusal }
 

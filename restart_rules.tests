@@ -2,7 +2,7 @@
 
 import random
 import ./bench { Bench, Request, second, settings, value }
-import ./poller { Outcome, Status }
+import ./results { Outcome, Status }
 import ./rules {
   Site, addresses, equipment_for, expect_allowed_requests, expect_true_map, expect_true_readings,
   is_safe, items_for, poll_through_faults, settled_bench, site_for,

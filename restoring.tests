@@ -3,7 +3,7 @@
 import ./bench {
   Bench, Equipment, forbidden, hour, minute, odd_addresses, row, second, slow_line, value,
 }
-import ./poller { Reading, Status }
+import ./results { Reading, Status }
 import ./setup { Range }
 import ./survey { Refusal }
 

@@ -5,7 +5,7 @@ import random
 import ./bench {
   Bench, Equipment, Item, NarrowPart, Request, row, second, settings, slow_line, value, word_at,
 }
-import ./poller { Outcome }
+import ./results { Outcome }
 import ./setup { Range, Value }
 import ./survey { DeviceMap, Refusal }
 

@@ -4,7 +4,7 @@
 
 import random
 import ./bench { Bench, Equipment, Stray, second, slow_line, value }
-import ./poller { Outcome, Status }
+import ./results { Outcome, Status }
 import ./setup { Value }
 
 // Returns up to 100 values, in order of address.

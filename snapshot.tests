@@ -1,7 +1,8 @@
 import codec
 import random
 import ./bench { Bench, Equipment, hour, odd_addresses, row, second, settings, slow_line, value }
-import ./poller { Device, Outcome }
+import ./poller { Device }
+import ./results { Outcome }
 import ./rules { equipment_for, expect_allowed_requests, expect_true_readings, site_for }
 import ./setup { Range, Settings, max_time }
 
