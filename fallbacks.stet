@@ -8,7 +8,8 @@ import ./layout { Layout }
 import ./setup { Micros, SignedMicros }
 import ./snapshot { SavedFallback, SavedRetry, saved_count }
 import ./spans { Span }
-import ./troubles { Probe, Waits }
+import ./troubles { Probe }
+import ./waits { Waits }
 
 pub data Fallback {
   value: Span,

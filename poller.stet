@@ -20,8 +20,9 @@ import ./slots { Sample, Slot, is_next_multiple }
 import ./snapshot { SavedValue, Snapshot }
 import ./spans { Edge, Span }
 import ./survey { DeviceMap, Survey }
-import ./troubles { Probe, Troubles, Waits }
+import ./troubles { Probe, Troubles }
 import ./turns { Standing, Turn, Turns }
+import ./waits { Waits }
 
 // What `poll` returns if the device has no value that may be read.
 export const never_due = Int.max_value()

@@ -4,7 +4,8 @@ import ./layout { Layout }
 import ./setup { Micros, Range, range_of }
 import ./snapshot { SavedTroubles }
 import ./spans { Span, SpanSet }
-import ./troubles { Trouble, Troubles, Waits, was_served_in_parts }
+import ./troubles { Trouble, Troubles, was_served_in_parts }
+import ./waits { Waits }
 
 // What the refusal of a range of addresses has turned out to mean.
 pub type Finding =
