@@ -35,7 +35,7 @@ pub spec fn Fallbacks.fit(self, layout: Layout) -> Bool {
 }
 
 // A value's own refusal sets the time only for a request that has none yet.
-pub spec fn Fallbacks.keep_retry_times(
+pub spec fn Fallbacks.have_kept_retry_times(
   self,
   before: Fallbacks,
   request: Span,
@@ -78,7 +78,7 @@ pub spec fn Fallbacks.have_resumed(
 
 // Notes that a value was refused by itself, and which request last delivered it.
 pub fn Fallbacks.add(edit self, value: Span, request: Span, waits: Waits, now: Micros) {
-  claim @keep_retry_times(old self, value, waits, now)
+  claim @have_kept_retry_times(old self, value, waits, now)
 
   if request == value or @items.any(each => each.value == value) { return }
 
@@ -99,7 +99,7 @@ pub fn Fallbacks.note_success(edit self, span: Span) {
 pub fn Fallbacks.has(self, request: Span) -> Bool { @items.any(each => each.request == request) }
 
 pub fn Fallbacks.note_failure(edit self, request: Span, waits: Waits, now: Micros) {
-  claim @keep_retry_times(old self, request, waits, now)
+  claim @have_kept_retry_times(old self, request, waits, now)
 
   for edit fallback in @items {
     if fallback.request == request {

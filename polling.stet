@@ -172,7 +172,7 @@ export fn Device.poll(edit self, now: Int, read_block: fn(u32, edit [u16]) -> Ou
   // A request is avoided as unanswered only if it was, and the one before it was answered.
   claim every send(span, _) returned reply {
     is_held_against = reply.outcome is :timed_out | :failed and (old @contact).timeouts == 0
-    @silences.add_only(if is_held_against { span } else { none }, old @silences)
+    @silences.have_added_only(if is_held_against { span } else { none }, old @silences)
   }
 
   // Without an answer from the device, nothing is added to its map or confirmed there.
@@ -191,7 +191,7 @@ export fn Device.poll(edit self, now: Int, read_block: fn(u32, edit [u16]) -> Ou
   // an earlier answer, if the refusal was set aside.
   claim every send(span, _) returned reply {
     is_refused = reply.outcome is :refused | :too_long
-    @survey.refusals.add_only(if is_refused { span } else { none }, (old @survey).refusals)
+    @survey.refusals.have_added_only(if is_refused { span } else { none }, (old @survey).refusals)
   }
 
   claim every address: Int {

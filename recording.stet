@@ -64,8 +64,8 @@ fn Device.count_failure(edit self, span: Span, step: Step) {
 
 fn Device.note_success(edit self, span: Span) {
   claim keeps_longest(@survey, old @survey, span, :ok)
-  claim @survey.refusals.add_only(none, (old @survey).refusals)
-  claim @silences.add_only(none, old @silences)
+  claim @survey.refusals.have_added_only(none, (old @survey).refusals)
+  claim @silences.have_added_only(none, old @silences)
   claim @survey.refusals.have_none_inside(span) and @silences.have_none_inside(span)
 
   claim every place in @layout.places {
@@ -83,8 +83,8 @@ fn Device.note_success(edit self, span: Span) {
 }
 
 fn Device.bring_back(edit self, cleared: [Span]) {
-  claim @survey.refusals.only_bring_back((old @survey).refusals)
-  claim @silences.only_bring_back(old @silences)
+  claim @survey.refusals.have_only_brought_back((old @survey).refusals)
+  claim @silences.have_only_brought_back(old @silences)
   claim every place in @layout.places {
     @survey.refusals.has(place.span) == (old @survey).refusals.has(place.span)
       and @silences.has(place.span) == (old @silences).has(place.span)
@@ -121,7 +121,7 @@ fn Device.note_refusal(edit self, span: Span, now: Micros) {
   }
 
   @survey.note_refused(span, @layout, @waits, now)
-  @silences.drop_containing(span)
+  @silences.set_aside_or_drop_around(span)
   if @layout.find_span(span) is some(index) and @slots[index].delivered_by is some(request) {
     @fallbacks.add(span, request, @waits, now)
   }
@@ -152,11 +152,11 @@ fn Device.note_silence(edit self, span: Span, now: Micros) {
     @silences.has(place.span) == (place.span == span or (old @silences).has(place.span))
   }
 
-  prove @silences.keep_retry_times(old @silences, span, @waits, now)
+  prove @silences.have_kept_retry_times(old @silences, span, @waits, now)
 
   is_explained = not @silences.has(span)
   if is_repeat or is_explained {
-    @survey.forget_refusals_around(span)
+    @survey.set_aside_or_drop_around(span)
     @fallbacks.drop(span)
     prove every place in @layout.places {
       @survey.refusals.has(place.span)

@@ -47,7 +47,7 @@ pub type Survey {
 }
   claim @refusals.rest_on(@served, @refused)
   claim every request: Span {
-    not @refusals.keep_as_longest(request) or @served.has(request)
+    not @refusals.have_as_longest(request) or @served.has(request)
   }
 
 pub spec fn Survey.accepts(self, address: Int) -> Bool { @accepted.has(address) }
@@ -129,20 +129,20 @@ pub fn Survey.note_accepted(edit self, span: Span) {
 }
 
 pub fn Survey.bring_back(edit self, cleared: [Span], silences: Troubles) {
-  claim @refusals.only_bring_back(old @refusals)
+  claim @refusals.have_only_brought_back(old @refusals)
 
   @refusals.bring_back(cleared, silences)
 }
 
 pub fn Survey.note_refused(edit self, span: Span, layout: Layout, waits: Waits, now: Micros) {
-  claim @refusals.keep_retry_times(old @refusals, span, waits, now)
+  claim @refusals.have_kept_retry_times(old @refusals, span, waits, now)
   claim @refusals.longest == (old @refusals).longest
     or @refusals.have_found_lower_limit(old @refusals)
   claim every trouble in @refusals.items {
     trouble.span == span or (old @refusals).has(trouble.span)
   }
 
-  claim @refusals.add_only(span, old @refusals)
+  claim @refusals.have_added_only(span, old @refusals)
   claim if (old @refusals).fit(layout) and layout.permits(span) { @refusals.fit(layout) }
   claim if (old @refusals).were_queued_by(now) { @refusals.were_queued_by(now) }
 
@@ -172,7 +172,9 @@ pub fn Survey.log_refusal(edit self, span: Span) { @refused = proof_only(@refuse
 
 // A refusal that includes a request that's never answered can't be searched or checked, so it would
 // shape the requests for ever, whether or not it still held.
-pub fn Survey.forget_refusals_around(edit self, silent: Span) { @refusals.drop_containing(silent) }
+pub fn Survey.set_aside_or_drop_around(edit self, silent: Span) {
+  @refusals.set_aside_or_drop_around(silent)
+}
 
 pub fn Survey.map(self) -> DeviceMap {
   claim result.refused.size == @refusals.items.size and result.accepted.size == @accepted.spans.size

@@ -116,9 +116,9 @@ spec fn Device.has_no_retry_before(self, time: Int) -> Bool {
 
 // Whether each retry keeps its earlier time, unless this request has set it to one wait from now.
 spec fn Device.keeps_retry_times(self, before: Device, request: Span, now: Int) -> Bool {
-  @survey.refusals.keep_retry_times(before.survey.refusals, request, @waits, now)
-    and @silences.keep_retry_times(before.silences, request, @waits, now)
-    and @fallbacks.keep_retry_times(before.fallbacks, request, @waits, now)
+  @survey.refusals.have_kept_retry_times(before.survey.refusals, request, @waits, now)
+    and @silences.have_kept_retry_times(before.silences, request, @waits, now)
+    and @fallbacks.have_kept_retry_times(before.fallbacks, request, @waits, now)
 }
 
 spec fn is_standing_of(standing: Standing, slot: Slot) -> Bool {

@@ -56,18 +56,19 @@ pub data Troubles {
   longest: Span? = none,
 }
 
-pub spec fn Troubles.remember(self, span: Span) -> Bool {
+pub spec fn Troubles.have_record_of(self, span: Span) -> Bool {
   @has(span) or any trouble in @set_aside { trouble.span == span }
 }
 
 // Whether each of these, even if it's set aside, is among the earlier ones or is this request.
-pub spec fn Troubles.add_only(self, request: Span?, earlier: Troubles) -> Bool {
-  (every trouble in @items { trouble.span == request or earlier.remember(trouble.span) })
-    and every trouble in @set_aside { earlier.remember(trouble.span) }
+pub spec fn Troubles.have_added_only(self, request: Span?, earlier: Troubles) -> Bool {
+  (every trouble in @items {
+    trouble.span == request or earlier.have_record_of(trouble.span)
+  }) and every trouble in @set_aside { earlier.have_record_of(trouble.span) }
 }
 
 // Whether these differ from the earlier ones only in that some are no longer set aside.
-pub spec fn Troubles.only_bring_back(self, earlier: Troubles) -> Bool {
+pub spec fn Troubles.have_only_brought_back(self, earlier: Troubles) -> Bool {
   (every trouble in @items { earlier.items.has(trouble) or earlier.set_aside.has(trouble) })
     and (every trouble in earlier.items { @items.has(trouble) })
     and every trouble in @set_aside { earlier.set_aside.has(trouble) }
@@ -138,7 +139,7 @@ pub spec fn Troubles.were_queued_by(self, time: Int) -> Bool {
     and every trouble in @set_aside { trouble.queued_at <= time }
 }
 
-pub spec fn Troubles.keep_retry_times(
+pub spec fn Troubles.have_kept_retry_times(
   self,
   before: Troubles,
   request: Span,
@@ -196,7 +197,7 @@ pub spec fn Trouble.is_restored_from(self, saved: SavedTrouble, waits: Waits, no
 }
 
 // Whether a request is kept as the longest that was accepted, ever or during some search.
-pub spec fn Troubles.keep_as_longest(self, request: Span) -> Bool {
+pub spec fn Troubles.have_as_longest(self, request: Span) -> Bool {
   @longest == request
     or (any trouble in @items { trouble.longest_since == request })
     or any trouble in @set_aside { trouble.longest_since == request }
@@ -233,14 +234,14 @@ spec fn was_served(start: Int, end: Int, served: [Span]) -> Bool {
 pub fn Troubles.note_failure(edit self, span: Span, layout: Layout, waits: Waits, now: Micros) {
   claim if (old self).fit(layout) and layout.permits(span) { @fit(layout) }
   claim @has(span)
-  claim @keep_retry_times(old self, span, waits, now)
+  claim @have_kept_retry_times(old self, span, waits, now)
   claim @longest == old @longest or @have_found_lower_limit(old self)
   claim if (old self).were_queued_by(now) { @were_queued_by(now) }
   claim every trouble in @items { trouble.span == span or (old self).has(trouble.span) }
   claim every trouble in old @items { @has(trouble.span) or trouble.span.contains(span) }
   claim every trouble in @set_aside { (old self).may_have_set_aside(trouble) }
   claim every request: Span {
-    not @keep_as_longest(request) or (old self).keep_as_longest(request)
+    not @have_as_longest(request) or (old self).have_as_longest(request)
   }
 
   claim every trouble in @items {
@@ -263,7 +264,7 @@ pub fn Troubles.note_failure(edit self, span: Span, layout: Layout, waits: Waits
     if larger.span.contains(span) and not larger.is_settled() { found.inherit(larger) }
   }
 
-  @drop_containing(span)
+  @set_aside_or_drop_around(span)
   @items.push(found)
 }
 
@@ -272,7 +273,9 @@ spec fn Troubles.may_have_set_aside(self, trouble: Trouble) -> Bool {
     or any one in @items { not one.cuts.is_empty() and trouble == one.without_recheck() }
 }
 
-pub fn Troubles.drop_containing(edit self, span: Span) {
+// Takes out each that includes the span. A limit or a boundary is set aside, and the rest are
+// dropped.
+pub fn Troubles.set_aside_or_drop_around(edit self, span: Span) {
   claim every trouble in @items {
     (old @items).has(trouble) and not trouble.span.contains(span)
   }
@@ -297,7 +300,7 @@ pub fn Troubles.drop_containing(edit self, span: Span) {
 // Brings back each that was set aside around one of the failures that have just been served, if no
 // other is left inside it. They go first, since it's the first example of a limit that's kept.
 pub fn Troubles.bring_back(edit self, cleared: [Span], others: Troubles) {
-  claim @only_bring_back(old self)
+  claim @have_only_brought_back(old self)
 
   returning = @set_aside.filter(trouble => {
     cleared.any(part => trouble.span.contains(part))
@@ -338,7 +341,7 @@ pub fn Troubles.note_success(edit self, span: Span) {
   }
 
   claim every request: Span {
-    not @keep_as_longest(request) or request == span or (old self).keep_as_longest(request)
+    not @have_as_longest(request) or request == span or (old self).have_as_longest(request)
   }
 
   claim @have_none_inside(span)
