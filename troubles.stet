@@ -56,8 +56,17 @@ pub data Troubles {
   longest: Span? = none,
 }
 
-pub spec fn Troubles.have_record_of(self, span: Span) -> Bool {
-  @has(span) or any trouble in @set_aside { trouble.span == span }
+// A trouble is on record whether or not it's set aside.
+spec fn Troubles.all_on_record(self, holds: fn(Trouble) -> Bool) -> Bool {
+  (every trouble in @items { holds(trouble) }) and every trouble in @set_aside { holds(trouble) }
+}
+
+spec fn Troubles.any_on_record(self, holds: fn(Trouble) -> Bool) -> Bool {
+  (any trouble in @items { holds(trouble) }) or any trouble in @set_aside { holds(trouble) }
+}
+
+spec fn Troubles.have_record_of(self, span: Span) -> Bool {
+  @any_on_record(trouble => trouble.span == span)
 }
 
 // Whether each of these, even if it's set aside, is among the earlier ones or is this request.
@@ -75,14 +84,13 @@ pub spec fn Troubles.have_only_brought_back(self, earlier: Troubles) -> Bool {
 }
 
 pub spec fn Troubles.have_none_inside(self, request: Span) -> Bool {
-  (every trouble in @items { not request.contains(trouble.span) })
-    and every trouble in @set_aside { not request.contains(trouble.span) }
+  @all_on_record(trouble => not request.contains(trouble.span))
 }
 
 // Whether every probe that these could lead to is permitted, and no single value is set aside.
 pub spec fn Troubles.fit(self, layout: Layout) -> Bool {
-  (every trouble in @items { trouble.fits(layout) })
-    and every trouble in @set_aside { trouble.fits(layout) and not trouble.cuts.is_empty() }
+  @all_on_record(trouble => trouble.fits(layout))
+    and every trouble in @set_aside { not trouble.cuts.is_empty() }
 }
 
 spec fn Trouble.fits(self, layout: Layout) -> Bool {
@@ -98,8 +106,7 @@ spec fn Trouble.fits(self, layout: Layout) -> Bool {
 
 // Whether all that these say is borne out by the requests that were served, and those that failed.
 pub spec fn Troubles.rest_on(self, served: [Span], failed: [Span]) -> Bool {
-  (every trouble in @items { trouble.rests_on(served, failed) })
-    and every trouble in @set_aside { trouble.rests_on(served, failed) }
+  @all_on_record(trouble => trouble.rests_on(served, failed))
 }
 
 spec fn Trouble.rests_on(self, served: [Span], failed: [Span]) -> Bool {
@@ -135,8 +142,7 @@ spec fn Trouble.follows_from(self, earlier: [Trouble]) -> Bool {
 }
 
 pub spec fn Troubles.were_queued_by(self, time: Int) -> Bool {
-  (every trouble in @items { trouble.queued_at <= time })
-    and every trouble in @set_aside { trouble.queued_at <= time }
+  @all_on_record(trouble => trouble.queued_at <= time)
 }
 
 pub spec fn Troubles.have_kept_retry_times(
@@ -154,12 +160,7 @@ pub spec fn Troubles.have_kept_retry_times(
 }
 
 spec fn Troubles.have_retry_of(self, trouble: Trouble) -> Bool {
-  (any one in @items {
-    one.span == trouble.span and one.retry_at == trouble.retry_at
-  })
-    or any one in @set_aside {
-      one.span == trouble.span and one.retry_at == trouble.retry_at
-    }
+  @any_on_record(one => one.span == trouble.span and one.retry_at == trouble.retry_at)
 }
 
 // Whether what's saved is just those whose search is over, with their times.
@@ -198,9 +199,7 @@ pub spec fn Trouble.is_restored_from(self, saved: SavedTrouble, waits: Waits, no
 
 // Whether a request is kept as the longest that was accepted, ever or during some search.
 pub spec fn Troubles.have_as_longest(self, request: Span) -> Bool {
-  @longest == request
-    or (any trouble in @items { trouble.longest_since == request })
-    or any trouble in @set_aside { trouble.longest_since == request }
+  @longest == request or @any_on_record(trouble => trouble.longest_since == request)
 }
 
 // Whether there's now a length limit that explains a failure inside the longest request, and the
@@ -376,21 +375,20 @@ fn size_of(request: Span?) -> Int { request?.size() else 0 }
 pub fn Troubles.shortest_too_long(self) -> Int? {
   claim if result is some(size) { size > @longest_accepted() }
 
-  longest_accepted = @longest_accepted()
-  @items
-    .filter_map(trouble => {
-      if trouble.shows_length_limit(longest_accepted) { trouble.span.size() } else { none }
-    })
-    .min()
+  @shortest_example_where(_ => true)
 }
 
 // The same, but only by an example whose parts have passed again since it settled. Until then it
 // may be a hole that opened during its search.
 pub fn Troubles.rechecked_too_long(self) -> Int? {
+  @shortest_example_where(trouble => trouble.has_passed_recheck)
+}
+
+fn Troubles.shortest_example_where(self, is_trusted: fn(Trouble) -> Bool) -> Int? {
   longest_accepted = @longest_accepted()
   @items
     .filter_map(trouble => {
-      is_example = trouble.has_passed_recheck and trouble.shows_length_limit(longest_accepted)
+      is_example = is_trusted(trouble) and trouble.shows_length_limit(longest_accepted)
       if is_example { trouble.span.size() } else { none }
     })
     .min()
