@@ -88,15 +88,6 @@ fn Trouble.note_repeat(edit self, waits: Waits, now: Micros) {
   @retry_at = waits.next_try(@first_failed_at, now)
 }
 
-// Whether it's a limit or a boundary, and isn't in doubt. A request that cuts an item can pass for
-// either, and shows that by failing its first recheck.
-fn Trouble.is_worth_keeping(self) -> Bool {
-  @is_settled() and not @cuts.is_empty() and (@has_passed_recheck or @parts_to_recheck.is_empty())
-}
-
-// A part that fails every recheck would otherwise be tried again as soon as this came back.
-fn Trouble.without_recheck(self) -> Trouble { Trouble { ..self, parts_to_recheck: [] } }
-
 fn Trouble.note_accepted(edit self, accepted: Span) {
   if accepted.start <= @span.start { @good_until = max(@good_until, accepted.end) }
   if accepted.end >= @span.end { @good_from = min(@good_from, accepted.start) }

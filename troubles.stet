@@ -4,11 +4,8 @@
 // includes a failed one would fail too. That's true of holes, of length limits, and of boundaries
 // between banks. Each failed request is narrowed by trying shorter ones, until no part can be left
 // off either end, and what remains is tried again now and then in case the device has changed.
-//
-// A limit or a boundary gives way to a part of it that fails, but comes back once that's served.
-// Searching for it again could cut an item, whose parts would fail and start it all over.
 
-part trouble_search, trouble_terms
+part setting_aside, trouble_search, trouble_terms
 
 import ./barriers { Barriers }
 import ./layout { Layout, are_rising }
@@ -66,47 +63,6 @@ pub fn Troubles.note_failure(edit self, span: Span, layout: Layout, waits: Waits
 
   @set_aside_or_drop_around(span)
   @items.push(found)
-}
-
-// Takes out each that includes the span. A limit or a boundary is set aside, and the rest are
-// dropped.
-pub fn Troubles.set_aside_or_drop_around(edit self, span: Span) {
-  claim every trouble in @items {
-    (old @items).has(trouble) and not trouble.span.contains(span)
-  }
-
-  claim every trouble in old @items { @items.has(trouble) or trouble.span.contains(span) }
-  claim every trouble in @set_aside { (old self).may_have_set_aside(trouble) }
-  claim every trouble in @set_aside { (old self).have_retry_of(trouble) }
-  claim every layout: Layout {
-    if (old self).fit(layout) { @fit(layout) }
-  }
-
-  claim every time: Int {
-    if (old self).were_queued_by(time) { @were_queued_by(time) }
-  }
-
-  displaced = @items.filter(trouble => trouble.span.contains(span) and trouble.is_worth_keeping())
-  @set_aside.retain(trouble => not displaced.any(one => trouble.span.contains(one.span)))
-  @set_aside += displaced.map(trouble => trouble.without_recheck())
-  @items.retain(trouble => not trouble.span.contains(span))
-}
-
-// Brings back each that was set aside around one of the failures that have just been served, if no
-// other is left inside it. They go first, since it's the first example of a limit that's kept.
-pub fn Troubles.bring_back(edit self, cleared: [Span], others: Troubles) {
-  claim @have_only_brought_back(old self)
-
-  returning = @set_aside.filter(trouble => {
-    cleared.any(part => trouble.span.contains(part))
-      and @spans_inside(trouble.span).is_empty()
-      and others.spans_inside(trouble.span).is_empty()
-  })
-
-  if returning.is_empty() { return }
-
-  @set_aside.retain(trouble => not returning.has(trouble))
-  @items = returning + @items
 }
 
 pub fn Troubles.spans_inside(self, span: Span) -> List<Span> {
