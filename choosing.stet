@@ -37,7 +37,7 @@ fn Device.next_step(self, now: Micros) -> Step {
   }
 
   claim if result is :take_turn(turn, _)
-      and @turns.has_just_searched
+      and @turns.has_just_searched()
       and @has_unfailed_value_due(now) {
     turn is :routine_read
   }
@@ -61,20 +61,15 @@ fn Device.next_step(self, now: Micros) -> Step {
     return :meet_ask(@request_for_ask(ask.value, due))
   }
 
-  if probe is some(first) and first.due_at <= now {
-    if @turns.is_for_probe(due.standings, first.due_at) {
-      if @early_retry(now) is some(retry) { return :take_turn(:early_retry, retry.span) }
-      return :take_turn(:probe, first.span)
-    }
+  next = @turns.next_in_line(due.standings, probe, now)
+  if @turns.most_failures_to_retry(next) is some(most) and @early_retry(now) is some(retry) {
+    if retry.failures <= most { return :take_turn(:early_retry, retry.span) }
   }
 
-  chosen = @turns.choose_value(due.standings)
-  standing = due.standings[chosen]
-  if standing.has_failed() and @early_retry(now) is some(retry) {
-    if retry.failures <= standing.failures { return :take_turn(:early_retry, retry.span) }
+  match next {
+    :probe(span) => :take_turn(:probe, span)
+    :value(chosen, standing) => :take_turn(standing.turn(due.oldest_at), @request_for(due, chosen))
   }
-
-  :take_turn(standing.turn(due.oldest_at), @request_for(due, chosen))
 }
 
 fn Device.request_for(self, due: Due, chosen: Size) -> Span {
@@ -111,8 +106,6 @@ data Retry { span: Span, failures: Size, due_at: Int }
 // since those of its parts say nothing against it.
 fn Device.early_retry(self, now: Micros) -> Retry? {
   claim if result is some(retry) { @may_retry(retry.span, now) }
-
-  if @turns.has_retried_last { return none }
 
   var retries = List<Retry>()
   for span in @survey.refusals.due_spans(now) + @silences.due_spans(now) {

@@ -36,8 +36,8 @@ spec fn Device.is_fair_turn(self, request: Span, now: Int, after: Turns) -> Bool
   if @holds_oldest_unfailed_value(request, now) { return true }
 
   // Anything else is the search, which never takes two turns running from such a value.
-  if not after.has_just_searched { return false }
-  if @turns.has_just_searched and @has_unfailed_value_due(now) { return false }
+  if not after.has_just_searched() { return false }
+  if @turns.has_just_searched() and @has_unfailed_value_due(now) { return false }
   if @holds_failed_value(request, now) { return true }
 
   // That leaves a probe, and those never take two turns running from any sound value.
