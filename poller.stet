@@ -63,17 +63,7 @@ pub type Device {
 
 // Sets up a device. The tables are copied, and may be in any order.
 export fn Device.new(settings: Settings, values: [Value], unsafe: [Range]) -> Device fails Problem {
-  claim if succeeds {
-    result.layout.describes(values, unsafe) and result.layout.max_size == settings.max_request_size
-  }
-
-  claim if succeeds {
-    result.costs.request == settings.request_time
-      and result.costs.address == settings.address_time
-      and result.waits.shortest == settings.min_retry_wait
-      and result.waits.longest == settings.max_retry_wait
-  }
-
+  claim if succeeds { result.is_set_up_with(settings, values, unsafe) }
   claim if succeeds {
     every slot in result.slots {
       slot.sample is none and slot.delivered_by is none and slot.due_at == 0 and slot.failures == 0

@@ -185,10 +185,6 @@ pub fn Survey.map(self) -> DeviceMap {
     }
   }
 
-  claim every range in result.accepted {
-    every address in Int(range.first)..=range.last { @accepts(address) }
-  }
-
   claim @is_listed_by(result.accepted)
 
   longest_accepted = @refusals.longest_accepted()
