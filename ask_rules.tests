@@ -2,12 +2,10 @@
 
 import random
 import ./bench { Bench, Equipment, Request, second, settings }
+import ./expectations { expect_allowed_requests, expect_true_map, expect_true_readings }
 import ./results { Outcome }
-import ./rules {
-  equipment_for, expect_allowed_requests, expect_true_map, expect_true_readings, is_safe, items_for,
-  poll_through_faults, settled_bench, site_for,
-}
 import ./setup { Value }
+import ./sites { equipment_for, is_safe, items_for, poll_through_faults, settled_bench, site_for }
 
 fn any_of(edit rng: random.Rng, values: [Value]) -> Value { values[rng.below(values.size)] }
 

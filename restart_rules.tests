@@ -2,12 +2,12 @@
 
 import random
 import ./bench { Bench, Request, second, settings, value }
+import ./expectations { expect_allowed_requests, expect_true_map, expect_true_readings }
 import ./results { Outcome, Status }
-import ./rules {
-  Site, addresses, equipment_for, expect_allowed_requests, expect_true_map, expect_true_readings,
-  is_safe, items_for, poll_through_faults, settled_bench, site_for,
-}
 import ./setup { Range, Value }
+import ./sites {
+  Site, addresses, equipment_for, is_safe, items_for, poll_through_faults, settled_bench, site_for,
+}
 import ./snapshot { Snapshot }
 import ./spans { Span }
 

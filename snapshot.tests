@@ -1,10 +1,11 @@
 import codec
 import random
 import ./bench { Bench, Equipment, hour, odd_addresses, row, second, settings, slow_line, value }
+import ./expectations { expect_allowed_requests, expect_true_readings }
 import ./poller { Device }
 import ./results { Outcome }
-import ./rules { equipment_for, expect_allowed_requests, expect_true_readings, site_for }
 import ./setup { Range, Settings, max_time }
+import ./sites { equipment_for, site_for }
 
 fn good_bytes() -> List<u8> {
   var bench = Bench(row(11, step: 2), Equipment { holes: odd_addresses(10) }, line: slow_line)
