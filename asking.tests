@@ -1,7 +1,7 @@
 // Asking for a value now.
 
 import ./bench { Bench, Equipment, Item, forbidden, minute, row, second, slow_line, value, word_at }
-import ./restoring { bench_in_mid_wait, retry_times }
+import ./fixtures { bench_in_mid_wait, retry_times }
 import ./results { Reading }
 import ./setup { Range, Value }
 

@@ -138,7 +138,7 @@ test "a value that loses one reply by itself doesn't wait for the search of a bl
 }
 
 // Returns equipment that ignores or refuses these addresses.
-fn fault_for(edit rng: random.Rng, bad: [Int]) -> Equipment {
+fn equipment_with_bad_addresses(edit rng: random.Rng, bad: [Int]) -> Equipment {
   if rng.below(2) == 0 { Equipment { silent_holes: bad } } else { Equipment { holes: bad } }
 }
 
@@ -154,7 +154,7 @@ test "wherever a bad block lies, its neighbors are soon read, and keep being rea
   var bench = Bench(row(count), line: slow_line)
   _ = bench.run(rng.below(3) * second)
   failed_at = bench.now
-  bench.equipment = fault_for(edit rng, bad)
+  bench.equipment = equipment_with_bad_addresses(edit rng, bad)
   _ = bench.run(120 * second)
 
   expect_read_between(bench, good, failed_at, failed_at + 6 * second)
@@ -166,7 +166,11 @@ test "on a line that's never idle, the search of a block still finishes" (seed: 
   first = rng.below(30)
   bad = block(first, first + rng.below(30))
   values = block(0, 59).map(address => value(address, period: [1, second][rng.below(2)]))
-  var bench = Bench(values + [value(1000, period: 1)], fault_for(edit rng, bad), line: slow_line)
+  var bench = Bench(
+    values + [value(1000, period: 1)],
+    equipment_with_bad_addresses(edit rng, bad),
+    line: slow_line,
+  )
   _ = bench.run(60 * second)
 
   is_refused = bench.equipment.silent_holes.is_empty()

@@ -1,19 +1,10 @@
-import ./bench { Bench, Equipment, forbidden, hour, odd_addresses, row, second, slow_line, value }
+import ./bench { Equipment, forbidden, hour, row, second, value }
+import ./fixtures { bench_after_two_hours, bench_with_refused_gaps }
 import ./setup { Range, Value }
 import ./survey { Refusal }
 
-fn learned(values: [Value], equipment: Equipment) -> Bench {
-  var bench = Bench(values, equipment, line: slow_line)
-  _ = bench.run(2 * hour)
-  bench
-}
-
-fn meter() -> Bench {
-  learned(row(11, step: 2), Equipment { holes: odd_addresses(10) })
-}
-
 test "a change of tables forgets just the refusals that it touches" {
-  var bench = meter()
+  var bench = bench_with_refused_gaps()
   accepted = bench.device.map().accepted
   values = row(10, step: 2).filter(one => one.address != 6) + [value(11), value(6, 2)]
   bench.values = values.map(one => Value { ..one, id: one.id + 100 })
@@ -30,7 +21,7 @@ test "a change of tables forgets just the refusals that it touches" {
 }
 
 test "with no value that may be requested, nothing is refused or retried" {
-  var bench = meter()
+  var bench = bench_with_refused_gaps()
   if each(true, false) {
     bench.values = []
   } else {
@@ -43,7 +34,8 @@ test "with no value that may be requested, nothing is refused or retried" {
 }
 
 test "other ids, periods and order, and more values at the same addresses, forget nothing" {
-  var bench = learned(row(20), Equipment { holes: [3], bank_starts: [6], max_size: 8 })
+  var bench =
+    bench_after_two_hours(row(20), Equipment { holes: [3], bank_starts: [6], max_size: 8 })
   map = bench.device.map()
   bench.values =
     (row(20) + row(20).map(one => Value { ..one, id: 99 - one.id, period: 7 })).reversed()
@@ -52,7 +44,7 @@ test "other ids, periods and order, and more values at the same addresses, forge
 }
 
 test "a limit is kept just while the protocol allows the request that showed it" {
-  var bench = learned(row(100), Equipment { max_size: 32 })
+  var bench = bench_after_two_hours(row(100), Equipment { max_size: 32 })
   (size, limit) = each<(Int, Int?)>((33, 33), (32, none), (10, none))
   bench.line.settings.max_request_size = u16(size)
   bench.restart()

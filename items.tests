@@ -1,6 +1,7 @@
 // Equipment that holds several values as one item, and refuses them when they're asked for apart.
 
 import ./bench { Bench, Equipment, Item, Line, Stray, hour, minute, row, second, slow_line, value }
+import ./fixtures { bench_after_two_hours }
 import ./results { Outcome }
 import ./setup { Range, Value }
 import ./survey { Refusal }
@@ -16,7 +17,7 @@ fn sound_bench(values: [Value], items: [Item]) -> Bench {
 }
 
 // Its manual lists twenty values of one word, and it holds ten items of two.
-fn meter() -> Bench {
+fn meter_of_pairs() -> Bench {
   sound_bench(row(20), List.filled_by(10, i => Item { address: 2 * i, size: 2 }))
 }
 
@@ -28,7 +29,7 @@ fn expect_recovered(edit bench: Bench, values: [Value], round: [(Int, Int)], unt
 }
 
 test "one failure doesn't lose values that are only served in pairs" {
-  var bench = meter()
+  var bench = meter_of_pairs()
   bench.forced = [each(Outcome.timed_out, :failed, :refused)]
   _ = bench.run(60 * second)
   expect_recovered(edit bench, row(20), [(0, 20)], until: 30 * minute)
@@ -49,7 +50,7 @@ test "one failure doesn't lose a block that's only served whole, or hold up anot
 }
 
 test "values that are only served in pairs are back after an outage, which is still paced" {
-  var bench = meter()
+  var bench = meter_of_pairs()
   bench.equipment.is_off = true
   _ = bench.run(600 * second)
   unanswered = bench.log.filter(request => request.outcome is :timed_out)
@@ -68,7 +69,7 @@ test "values that are only served in pairs are back after an outage, which is st
 }
 
 test "values that are only served in pairs are back after a minute of refusals" {
-  var bench = meter()
+  var bench = meter_of_pairs()
   bench.equipment.holes = List.filled_by(20, address => address)
   _ = bench.run(60 * second)
   bench.equipment.holes = []
@@ -140,7 +141,7 @@ test "the old request isn't retried once its refused value has gone silent inste
 }
 
 test "the old request isn't retried while the device is offline" {
-  var bench = meter()
+  var bench = meter_of_pairs()
   bench.forced = [:refused]
   _ = bench.run(2 * second)
   bench.equipment.is_off = true
@@ -170,7 +171,7 @@ test "values of one item that aren't due together are read once in each wait" {
 }
 
 test "values that are only served in pairs aren't lost if the first reply after a restart is" {
-  var bench = meter()
+  var bench = meter_of_pairs()
   _ = bench.run_until(2 * hour)
   for _ in 0..each(1, 2) { bench.restart() }
   bench.forced = [:timed_out]
@@ -178,8 +179,8 @@ test "values that are only served in pairs aren't lost if the first reply after 
   expect bench.all_have(:ok)
 }
 
-fn meter_with_refusals() -> Bench {
-  var bench = meter()
+fn meter_of_refused_pairs() -> Bench {
+  var bench = meter_of_pairs()
   bench.forced = [:timed_out]
   _ = bench.run(3 * second)
   expect row(20).any(one => bench.status(one.id) is :refused)
@@ -187,7 +188,7 @@ fn meter_with_refusals() -> Bench {
 }
 
 test "values that stood refused when they were saved come back by their fallback" {
-  var bench = meter_with_refusals()
+  var bench = meter_of_refused_pairs()
   bench.restart()
   expect row(20).any(one => bench.status(one.id) is :refused)
   _ = bench.run(15 * second)
@@ -195,7 +196,7 @@ test "values that stood refused when they were saved come back by their fallback
 }
 
 test "a refusal is forgotten with its fallback" {
-  var bench = meter_with_refusals()
+  var bench = meter_of_refused_pairs()
   (bench.values, bench.unsafe) = (row(18), [Range { first: 18, last: 19 }])
   bench.restart()
   expect bench.device.map().refused == []
@@ -215,7 +216,7 @@ test "a fallback keeps its waits through restarts" {
 }
 
 test "values whose last request was forgotten fare as on a new device until they're read" {
-  var bench = meter()
+  var bench = meter_of_pairs()
   bench.values = row(18)
   bench.restart()
   var fresh = Bench(row(18), bench.equipment, line: slow_line)
@@ -276,9 +277,7 @@ test "a limit whose recheck has come to cut an item does that just once in each 
 
 fn two_hours_with_pair_beside_limit(values: [Value]) -> Bench {
   equipment = Equipment { max_size: 8, items: [Item { address: 0, size: 2 }] }
-  var bench = Bench(values, equipment, line: slow_line)
-  _ = bench.run_until(2 * hour)
-  bench
+  bench_after_two_hours(values, equipment)
 }
 
 test "the search for a limit may go on cutting an undeclared item, though every value is read" {

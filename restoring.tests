@@ -3,6 +3,7 @@
 import ./bench {
   Bench, Equipment, forbidden, hour, minute, odd_addresses, row, second, slow_line, value,
 }
+import ./fixtures { bench_in_mid_wait, retry_times }
 import ./results { Reading, Status }
 import ./setup { Range }
 import ./survey { Refusal }
@@ -40,7 +41,7 @@ fn restored_after_two_hours(take bench: Bench) -> Bench {
 }
 
 // It has a hundred values, and ignores or refuses each gap between them.
-fn meter(ignores_gaps: Bool) -> Bench {
+fn meter_with_bad_gaps(ignores_gaps: Bool) -> Bench {
   gaps = odd_addresses(99)
   equipment = if ignores_gaps {
     Equipment { silent_holes: gaps }
@@ -53,7 +54,7 @@ fn meter(ignores_gaps: Bool) -> Bench {
 
 test "a meter's gaps aren't learned again after a restart" {
   ignores_gaps = each(true, false)
-  var bench = restored_after_two_hours(meter(ignores_gaps))
+  var bench = restored_after_two_hours(meter_with_bad_gaps(ignores_gaps))
   expect bench.all_have(:waiting)
   expect bench.values.all(one => bench.device.reading(one.id, 0).words.is_empty())
   expect bench.device.map().refused == bench.equipment.holes.map(forbidden)
@@ -77,27 +78,6 @@ test "a length limit isn't learned again after a restart" {
   expect bench.run(second).size == 4 and bench.failures() == 0 and bench.all_have(:ok)
   _ = bench.run_until(hour)
   expect bench.failures() == 6
-}
-
-// Returns a bench whose value at 1 was retried 100 s ago, and the status of that value.
-pub fn bench_in_mid_wait() -> (Bench, Status) {
-  (equipment, status) = each(
-    (Equipment { holes: [1] }, Status.refused),
-    (Equipment { silent_holes: [1] }, Status.no_answer),
-  )
-
-  var bench = Bench(row(3), equipment, line: slow_line)
-  _ = bench.run(hour)
-  while bench.poll(2 * hour)?.address != 1 {}
-  _ = bench.run_until(bench.log[bench.log.size - 1].at + 100 * second)
-  (bench, status)
-}
-
-// Returns when address 1 was asked for, to the nearest second after a time.
-pub fn retry_times(bench: Bench, since: Int = 0) -> List<Int> {
-  bench.log
-    .filter(request => request.touches(1))
-    .map(request => (request.at - since + second / 2) / second)
 }
 
 test "a failed value keeps its status, and is retried after what was left of its wait" {
@@ -158,7 +138,7 @@ test "waits go on growing from where they were" {
 }
 
 test "another device's bytes pass for a device that has changed" {
-  var bench = restored_after_two_hours(meter(ignores_gaps: each(true, false)))
+  var bench = restored_after_two_hours(meter_with_bad_gaps(ignores_gaps: each(true, false)))
   bench.equipment = Equipment { holes: [100] }
   _ = bench.run(3 * second)
   expect bench.values.all(one => (bench.status(one.id) is :ok) == (one.id != 100))
@@ -171,7 +151,7 @@ test "another device's bytes pass for a device that has changed" {
 }
 
 test "a search that was under way starts again, and finds the same holes" {
-  var bench = meter(ignores_gaps: false)
+  var bench = meter_with_bad_gaps(ignores_gaps: false)
   _ = bench.run(5 * second)
   expect bench.device.map().refused.any(refusal => refusal.finding is :investigating)
   bench.restart()
@@ -182,7 +162,12 @@ test "a search that was under way starts again, and finds the same holes" {
 
 test "saving after every poll changes no request" {
   goes_off = each(true, false)
-  var plain = if goes_off { Bench(row(100), line: slow_line) } else { meter(ignores_gaps: false) }
+  var plain = if goes_off {
+    Bench(row(100), line: slow_line)
+  } else {
+    meter_with_bad_gaps(ignores_gaps: false)
+  }
+
   var saving = copy plain
   while plain.now < 120 * second {
     plain.equipment.is_off = goes_off and plain.now >= 60 * second
@@ -194,7 +179,7 @@ test "saving after every poll changes no request" {
 
 test "restarts that come more often than a round takes starve no retry" {
   set_time_limit(120s)
-  var bench = restored_after_two_hours(meter(ignores_gaps: each(true, false)))
+  var bench = restored_after_two_hours(meter_with_bad_gaps(ignores_gaps: each(true, false)))
   bench.line.settings.max_retry_wait = 5 * second
   (clock, polls) = each((0, 1), (hour, 1), (hour, 20))
   var retried = Set<Int>()
@@ -208,7 +193,7 @@ test "restarts that come more often than a round takes starve no retry" {
 }
 
 test "retries that fell due during an outage don't hold up the first round" {
-  var bench = restored_after_two_hours(meter(ignores_gaps: true))
+  var bench = restored_after_two_hours(meter_with_bad_gaps(ignores_gaps: true))
   bench.equipment.is_off = true
   _ = bench.run(hour)
   bench.restart()

@@ -20,7 +20,7 @@ test "a long value that has failed for a minute is read again" {
 }
 
 // Returns equipment that fails a request for all the addresses before `end`.
-fn fault_for(edit rng: random.Rng, end: Int) -> Equipment {
+fn equipment_failing_before(edit rng: random.Rng, end: Int) -> Equipment {
   inside = 1 + rng.below(end - 1)
   match rng.below(5) {
     0 => Equipment { holes: [inside], blames_length_for_holes: rng.below(2) == 0 }
@@ -40,7 +40,7 @@ test "any fault is tried within each max_retry_wait, and is forgotten once it's 
   _ = bench.run(rng.below(2) * second)
 
   var tried_at = bench.now
-  bench.equipment = fault_for(edit rng, end)
+  bench.equipment = equipment_failing_before(edit rng, end)
   _ = bench.run((1 + rng.below(30)) * settings.max_retry_wait)
 
   // What's to blame has to be tried by itself, and not only as a part of its fallback.

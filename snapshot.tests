@@ -1,15 +1,15 @@
 import codec
 import random
-import ./bench { Bench, Equipment, hour, odd_addresses, row, second, settings, slow_line, value }
+import ./bench { Bench, Equipment, row, second, settings, slow_line, value }
 import ./expectations { expect_allowed_requests, expect_true_readings }
+import ./fixtures { bench_with_refused_gaps }
 import ./poller { Device }
 import ./results { Outcome }
 import ./setup { Range, Settings, max_time }
 import ./sites { equipment_for, site_for }
 
 fn good_bytes() -> List<u8> {
-  var bench = Bench(row(11, step: 2), Equipment { holes: odd_addresses(10) }, line: slow_line)
-  _ = bench.run(2 * hour)
+  bench = bench_with_refused_gaps()
   bench.device.save(bench.now)
 }
 
