@@ -5,9 +5,9 @@ import ./bench { Bench, Equipment, Request, second, settings }
 import ./expectations { expect_allowed_requests, expect_true_map, expect_true_readings }
 import ./results { Outcome }
 import ./setup { Value }
-import ./sites { equipment_for, is_safe, items_for, poll_through_faults, settled_bench, site_for }
-
-fn any_of(edit rng: random.Rng, values: [Value]) -> Value { values[rng.below(values.size)] }
+import ./sites {
+  equipment_for, is_safe, items_for, one_of, poll_through_faults, settled_bench, site_for,
+}
 
 fn timeouts_running(log: [Request]) -> Int {
   log.size - 1 - (log.find_last_where(one => one.outcome is not (:timed_out | :failed)) else -1)
@@ -22,7 +22,7 @@ test "whatever the device answers, each request but a check holds the oldest ask
     if rng.below(4) == 0 { bench.equipment = equipment_for(edit rng, 100) }
 
     for _ in 0..rng.below(6) {
-      one = any_of(edit rng, site.values)
+      one = one_of(edit rng, site.values)
       status = bench.status(one.id)
       bench.ask([one.id])
       expect bench.status(one.id) == status
@@ -68,7 +68,7 @@ test "whatever is asked for during an outage is read as soon as the device is fo
   bench.equipment = Equipment { is_off: true }
   while timeouts_running(bench.log) == 0 { _ = bench.poll(bench.now + second) }
 
-  asked = List.filled_by(1 + rng.below(4), _ => any_of(edit rng, site.values))
+  asked = List.filled_by(1 + rng.below(4), _ => one_of(edit rng, site.values))
   for one in asked {
     bench.ask([one.id])
     _ = bench.run(rng.below(60 * second))
@@ -82,7 +82,7 @@ test "whatever is asked for during an outage is read as soon as the device is fo
 
 // Asks before most polls, for a few of the values.
 fn pester(edit rng: random.Rng, edit bench: Bench, duration: Int) {
-  ids = List.filled_by(1 + rng.below(3), _ => Int(any_of(edit rng, bench.values).id))
+  ids = List.filled_by(1 + rng.below(3), _ => Int(one_of(edit rng, bench.values).id))
   end = bench.now + duration
   while bench.now < end {
     if rng.below(20) > 0 or timeouts_running(bench.log) == 0 { bench.ask(ids) }

@@ -1,8 +1,9 @@
 // Searches on a line that the retries, the other values or other devices keep busy.
 
 import random
-import ./bench { Bench, Equipment, Line, forbidden, row, second, slow_line, value }
+import ./bench { Bench, Equipment, Line, forbidden, row, second, slow_line }
 import ./setup { Value, max_time }
+import ./sites { Shape, one_of, table_for }
 
 test "the neighbor of a bad value is read, though the retries come as often as the rounds" {
   tenth = second / 10
@@ -28,20 +29,13 @@ fn busy_line(edit rng: random.Rng) -> Line {
   line
 }
 
-fn table_for(edit rng: random.Rng) -> List<Value> {
-  periods = [1, second / 10, second]
-  (usual, has_one_period) = (periods[rng.below(3)], rng.below(2) == 0)
-  var values = List<Value>(), end = 0
-  for _ in 0..2 + rng.below(40) {
-    address = end + [0, 0, 0, 0, 2][rng.below(5)]
-    size = [1, 1, 1, 2][rng.below(4)]
-    values.push(
-      value(address, u16(size), if has_one_period { usual } else { periods[rng.below(3)] })
-    )
-    end = address + size
-  }
+fn busy_table(edit rng: random.Rng) -> List<Value> {
+  var periods: List<Int> = [1, second / 10, second]
+  usual = one_of(edit rng, periods)
+  if rng.below(2) == 0 { periods = [usual] }
 
-  values
+  count = 2 + rng.below(40)
+  table_for(edit rng, count, Shape { gaps: [0, 0, 0, 0, 2], sizes: [1, 1, 1, 2], periods })
 }
 
 // Refuses or ignores addresses here and there.
@@ -84,7 +78,7 @@ test "whatever the waits and the line, every good value keeps being read, and th
   seed: Int,
 ) {
   var rng = random.new(seed)
-  values = table_for(edit rng)
+  values = busy_table(edit rng)
   sound = match rng.below(6) {
     0 => Equipment { max_size: 2 + rng.below(30) }
     1 => Equipment { silent_above: 2 + rng.below(30) }

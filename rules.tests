@@ -7,7 +7,8 @@ import ./expectations { expect_allowed_requests, expect_true_map, expect_true_re
 import ./results { Outcome }
 import ./setup { Range, Value }
 import ./sites {
-  Site, addresses, equipment_for, is_safe, items_for, poll_through_faults, settled_bench, site_for,
+  Shape, Site, addresses, equipment_for, is_safe, items_for, one_of, poll_through_faults,
+  settled_bench, site_for, table_for,
 }
 import ./survey { DeviceMap, Refusal }
 
@@ -396,17 +397,14 @@ test "a line that loses one reply in ten starves no value, and forbids nothing" 
 }
 
 // Returns a longer table, in order of address, in which a status word may hold many of the values.
-fn table_for(edit rng: random.Rng) -> List<Value> {
-  var values = List<Value>(), end = 0
-  for _ in 0..=rng.below(if rng.below(2) == 0 { 8 } else { 80 }) {
-    address = end + [0, 0, 0, 0, 2, 500][rng.below(6)]
-    size = 1 + rng.below(2)
+fn table_with_status_words(edit rng: random.Rng) -> List<Value> {
+  most = one_of(edit rng, [8, 80])
+  count = 1 + rng.below(most)
+  var values = List<Value>()
+  for place in table_for(edit rng, count, Shape { gaps: [0, 0, 0, 0, 2, 500], sizes: [1, 2] }) {
     for _ in 0..if rng.below(12) == 0 { 16 } else { 1 } {
-      period = second * (1 + rng.below(3))
-      values.push(Value { ..value(address, u16(size), period), id: u32(values.size) })
+      values.push(Value { ..place, id: u32(values.size), period: second * (1 + rng.below(3)) })
     }
-
-    end = address + size
   }
 
   values
@@ -416,7 +414,7 @@ fn table_for(edit rng: random.Rng) -> List<Value> {
 // shows how long each part of its table would have had to wait.
 test "whatever came before, checks are spread over the table, and reach every value" (seed: Int) {
   var rng = random.new(seed)
-  values = table_for(edit rng)
+  values = table_with_status_words(edit rng)
   unsafe = [Range { first: u32(rng.below(60)), last: 60 }].first_items(rng.below(2))
   site = Site { values, unsafe, equipment: Equipment {} }
   readable = values.filter(one => is_safe(site, one.address, one.size))

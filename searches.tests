@@ -6,19 +6,14 @@ import random
 import ./bench { Bench, Equipment, Stray, second, slow_line, value }
 import ./results { Outcome, Status }
 import ./setup { Value }
+import ./sites { Shape, table_for }
 
 // Returns up to 100 values, in order of address.
-fn table_for(edit rng: random.Rng) -> List<Value> {
+fn long_table(edit rng: random.Rng) -> List<Value> {
   is_row = rng.below(3) == 0
-  var values = List<Value>(), end = 0
-  for _ in 0..3 + rng.below(98) {
-    address = end + if is_row { 0 } else { [0, 0, 0, 1, 3, 10][rng.below(6)] }
-    size = if is_row { 1 } else { 1 + rng.below(4) }
-    values.push(value(address, u16(size)))
-    end = address + size
-  }
-
-  values
+  shape = if is_row { Shape {} } else { Shape { gaps: [0, 0, 0, 1, 3, 10], sizes: [1, 2, 3, 4] } }
+  count = 3 + rng.below(98)
+  table_for(edit rng, count, shape)
 }
 
 fn sound_equipment(edit rng: random.Rng) -> Equipment {
@@ -123,7 +118,7 @@ test "a block that goes bad during the search for a limit isn't taken for a very
 
 fn expect_reads_through_search(seed: Int) {
   var rng = random.new(seed)
-  values = table_for(edit rng)
+  values = long_table(edit rng)
   var bench = Bench(values, sound_equipment(edit rng), line: slow_line)
   round = requests_per_round(values, bench.equipment)
   _ = bench.run([0, 1, 30][rng.below(3)] * second)

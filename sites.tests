@@ -8,6 +8,11 @@ import ./setup { Range, Value }
 
 pub data Site { values: List<Value>, unsafe: List<Range>, equipment: Equipment }
 
+// It draws nothing if there's just one choice.
+pub fn one_of<T: Copy>(edit rng: random.Rng, choices: [T]) -> T {
+  if choices.size == 1 { choices[0] } else { choices[rng.below(choices.size)] }
+}
+
 pub fn addresses(edit rng: random.Rng, most: Int, end: Int) -> List<Int> {
   List.filled_by(rng.below(most + 1), _ => rng.below(end))
 }
@@ -23,17 +28,33 @@ pub fn equipment_for(edit rng: random.Rng, end: Int) -> Equipment {
   }
 }
 
+// What each value of a table is drawn from. A choice that's repeated is that much likelier.
+pub data Shape { gaps: List<Int> = [0], sizes: List<u16> = [1], periods: List<Int> = [second] }
+
 // The values are in order of address.
-pub fn site_for(edit rng: random.Rng, has_one_period: Bool) -> Site {
-  var values = List<Value>(), end = 0
-  for _ in 0..=rng.below(16) {
-    address = end + [0, 0, 0, 1, 3, 12, 30][rng.below(7)]
-    size = 1 + rng.below(4)
-    period = if has_one_period { second } else { second * (1 + rng.below(3)) }
-    values.push(value(address, u16(size), period))
-    end = address + size
+pub fn table_for(edit rng: random.Rng, count: Int, shape: Shape) -> List<Value> {
+  var values = List<Value>()
+  for _ in 0..count {
+    address = end_of(values) + one_of(edit rng, shape.gaps)
+    size = one_of(edit rng, shape.sizes)
+    values.push(value(address, size, one_of(edit rng, shape.periods)))
   }
 
+  values
+}
+
+fn end_of(table: [Value]) -> Int {
+  last = table.last() else return 0
+  Int(last.address) + last.size
+}
+
+pub fn site_for(edit rng: random.Rng, has_one_period: Bool) -> Site {
+  var shape = Shape { gaps: [0, 0, 0, 1, 3, 12, 30], sizes: [1, 2, 3, 4] }
+  if not has_one_period { shape.periods = [second, 2 * second, 3 * second] }
+
+  count = 1 + rng.below(16)
+  values = table_for(edit rng, count, shape)
+  end = end_of(values)
   unsafe = addresses(edit rng, 2, end).map(at => Range { first: u32(at), last: u32(at + at % 3) })
   Site { values, unsafe, equipment: equipment_for(edit rng, end) }
 }

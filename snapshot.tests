@@ -6,7 +6,7 @@ import ./fixtures { bench_with_refused_gaps }
 import ./poller { Device }
 import ./results { Outcome }
 import ./setup { Range, Settings, max_time }
-import ./sites { equipment_for, site_for }
+import ./sites { equipment_for, one_of, site_for }
 
 fn good_bytes() -> List<u8> {
   bench = bench_with_refused_gaps()
@@ -87,20 +87,18 @@ fn forged_retry(edit rng: random.Rng) -> SavedRetry {
   }
 }
 
-fn pick(edit rng: random.Rng, spans: [Span]) -> Span { spans[rng.below(spans.size)] }
-
 fn forged_troubles(edit rng: random.Rng, spans: [Span]) -> SavedTroubles {
   items = List.filled_by(rng.below(20), _ => SavedTrouble {
-    span: pick(edit rng, spans),
+    span: one_of(edit rng, spans),
     retry: forged_retry(edit rng),
-    longest_since: pick(edit rng, spans),
+    longest_since: one_of(edit rng, spans),
     was_called_too_long: rng.below(2) == 0,
-    parts_to_recheck: List.filled_by(rng.below(8), _ => pick(edit rng, spans)),
+    parts_to_recheck: List.filled_by(rng.below(8), _ => one_of(edit rng, spans)),
     queued_for: forged_time(edit rng),
     has_passed_recheck: rng.below(2) == 0,
   })
 
-  SavedTroubles { items, longest: pick(edit rng, spans) }
+  SavedTroubles { items, longest: one_of(edit rng, spans) }
 }
 
 test "bytes that are made to pass for good lead to no crash, bad request or false reading" (
@@ -119,7 +117,7 @@ test "bytes that are made to pass for good lead to no crash, bad request or fals
       own,
       span => (
         span,
-        SavedValue { delivered_by: pick(edit rng, spans), failures: forged_count(edit rng) },
+        SavedValue { delivered_by: one_of(edit rng, spans), failures: forged_count(edit rng) },
       ),
     ),
     accepted: SpanSet.new(),
