@@ -3,10 +3,10 @@
 import random
 import ./bench { Bench, Equipment, Request, second, settings }
 import ./expectations { expect_allowed_requests, expect_true_map, expect_true_readings }
-import ./results { Outcome }
 import ./setup { Value }
 import ./sites {
-  equipment_for, is_safe, items_for, one_of, poll_through_faults, settled_bench, site_for,
+  equipment_for, is_safe, lay_items_over_round, one_of, poll_through_faults, settled_bench,
+  site_for, some_outcomes,
 }
 
 fn timeouts_running(log: [Request]) -> Int {
@@ -18,7 +18,7 @@ test "whatever the device answers, each request but a check holds the oldest ask
   site = site_for(edit rng, has_one_period: false)
   var bench = Bench(site.values, site.equipment, site.unsafe), standing = List<Value>()
   for _ in 0..20 {
-    bench.forced = List.filled_by(rng.below(3), _ => Outcome.all[rng.below(Outcome.all.size)])
+    bench.forced = some_outcomes(edit rng, most: 2)
     if rng.below(4) == 0 { bench.equipment = equipment_for(edit rng, 100) }
 
     for _ in 0..rng.below(6) {
@@ -107,12 +107,7 @@ test "asks lose no value that's only served with others" (seed: Int) {
   site = site_for(edit rng, has_one_period: true)
   var bench = Bench(site.values, unsafe: site.unsafe)
   round = bench.run(second)
-  for request in copy bench.log {
-    bench.equipment.items += items_for(
-      edit rng,
-      site.values.filter(one => request.touches(one.address)),
-    )
-  }
+  lay_items_over_round(edit rng, edit bench)
 
   for _ in 0..3 {
     pester(edit rng, edit bench, rng.below(second))

@@ -3,16 +3,17 @@
 import random
 import ./bench { Bench, Request, second, settings, value }
 import ./expectations { expect_allowed_requests, expect_true_map, expect_true_readings }
-import ./results { Outcome, Status }
+import ./results { Status }
 import ./setup { Range, Value }
 import ./sites {
-  Site, addresses, equipment_for, is_safe, items_for, poll_through_faults, settled_bench, site_for,
+  Site, addresses, equipment_for, is_safe, lay_items_over_round, poll_through_faults, settled_bench,
+  site_for, some_outcomes,
 }
 import ./snapshot { Snapshot }
 import ./spans { Span }
 
 fn poll_a_while(edit rng: random.Rng, edit bench: Bench) {
-  bench.forced = List.filled_by(rng.below(4), _ => Outcome.all[rng.below(Outcome.all.size)])
+  bench.forced = some_outcomes(edit rng, most: 3)
   _ = bench.run(rng.below([second / 10, 12 * second][rng.below(2)]))
   (bench.forced, bench.equipment) = ([], equipment_for(edit rng, 100))
 }
@@ -66,12 +67,7 @@ test "restarts during a fault lose no value that's only served with others" (see
   site = site_for(edit rng, has_one_period: true)
   var bench = Bench(site.values, unsafe: site.unsafe)
   round = bench.run(second)
-  for request in copy bench.log {
-    bench.equipment.items += items_for(
-      edit rng,
-      site.values.filter(one => request.touches(one.address)),
-    )
-  }
+  lay_items_over_round(edit rng, edit bench)
 
   for _ in 0..2 {
     bench.restart()

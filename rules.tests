@@ -7,8 +7,8 @@ import ./expectations { expect_allowed_requests, expect_true_map, expect_true_re
 import ./results { Outcome }
 import ./setup { Range, Value }
 import ./sites {
-  Shape, Site, addresses, equipment_for, is_safe, items_for, one_of, poll_through_faults,
-  settled_bench, site_for, table_for,
+  Shape, Site, addresses, equipment_for, is_safe, items_for, lay_items_over_round, one_of,
+  poll_through_faults, settled_bench, site_for, some_failures, some_outcomes, table_for,
 }
 import ./survey { DeviceMap, Refusal }
 
@@ -75,7 +75,7 @@ test "after every poll, the map has the longest request that was served, until a
       longest = map.longest_accepted
     }
 
-    bench.forced = List.filled_by(rng.below(4), _ => Outcome.all[1 + rng.below(4)])
+    bench.forced = some_failures(edit rng, least: 0, most: 3)
     bench.equipment = equipment_for(edit rng, 100)
   }
 }
@@ -274,7 +274,7 @@ test "once any fault has passed, a round is as quick as it was before" (seed: In
     1 => bench.equipment.silent_holes = bad
     2 => bench.equipment.holes = addresses(edit rng, 5, 50)
     3 => bench.equipment.holes = values.map(one => Int(one.address))
-    else => bench.forced = List.filled_by(1 + rng.below(3), _ => Outcome.all[1 + rng.below(4)])
+    else => bench.forced = some_failures(edit rng, least: 1, most: 3)
   }
 
   _ = bench.run((1 + rng.below(20)) * second)
@@ -326,12 +326,7 @@ fn expect_items_to_recover(seed: Int) {
   site = site_for(edit rng, has_one_period: true)
   var bench = Bench(site.values, unsafe: site.unsafe)
   round = bench.run(second)
-  for request in copy bench.log {
-    bench.equipment.items += items_for(
-      edit rng,
-      site.values.filter(one => request.touches(one.address)),
-    )
-  }
+  lay_items_over_round(edit rng, edit bench)
 
   poll_through_faults(edit rng, edit bench)
   _ = bench.run_until(300 * second)
@@ -467,7 +462,7 @@ test "while a value that hasn't failed is due, it or another like it gets every 
   values = site.values.map(one => Value { ..one, period: one.period / [1, 1, 20][rng.below(3)] })
   var bench = Bench(values, site.equipment, site.unsafe, slow_line)
   for _ in 0..4 {
-    bench.forced = List.filled_by(rng.below(6), _ => Outcome.all[rng.below(Outcome.all.size)])
+    bench.forced = some_outcomes(edit rng, most: 5)
     _ = bench.run(rng.below(15 * second))
     (start, size) = (rng.below(60), rng.below(40))
     bad = List.filled_by(size, i => start + i)

@@ -17,6 +17,15 @@ pub fn addresses(edit rng: random.Rng, most: Int, end: Int) -> List<Int> {
   List.filled_by(rng.below(most + 1), _ => rng.below(end))
 }
 
+pub fn some_outcomes(edit rng: random.Rng, most: Int) -> List<Outcome> {
+  List.filled_by(rng.below(most + 1), _ => one_of(edit rng, Outcome.all))
+}
+
+pub fn some_failures(edit rng: random.Rng, least: Int, most: Int) -> List<Outcome> {
+  failures = Outcome.all.filter(outcome => outcome is not :ok)
+  List.filled_by(least + rng.below(most - least + 1), _ => one_of(edit rng, failures))
+}
+
 pub fn equipment_for(edit rng: random.Rng, end: Int) -> Equipment {
   Equipment {
     holes: addresses(edit rng, 5, end),
@@ -67,7 +76,7 @@ pub fn is_safe(site: Site, address: Int, size: Int) -> Bool {
 // have retried everything and learned it.
 pub fn settled_bench(edit rng: random.Rng, site: Site) -> Bench {
   var bench = Bench(site.values, equipment_for(edit rng, 100), site.unsafe)
-  bench.forced = List.filled_by(rng.below(30), _ => Outcome.all[rng.below(Outcome.all.size)])
+  bench.forced = some_outcomes(edit rng, most: 29)
   _ = bench.run(rng.below(2) * 6 * second)
 
   (bench.forced, bench.equipment) = ([], site.equipment)
@@ -89,6 +98,14 @@ pub fn items_for(edit rng: random.Rng, values: [Value]) -> List<Item> {
   items
 }
 
+// Gives the equipment items that none of the requests so far has cut.
+pub fn lay_items_over_round(edit rng: random.Rng, edit bench: Bench) {
+  for request in bench.log {
+    held = bench.values.filter(one => request.touches(one.address))
+    bench.equipment.items += items_for(edit rng, held)
+  }
+}
+
 // Polls through some faults of any kind, and then puts the equipment back as it was.
 pub fn poll_through_faults(edit rng: random.Rng, edit bench: Bench) {
   sound = copy bench.equipment
@@ -101,7 +118,7 @@ pub fn poll_through_faults(edit rng: random.Rng, edit bench: Bench) {
       1 => bench.equipment.silent_holes += bad
       2 => bench.equipment.is_off = true
       3 => bench.equipment.max_size = min(sound.max_size, rng.below(2) * rng.below(20))
-      else => bench.forced = List.filled_by(1 + rng.below(4), _ => Outcome.all[1 + rng.below(4)])
+      else => bench.forced = some_failures(edit rng, least: 1, most: 4)
     }
 
     _ = bench.run((1 + rng.below(30)) * second)

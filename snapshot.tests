@@ -4,9 +4,8 @@ import ./bench { Bench, Equipment, row, second, settings, slow_line, value }
 import ./expectations { expect_allowed_requests, expect_true_readings }
 import ./fixtures { bench_with_refused_gaps }
 import ./poller { Device }
-import ./results { Outcome }
 import ./setup { Range, Settings, max_time }
-import ./sites { equipment_for, one_of, site_for }
+import ./sites { equipment_for, one_of, site_for, some_outcomes }
 
 fn good_bytes() -> List<u8> {
   bench = bench_with_refused_gaps()
@@ -137,7 +136,7 @@ test "bytes that are made to pass for good lead to no crash, bad request or fals
   bench.now = rng.below(2) * late
   bench.device = Device.restore(settings, site.values, site.unsafe, forged.encode(), bench.now)
   for _ in 0..3 {
-    bench.forced = List.filled_by(rng.below(6), _ => Outcome.all[rng.below(Outcome.all.size)])
+    bench.forced = some_outcomes(edit rng, most: 5)
     _ = bench.run(rng.below(3 * second))
     expect_allowed_requests(site, bench.log)
     expect_true_readings(site, bench)
