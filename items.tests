@@ -250,14 +250,14 @@ test "one ask or one lost reply doesn't leave an item beside a length limit fail
   expect bench.failures(since: hour) <= 14
 }
 
-test "nor does an ask if the periods are longer than a fallback's wait" {
+test "an item beside a limit recovers from an ask, if its period is longer than a fallback's wait" {
   var bench = settled_beside_limit(period: 10 * second)
   bench.ask([6])
   _ = bench.run_until(2 * hour)
   expect bench.failures(since: hour) <= 14
 }
 
-test "nor does an ask that comes before the limit's first retry" {
+test "an item beside a limit recovers from an ask that comes before the limit's first retry" {
   var line = slow_line
   line.settings.min_retry_wait = 120 * second
   var bench = settled_beside_limit(period: second, line: line)

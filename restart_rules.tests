@@ -103,7 +103,8 @@ fn edited(edit rng: random.Rng, site: Site) -> Site {
   Site { ..site, values, unsafe }
 }
 
-// The ticket's rule for a saved request, in its own words.
+// A saved request is kept if it's safe, fits the protocol, lies within the range of the values that
+// may be requested, and is overlapped by values with the same addresses as before.
 fn should_keep(request: Span, before: Site, after: Site, max_size: Int) -> Bool {
   readable = after.values
     .filter(one => one.size <= max_size and is_safe(after, one.address, one.size))

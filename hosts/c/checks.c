@@ -2,15 +2,10 @@
 #include <inttypes.h>
 #include <stdio.h>
 #include <stdlib.h>
+#include "expect.h"
 #include "poller.h"
 
 #define SECOND INT64_C(1000000)
-#define EXPECT(condition) ((condition) ? (void)0 : fail(__LINE__, #condition))
-
-static void fail(int line, const char *condition) {
-  fprintf(stderr, "checks.c:%d: failed: %s\n", line, condition);
-  exit(1);
-}
 
 static const poller_Settings settings = {
   .max_request_size = 125,

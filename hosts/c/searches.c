@@ -1,16 +1,9 @@
 // Searches of scattered bad values, which run for too long to be tested without optimization.
-#include <stdio.h>
-#include <stdlib.h>
+#include "expect.h"
 #include "poller.h"
 
 #define SECOND INT64_C(1000000)
 #define HOUR (3600 * SECOND)
-#define EXPECT(condition) ((condition) ? (void)0 : fail(__LINE__, #condition))
-
-static void fail(int line, const char *condition) {
-  fprintf(stderr, "searches.c:%d: failed: %s\n", line, condition);
-  exit(1);
-}
 
 // The device has a value at each address. From 100 s, it refuses every fifth address.
 enum { COUNT = 500, BAD_EVERY = 5, MAX_SIZE = 125, REQUEST_TIME = 25000, ADDRESS_TIME = 2000 };
