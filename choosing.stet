@@ -140,7 +140,16 @@ fn Device.next_probe(self) -> Probe? {
     if @polled_at < time <= (result?.due_at else never_due) { @has_no_retry_before(time) }
   }
 
-  of_refusal = @survey.refusals.next_probe(Barriers.new(@silences.barriers()))
+  unanswered = Barriers.new(@silences.barriers())
+  prove every trouble in @survey.refusals.items {
+    if unanswered.blocks(trouble.span) {
+      any silence in @silences.items {
+        trouble.span.contains(silence.span) or not silence.is_settled()
+      }
+    }
+  }
+
+  of_refusal = @survey.refusals.next_probe(unanswered)
   of_silence = @silences.next_probe(Barriers.new([]))
   earlier(earlier(of_refusal, of_silence), @fallbacks.next_probe())
 }

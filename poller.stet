@@ -18,7 +18,7 @@ import ./results { Outcome, Reading, Status }
 import ./setup { Cost, Micros, Period, Problem, Range, Settings, Value }
 import ./slots { Sample, Slot, is_next_multiple }
 import ./snapshot { SavedValue, Snapshot }
-import ./spans { Edge, Span }
+import ./spans { Span }
 import ./survey { DeviceMap, Survey }
 import ./troubles { Probe, Troubles }
 import ./turns { Standing, Turn, Turns }

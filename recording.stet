@@ -27,6 +27,7 @@ fn Device.record(edit self, span: Span, reply: Reply, now: Micros) {
       @note_success(span)
       @store(span, reply.words, now)
       @bring_back(cleared)
+      prove @keeps_retry_times(old self, span, now)
       @contact.note_success()
     }
     :refused | :too_long => {
@@ -64,6 +65,7 @@ fn Device.count_failure(edit self, span: Span, step: Step) {
 
 fn Device.note_success(edit self, span: Span) {
   claim keeps_longest(@survey, old @survey, span, :ok)
+  claim @keeps_retry_times(old self, span, @polled_at)
   claim @survey.refusals.have_added_only(none, (old @survey).refusals)
   claim @silences.have_added_only(none, old @silences)
   claim @survey.refusals.have_none_inside(span) and @silences.have_none_inside(span)
