@@ -1,8 +1,5 @@
 # Notes
 
-## Open questions about the spec
-1. Should the search for a limit or a boundary learn to stay out of an item? A settled device now gets its rounds back, but on a new one the first search, or a recheck, can cut an item again and again, though the rounds wouldn't. Ending that means learning where items lie, and README.md's limits on items were to stay, so such an item still has to be declared as one value.
-
 ## Rules that must always hold
 1. An address that I declared unsafe is never in a request, whether to read a value, to bridge a gap, to investigate or to retry.
 2. No request takes part of a value, or is too long for the protocol.

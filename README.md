@@ -1,16 +1,10 @@
 # poller
 
-A library for C gateways that read hundreds of values from equipment with unreliable documentation. It groups the values that are due into few block reads, reads across gaps when that saves time, and investigates refusals to learn each device's holes and length limit. Your gateway keeps the wire protocol and the clock.
+This is a library for C gateways that read hundreds of values from equipment with unreliable documentation. It groups the values that are due into few block reads, and reads across gaps when that saves time. When a device refuses a request, the library works out why, and reads around the trouble from then on. Your gateway keeps the wire protocol and the clock. It gets back readings with their ages, and a map of what each device has been seen to accept.
 
-## Build it and run the demo
+## A first program
 
-    stet release poller.stet --lib c -o out
-    cc -O2 -iquote out hosts/c/gateway.c out/poller_rt.c out/libpoller.a -pthread -o out/gateway
-    out/gateway
-
-The demo, hosts/c/gateway.c, polls a simulated meter that has two holes, a length limit and an address that it never answers. It prints the readings and the map, and then shows a restart and two asks. out/poller.h documents every type and call.
-
-## Use it
+This program reads two values from a pretend device that refuses address 5. Save it as example.c, in this folder.
 
 ```c
 #include <stdio.h>
@@ -46,87 +40,113 @@ int main(void) {
 
   poller_ReadingOrProblem found = poller_Device_reading(&made.ok, 2, now);
   if (found.kind == poller_ReadingOrProblem_ok && found.ok.age.is_some) {
-    printf("%u, %lld us old\n", found.ok.words.data[0], (long long)found.ok.age.value);  // 42, 1000000 us old
+    printf("%u, %lld us old\n", found.ok.words.data[0], (long long)found.ok.age.value);
   }
   poller_drop_Device(&made.ok);
 }
 ```
 
+These commands build the library, compile the program and run it. The first also proves and tests the library, which takes several minutes.
+
+    stet release poller.stet --lib c -o out
+    cc -O2 -iquote out example.c out/poller_rt.c out/libpoller.a -pthread -o out/example
+    out/example
+
+It prints `42, 1000000 us old`. The header, out/poller.h, documents every type and call.
+
+For a longer demo, compile hosts/c/gateway.c in place of example.c. It polls a simulated meter with several faults, prints the readings and the map, restarts, and reads values between their periods.
+
+## The words used here
+
+- A **value** is something that you want read. It has an id, a period, and one or more consecutive addresses, each of which holds a 16-bit word. A **gap** is the addresses between two values.
+- A **request** is one block read. A device may serve it, **refuse** it with an error, or **ignore** it, so that it times out.
+- A **round** is the requests that read all the values which have fallen due together.
+- A **hole** is an address that spoils any request that includes it.
+- A **boundary** is a place that no request may cross, though the addresses on each side are served.
+- A **length limit** is the most addresses that a device serves in one request, which may be fewer than the protocol allows.
+- A **search** narrows a failed request down to its hole, boundary or length limit, by shorter requests that are called **probes**.
+- A **retry** repeats the failed request that a search ended with, in case the device has changed. It comes after as long as the request has been failing, but no sooner than `min_retry_wait` and no later than `max_retry_wait`. If the retry of a boundary or a length limit fails, a **recheck** tries its parts again.
+- A **check** is a request for one value after a timeout, to see whether the device answers at all. After three timeouts running, the device is **offline**. Its values then have the status `no_answer`, and it gets one check every `min_retry_wait` until it answers, even if nothing is due.
+- An **item** is several of your values that the device holds as one, so that it won't serve a request that cuts them apart.
+- A **fallback** is the longer request that last delivered a value which is now refused by itself. It's retried whole, in case the value is part of an item.
+- An **ask** is your call for a value to be read now, whatever its period.
+
+The times on this page are from simulations with a timeout of 200 ms, and retry waits of 5 s and 600 s.
+
+## Polling
+
+Make one `poller_Device` for each device. Values may have exactly the same addresses, and any other overlap is rejected. To share a line, poll each device in turn, as hosts/c/checks.c does.
+
 | Your read function returns | When | What follows |
 |-|-|-|
-| `ok` | It filled in every word | Each value in the request is refreshed |
-| `refused` | The device rejected the request, as with Modbus exceptions 2 and 3 | The request is halved until the good values are read, and probes then find the hole, boundary or length limit |
-| `too_long` | The device said that it was too long | Just the same, since a device's reason can't be trusted |
-| `timed_out`, `failed` | No answer, a bad checksum, a busy device or any other error | Single values are tried until one is answered. A request that keeps failing is then avoided, but is never put on the map |
+| `ok` | It filled in every word. | Each value in the request is refreshed. |
+| `refused` | The device rejected the request, as with Modbus exceptions 2 and 3. | The request is halved until the good values are read, and probes then find the hole, boundary or length limit. |
+| `too_long` | The device said that the request was too long. | It's treated just as `refused` is, since a device's reason can't be trusted. |
+| `timed_out`, `failed` | No answer came, the checksum was bad, the device was busy, or anything else went wrong. | Checks are made until one is answered. A request that keeps failing is then avoided, but is never put on the map. |
 
-- Return only those five outcomes. Any other number, such as -1, aborts the process.
-- If the device needs a pause between requests, make it in your read function.
-- On a noisy line, or with a busy device, have your read function repeat a request before it reports a failure. `failed` counts toward being offline as a timeout does, since a lost connection must be paced too. In simulations with a timeout of 50 ms, a line that lost three replies in ten was paused most of the time, and a value waited 45 minutes. At one in ten it was 24 s.
-- `poller_Device_reading` gives a value's latest words, their age and its status. A failed read leaves the old words, so check the age before you rely on them.
-- `poller_Device_map` gives the addresses that were accepted, the requests that were refused and why, and the bounds on the length limit. Free it with `poller_drop_DeviceMap`.
-- An address holds one 16-bit word. Values may have exactly the same addresses, and any other overlap is rejected at set-up.
-- Make one `poller_Device` for each device. To share a line, poll each in turn, as hosts/c/checks.c does. Use a device from one thread at a time, and not from inside its read function.
-- A poll's work grows with the device's values and holes. Six devices of 1,000 values, one with a hole in every gap, took about 0.1 ms of processor time for each request.
-- Running out of memory aborts the process, unless you make the call inside `poller_TRY`.
+If the device needs a pause between requests, make it in your read function.
 
-The times below are from simulations with a timeout of 200 ms, and retry waits of 5 s and 600 s.
+`poller_Device_reading` gives a value's latest words, their age and its status. A failed read leaves the old words, so look at the age before you rely on them.
+
+`poller_Device_map` gives the addresses that were accepted, the requests that were refused and why, and the bounds on the length limit. Free it with `poller_drop_DeviceMap`.
+
+The time that you pass must never go back. Any call with an earlier time than the latest poll or restore gives `bad_time`.
 
 ## Asking for a value now
 
-After you write a setpoint, or a sensor is repaired, ask for the value by its id. Then poll, without waiting for the time that you were told. The new reading has come once its age is no more than the time since you asked.
+After you write a setpoint, or a sensor is repaired, ask for the value by its id. Then poll, without waiting for the time that you were told. To try it, put these lines before `poller_drop_Device` in the first program.
 
 ```c
 // Asking makes no request, and changes no reading or status. It fails only with unknown_id.
-int64_t asked_at = clock_now();
-if (poller_Device_ask(&device, id).kind != poller_NothingOrProblem_ok) return 1;
+int64_t asked_at = now;
+if (poller_Device_ask(&made.ok, 2).kind != poller_NothingOrProblem_ok) return 1;
 
-// Poll at once, and go on as usual. After each poll:
-int64_t now = clock_now();
-poller_ReadingOrProblem found = poller_Device_reading(&device, id, now);
-bool has_come = found.kind == poller_ReadingOrProblem_ok && found.ok.age.is_some &&
-                found.ok.age.value <= now - asked_at;
+// Poll at once, and go on as usual. The new reading has come once it's no older than the ask.
+if (poller_Device_poll(&made.ok, now, read_block, NULL).kind != poller_IntOrProblem_ok) return 1;
+found = poller_Device_reading(&made.ok, 2, now);
+if (found.kind == poller_ReadingOrProblem_ok && found.ok.age.is_some && found.ok.age.value <= now - asked_at) {
+  puts("it has come");
+}
 ```
 
-Don't go by the status, since the old reading is `ok` too. If your clock may not have ticked since the last poll, count it a microsecond on, both for `asked_at` and for the next poll, or that poll's reading would pass for the new one. A value that's `refused` or `no_answer` may never come, so give up after a while, as `read_back` in the demo does.
+Don't go by the status, since the old reading is `ok` too. A value that's `refused` or `no_answer` may never come, so give up after a while, as `read_back` in the demo does.
+
+If your clock may not have ticked since the last poll, that poll's reading would pass for the new one. So make `asked_at` at least a microsecond later than that poll. From then on, pass the later of your clock and `asked_at` to every call, since going back to the clock's own time would give `bad_time`.
 
 - The next poll requests the value, ahead of other due values and any search. It's grouped with due values as usual, and once read is next due at the next multiple of its period.
 - A value that has failed by itself is requested by itself, and that counts as its retry.
 - The oldest ask goes first. Asking again while one stands adds nothing, and values with the same addresses count as one.
 - An ask stands until a request that holds its value has been made, whatever the answer. If that fails, the value stays due until it's read or fails by itself, so you needn't ask again.
-- A check that goes unanswered doesn't meet an ask, so one that you make while the device is offline waits until it's back.
-- Asks aren't saved.
-
-There are three exceptions:
-
+- After a timeout, asks wait until a check is answered, and a check that goes unanswered doesn't meet one. So an ask that you make while the device is offline waits until it's back.
 - An ask for a value that's `unsafe` or `oversized` does nothing.
-- After a timeout, asks wait until a check is answered. That's one or two requests, unless the device is offline, and then it's still checked only once every `min_retry_wait`.
-- If you ask without a break for the device's shortest period, or `min_retry_wait` if that's less, your further asks get only every other request while anything is due. That ends when a poll finds no ask standing and the device answering. Asks that were made before then all go first, so a hundred for ignored values hold the rest up for a hundred timeouts.
+- If you ask without a break for the device's shortest period, or `min_retry_wait` if that's less, your further asks get only every other request while anything is due. That ends when a poll finds no ask standing and the device answering.
 
 ## Saving and restoring
 
-To keep what has been learned through a restart or a change of tables, save the device between polls, and set it up again from those bytes. A meter of 100 values that ignores its gaps is then read in 3 s, where a new device takes 34 s.
+To keep what has been learned through a restart or a change of tables, save the device between polls, and set it up again from those bytes. A meter of 100 values that ignores its gaps is then read in 3 s, where a new device takes 34 s. These lines can also go before `poller_drop_Device` in the first program.
 
 ```c
-// Saving makes no request, and changes nothing.
-poller_U8ListOrProblem saved = poller_Device_save(&device, now);
-if (saved.kind == poller_U8ListOrProblem_ok) {
-  write_file(saved.ok.data, saved.ok.size);
-  poller_drop_U8List(&saved.ok);
-}
+// Saving makes no request, and changes nothing. A real gateway writes the bytes to a file.
+poller_U8ListOrProblem saved = poller_Device_save(&made.ok, now);
+if (saved.kind != poller_U8ListOrProblem_ok) return 1;
+poller_drop_Device(&made.ok);
 
-// At the next start. The clock may have started again, and the bytes needn't outlive the call.
-poller_DeviceOrProblem made =
-  poller_Device_restore(&settings, values, unsafe, (poller_Bytes){data, size}, now);
+// At the next start, the clock may have started again. The bytes needn't outlive the call.
+now = 0;
+poller_ValueSlice value_table = {values, 2};
+poller_RangeSlice unsafe_table = {unsafe, 1};
+made = poller_Device_restore(&settings, value_table, unsafe_table, (poller_Bytes){saved.ok.data, saved.ok.size}, now);
+poller_drop_U8List(&saved.ok);
 if (made.kind == poller_DeviceOrProblem_failed && made.failed.kind == poller_Problem_bad_bytes) {
-  made = poller_Device_new(&settings, values, unsafe);
+  made = poller_Device_new(&settings, value_table, unsafe_table);
 }
+if (made.kind != poller_DeviceOrProblem_ok) return 1;
 ```
 
 - The bytes hold the accepted addresses, the longest accepted request, each failure whose search is over, the request that last delivered each value, and the times of retries. They carry a version and a checksum, and don't depend on the processor.
 - Readings, asks, unfinished searches and being offline aren't saved. A value whose own failure is kept is `refused` or `no_answer` until a retry reads it. The rest start as on a new device.
-- Each retry comes after what was left of its wait, or after the new `max_retry_wait` if that's sooner. Time between saving and restoring doesn't count. Of those that were overdue, one goes before the first round.
-- Bytes that are empty, cut short, lengthened, damaged or of an unknown version give `bad_bytes`. Bad settings, tables and times are reported first.
-- A device of 1,000 values took 28 to 66 KB, under 1 ms to save and under 3 ms to restore. One of 8,000 that were all refused took 0.13 s to restore.
+- Each retry comes after what was left of its wait, or after the new `max_retry_wait` if that's sooner. Time between saving and restoring doesn't count. Of the retries that were overdue, the oldest goes before the first round.
+- Bytes that are empty, cut short, lengthened, damaged or of an unknown version give `bad_bytes`. Bad settings and tables are reported first, and then a bad time.
 
 The new settings and tables always win, and ids, periods and order don't matter. A saved request, whether it failed or delivered a value, is kept just if all of these hold:
 
@@ -134,52 +154,76 @@ The new settings and tables always win, and ids, periods and order don't matter.
 - It lies within the range from the first to the last value that may now be requested.
 - The values that overlap it have the same addresses as before, with none added or gone.
 
-Anything else is forgotten, and learned again if it matters. If a refused value's fallback (below) is forgotten, so is that refusal. The accepted addresses and `longest_accepted` are always kept.
-
-There are two limits:
-
-- Another device's bytes pass for a device that has changed. Its failures are avoided until their retries, which can take `max_retry_wait`, and its accepted addresses stay on the map.
-- Restoring the same old bytes again starts the same waits again. So save before each restart, or a gateway that keeps restarting may never reach a retry.
-
-## Length limits
-
-The device is taken to have one length limit, unless it has already accepted a longer request elsewhere.
-
-- `too_long` shows a limit only where `refused` would. That takes a failed request of at least three values or gaps, since one of two may be a boundary. So a device that serves just one value at a time may be mapped as boundaries, with no limit. Its values are all read, but each neighboring pair costs a retry every `max_retry_wait`.
-- A limit that has been learned also holds for a part that's fitted later. After a limit of 4 was learned elsewhere, a part that takes 100 addresses is read four at a time, until you set the device up again without its saved bytes.
-- A lower limit isn't believed until it's found inside the longest accepted request. If it drops while that request isn't due, has gone bad, or is no longer in your tables, each request that's too long is learned by itself. The values are read, but 200 of them cost some 700 refusals, and then 86 retries every `max_retry_wait`.
+Anything else is forgotten, and learned again if it matters. If a refused value's fallback is forgotten, so is that refusal. The accepted addresses and `longest_accepted` are always kept.
 
 ## Values that are only served together
 
-Some devices hold several of the manual's values as one item, and refuse a request that splits it. One lost reply then leads to a search in which those values are refused and mapped as `forbidden`. So while a value stands refused by itself, the longer request that last delivered it is retried whole. That request is its *fallback*. It's first tried after `min_retry_wait`, and then keeps the waits of any other failure. If it's served, its values are back and their refusals leave the map. Real holes cost one more failure in each wait for each such request.
+Declare each item that you know of as one value. If you don't, one lost reply leads to a search that cuts the item, so that its values are refused and mapped as `forbidden`. Their fallback is what brings them back. It's first tried after `min_retry_wait`, and then keeps the waits of any other retry. If it's served, its values are read and their refusals leave the map. If the cause was a real hole, the fallback costs one more failure in each wait.
 
-Values that were never delivered together, or that are ignored when they're asked for apart, have to be declared as one value. Any other item that you know of should be too, since the library doesn't learn where they lie, and rounds don't keep one whole:
+A device whose rounds have settled goes back to them after an ask or a lost reply. A length limit or a boundary is *set aside* while a part of it is failing, and comes back once that's served, so it isn't searched for again.
 
+## Limits
+
+### In your gateway
+
+- Your read function must return one of the five outcomes. Any other number, such as -1, aborts the process.
+- Use a device from one thread at a time, and not from inside its read function.
+- Running out of memory aborts the process, unless you make the call inside `poller_TRY`.
+- A poll's work grows with the device's values and holes. Six devices of 1,000 values, one with a hole in every gap, took about 0.1 ms of processor time for each request.
+- A device of 1,000 values took 28 to 66 KB, under 1 ms to save and under 3 ms to restore. One of 8,000 that were all refused took 0.13 s to restore.
+
+### Failures that come and go
+
+- On a noisy line, or with a busy device, have your read function repeat a request before it reports a failure. `failed` counts toward being offline as a timeout does, since a lost connection must be paced too. With a timeout of 50 ms, a line that lost three replies in ten was paused most of the time, and a value waited 45 minutes. At one in ten it waited 24 s.
+- A value that fails only sometimes keeps being searched for. With one of 200 refused half of the time, an hour took two to four times as many requests as on a sound device, though the good values waited under 3 s.
+- A failure's waits start again whenever it changes between refused and ignored. One such change cost ten requests in the next 20 minutes. A value that changed at random cost 80 to 140 an hour, where either failure alone costs six.
+
+### Blocks of values that go bad
+
+- A dead device can't be told from one that ignores most of its values without asking for each. The first two checks are far apart in the table. If a quarter of the values that may be requested, consecutive in address order, can be delivered, one of them is among the first ten checks, which take about eight times `min_retry_wait`. A smaller good part is found in the end, but that can take two checks for each value in the table. Five good values among 200 have waited half an hour.
+- A good value's wait during a search is bounded in requests, and not in seconds. The values that haven't failed get at least every other request, apart from checks and those for asks. So a round of several requests can take one timeout longer for each of them.
+- When a block first goes silent, each request that it used to take can cost two timeouts before the round goes on. With a length limit of 8, that has held good values up for 17 s.
+- Good values on either side of a bad block are found after a few halvings, but a small good part between two bad blocks may wait for most of the search. One value between two ignored blocks of 190 waited 200 s.
+- On a busy or shared line, a search ends, but it can be slow. With every fifth value of 500 refused, and a request every 4 s, all the good ones had been read after 3 hours, and then waited up to 36 minutes.
+- It's slower if a block goes bad while a length limit is still being learned. A good value that was in many of those probes goes last, and has waited 21 s. Rarely, the new hole is also taken for a very short limit, until its next retry.
+
+### Length limits
+
+- A device is taken to have one length limit, unless it has already accepted a longer request elsewhere. So a limit also holds for a part that's fitted later. After a limit of 4 was learned elsewhere, a part that takes 100 addresses is read four at a time, until you set the device up again without its saved bytes.
+- A fault that passes doesn't always leave a round as quick as it was. If one part really has a short limit, and the rest has it for a while, that limit stays for the whole device. After 30 s of such a fault, a round of 3 requests had become 27 for good.
+- A lower limit isn't believed until it's found inside the longest accepted request. If it drops while that request isn't due, has gone bad, or is no longer in your tables, each request that's too long is learned by itself. The values are read, but 200 of them cost some 700 refusals, and then 86 retries every `max_retry_wait`.
+- It takes a failed request of at least three values or gaps to show a limit, since one of two may be a boundary, even if the device says `too_long`. So a device that serves just one value at a time may be mapped as boundaries, with no limit. Its values are all read, but each neighboring pair costs a retry every `max_retry_wait`.
+- If a device serves gaps, but refuses a request that starts in one, its limit isn't found. With 100 values and a limit of 40, the map showed nine addresses in gaps as `forbidden` instead, and the rounds took a quarter more requests.
+
+### Items that aren't declared
+
+The search doesn't learn where items lie, and rounds don't keep one whole. Declaring an item as one value avoids all of these.
+
+- An undeclared item beside a length limit often never settles, since the search or its recheck cuts the item again and again. The same can happen beside a boundary. A quarter of 700 short rows never settled, and none failed to once the item was declared. With ten values, a limit of 8 and one item of two, 3,930 requests failed in the second hour, and values went up to 6 s between reads. With the item declared, 6 failed.
+- If ordinary rounds cut an item, because its values have different periods or a length limit falls inside it, only its fallback reads it. That's about every 6 s, and it's costly. With 20 values and a limit of 10, 5,889 requests failed in the second hour.
 - After one lost reply, in tables of up to 370 values, none went unread for more than 12 s. A request that cuts an item can pass for a boundary, though, and in one run of 1,500 the rounds took 110 s to settle.
-- If ordinary rounds cut an item, because its values have different periods or a length limit falls inside it, only its fallback reads it. That's about every 6 s.
-- An ask for a part of an item cuts it too. That value is then `refused` until its fallback reads it, after `min_retry_wait`.
-- A device whose rounds have settled goes back to them after an ask or a lost reply. A limit or a boundary is set aside while a part of it is failing, and comes back once that's served, so it isn't searched for again. That doesn't hold during its first recheck, or across a restart, since what's set aside isn't saved.
-- The first search for a limit or a boundary, or its recheck, can cut an item too, and then it may never settle. That costs about as much as a round that cuts the item.
-- A fallback is only tried whole, so an item that's been refused stays unread while a real hole or a lower limit spoils that request.
+- A length limit or a boundary isn't set aside during its first recheck, and one that is set aside isn't saved. So a lost reply or a restart at those times leads to a new search.
+- An item that was never delivered whole has no fallback, so it may never be read.
+- Nor is there a fallback if the device ignores a request that cuts the item, instead of refusing it. One ask for a part of such an item can lose its values for good, even through a restore, and nothing shows the danger until then.
+- An ask for a part of any other item leaves that value `refused` until its fallback reads it, after `min_retry_wait`.
+- An ask doesn't bring back an item that has been repaired, even if you ask for all its values. They wait for their fallback, which can take `max_retry_wait`.
+- A fallback is only tried whole. So a new hole or a lower limit elsewhere in that request can leave a good item unread for as long as it lasts.
 - If a change of tables forgets the request that last delivered an item, its values count as never delivered. Until they're next read, one lost reply can lose them, as on a new device. So, rarely, can a refusal that was kept from a passing fault. Setting the device up without its bytes brings them back.
 
-## When a block of values goes bad
+### Asks
 
-A good value's wait during a search is bounded by the rules of turns and checks, and not in seconds.
+- An ask doesn't help a device that's offline, since it changes neither which values are checked nor when. With all of 200 values ignored, one that was repaired and asked for has taken 33 minutes to come.
+- Bursts of asks escape the sharing of the line, since asks that are made before it begins all go first. A hundred for ignored values hold the rest up for a hundred timeouts. Asking for the same 20 of 100 far-apart values about twice a second has left others unread for between 17 s and two minutes.
 
-A dead device can't be told from one that ignores most of its values without asking for each. So a timeout is followed by checks, each of one value. The first two are far apart in the table, and if both go unanswered the device counts as offline: its values have the status `no_answer`, and it gets one check every `min_retry_wait` until it answers, even if nothing is due.
+### Restarts
 
-If a quarter of the values that may be requested, consecutive in address order, can be delivered, one of them is asked for within the first ten checks. That's about eight times `min_retry_wait`. A smaller good part is found in the end, but that can take two checks for each value in the table. Five good values among 200 have waited half an hour.
-
-While bad values are being singled out, the values that haven't failed get at least every other request, apart from those for asks. A round of several requests can then take one timeout longer for each of them. When a block first goes silent, each request that it used to take can cost two timeouts before the round goes on. With a length limit of 8 and a timeout of 200 ms, that has held good values up for 17 s. Good values on either side of a bad block are found after a few halvings, but a small good part between two bad blocks may wait for most of the search. That was 200 s for one value between two ignored blocks of 190.
-
-Values that have failed can't shut each other out. Whenever one is requested ahead of an older one, the next such request goes to the oldest. So every good value goes on being read and the search ends, with any retry waits and any share of the line, though it can be slow. With every fifth value of 500 refused, and a request every 4 s, all the good ones had been read after 3 hours, and then waited up to 36 minutes.
-
-It's slower if a block goes bad while a length limit is still being learned. A good value that was in many of those probes goes last, and in simulations with a timeout of 200 ms has waited 21 s. Rarely, the new hole is also taken for a very short limit, until its next retry.
+- A gateway that's started for each round hardly ever reaches a retry, since the time between its runs doesn't count. To make that time count, pass `poller_Device_save` the time of the next start, on the present clock, in place of `now`.
+- Restoring the same old bytes again starts the same waits again. So save before each restart, or a gateway that keeps restarting may never reach a retry.
+- Another device's bytes pass for a device that has changed. Its failures are avoided until their retries, which can take `max_retry_wait`, and its accepted addresses stay on the map.
 
 ## What's proved
 
-These hold whichever of the five outcomes the read function returns, and whatever bytes a device was restored from. For a restored device, what the bytes say was served or refused counts as its own answer. A *sound* value is one that's safe, fits the protocol, and hasn't failed by itself since it was last read. One lost reply can be such a failure.
+The library is written in Stet, whose compiler proves the statements in this section for every input. They hold whichever of the five outcomes the read function returns, and whatever bytes a device was restored from. For a restored device, what the bytes say was served or refused counts as its own answer. A *sound* value is one that's safe, fits the protocol, and hasn't failed by itself since it was last read. One lost reply can be such a failure.
 
 **Requests and readings**
 
@@ -238,7 +282,7 @@ The proofs describe requests as they reach the three-line function that calls yo
 
 ## What's only tested
 
-These are tested on generated equipment that changes, loses replies, answers at random and calls its holes too long.
+These are tested on generated equipment that changes, loses replies, answers at random and calls its holes too long. The limits above are exceptions to them.
 
 - Once a device has been learned, every value that it can deliver is read in each of its periods, however its neighbors fail, if the line has time for it.
 - Until then, how long good values wait. That's timed beside one bad block, and beside two that are each ignored or refused, in tables of up to 100 values with gaps, values of several addresses and a length limit.
@@ -246,7 +290,7 @@ These are tested on generated equipment that changes, loses replies, answers at 
 - Among scattered bad values, every good one keeps being read and the search ends, with retry waits from a microsecond up, and on a line that's shared or never idle.
 - Once the search has ended, nothing is left as `investigating`. Each finding then matches the equipment as it is now, even if it has changed, and a `too_long` really is above its limit.
 - A refusal that's called `too_long` leads to the same requests and the same map as any other.
-- A fault that passes leaves a round as quick as it was, even if one part of the device takes only short requests.
+- Once holes or a few stray failures have passed, a round is as quick as it was, even if one part of the device takes only short requests. That isn't always so of a length limit that passes.
 - A value that has been delivered, and is refused only when it's asked for apart, is read again once a fault has passed.
 - A settled device with an item, and a limit or a boundary, gets its rounds back after an ask or a lost reply. That's tried on every row of up to 12 values with one pair.
 - A hole, a boundary or a limit, whether it's refused or ignored, is tried within each `max_retry_wait`, and is forgotten once it has gone.
@@ -257,4 +301,8 @@ These are tested on generated equipment that changes, loses replies, answers at 
 - A device that has been learned, and is restored between rounds, makes the same requests in each second as one that went on running.
 - Restarts with the same tables lose no value that's only served with others, if there's time for a search between them.
 
-The timing of other retries is tested on examples. So is that a real hole costs just one fallback in each wait.
+The timing of other retries is tested on examples. So is that a real hole costs just one fallback in each wait. Most of the figures under Limits were measured once, and no test keeps them true.
+
+## Working on the library
+
+`stet prove --thorough` proves the claims, and `stet test --thorough --scripts` runs the tests, including those in C and the code on this page. AGENTS.md lists the files, and NOTES.md has the rules that the library must keep.
