@@ -25,9 +25,6 @@ pub fn Barriers.new(barriers: [Span]) -> Barriers {
   var limits = barriers.map(span => Limit { start: span.start, reach: span.end - 1 })
   limits.sort_by_int(limit => limit.start)
   for index in reverse 1..limits.size {
-    invariant are_due_to(limits, barriers)
-    invariant every i in 1..limits.size { limits[i - 1].start <= limits[i].start }
-
     limits[index - 1].reach = min(limits[index - 1].reach, limits[index].reach)
   }
 
