@@ -199,7 +199,7 @@ A device whose rounds have settled goes back to them after an ask or a lost repl
 
 The search doesn't learn where items lie, and rounds don't keep one whole. Declaring an item as one value avoids all of these.
 
-- An undeclared item beside a length limit often never settles, since the search or its recheck cuts the item again and again. The same can happen beside a boundary. A quarter of 700 short rows never settled, and none failed to once the item was declared. With ten values, a limit of 8 and one item of two, 3,930 requests failed in the second hour, and values went up to 6 s between reads. With the item declared, 6 failed.
+- An undeclared item beside a length limit often never settles, since the search or its recheck cuts the item again and again. The same can happen beside a boundary. A quarter of 700 short tables never settled, and all of them did once the item was declared. With ten values, a limit of 8 and one item of two, 3,930 requests failed in the second hour, and values went up to 6 s between reads. With the item declared, 6 failed.
 - If ordinary rounds cut an item, because its values have different periods or a length limit falls inside it, only its fallback reads it. That's about every 6 s, and it's costly. With 20 values and a limit of 10, 5,889 requests failed in the second hour.
 - After one lost reply, in tables of up to 370 values, none went unread for more than 12 s. A request that cuts an item can pass for a boundary, though, and in one run of 1,500 the rounds took 110 s to settle.
 - A length limit or a boundary isn't set aside during its first recheck, and one that is set aside isn't saved. So a lost reply or a restart at those times leads to a new search.
